@@ -1,10 +1,17 @@
 // The kinds of number in a job. Their ranges are far wider than any real part needs, and are there
 // to keep the arithmetic finite.
+import math { pi }
+
+pub type Positive = F64 where 1e-9 <= it <= 1e9, "must be from 1e-9 to 1e9"
+pub type Amount = F64 where it == 0.0 or 1e-9 <= it <= 1e9, "must be 0, or from 1e-9 to 1e9"
 
 // Lengths are exact, so that rounding never decides whether a winding fits.
 pub type Millimeters = Decimal(6)
 pub type Length = Millimeters where 0.001 <= it <= 10_000
 pub type Spacing = Millimeters where 0 <= it <= 10_000
+
+// The permeability of free space, in henries per meter.
+pub const mu_0 = 4e-7 * pi
 
 pub fn meters(length: Millimeters) -> F64 { F64(length.units) / 1e9 }
 

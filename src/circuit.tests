@@ -1,0 +1,83 @@
+const curve: Magnetization = [(0.0, 0.0), (100.0, 300.0), (300.0, 400.0), (1300.0, 450.0)]
+
+// Its path is an eighth of a meter, so that a test can land exactly on a point of the curve.
+const ungapped = Circuit.new(100.0, 125, 0, 20)
+const gapped = Circuit.new(100.0, 125, 1, 20)
+
+fn solved(circuit: Circuit, turns: Int, amperes: F64) -> Solution {
+  circuit.solve(curve, turns, amperes) else panic("the test stays on the curve")
+}
+
+test "with no gap, H is NI/l, and L is N²A/l times the curve's slope" {
+  solution = solved(ungapped, 10, 2.5)
+  expect solution.flux_mt.is_near(350.0, 1e-9)
+  expect solution.inductance_uh.is_near(40.0, 1e-9)
+}
+
+test "a gap adds its reluctance, less what fringing takes off" {
+  // By hand: the factor is 1 + 0.1 ln 40 = 1.36889, so the gap has 5,813,294 /H and the core
+  // 416,667.
+  expect gapped.gap_reluctance.is_near(5_813_294.0, 10.0)
+  solution = solved(gapped, 50, 2.0)
+  expect solution.inductance_uh.is_near(401.29, 0.01)
+  expect solution.flux_mt.is_near(160.51, 0.01)
+}
+
+test "the solution obeys Ampère's law, and the inductance is its slope" {
+  amperes = each(0.1, 3.0, 4.5, 5.3, 6.0, 8.4)
+  solution = solved(gapped, 50, amperes)
+  flux = solution.flux_mt
+  field = if flux < 300.0 {
+    flux / 3.0
+  } else if flux < 400.0 {
+    100.0 + (flux - 300.0) * 2.0
+  } else {
+    300.0 + (flux - 400.0) * 20.0
+  }
+
+  expect (field * 0.125 + flux * 1e-7 * gapped.gap_reluctance).is_near(50.0 * amperes, 1e-9)
+
+  rise_mt = solved(gapped, 50, amperes + 1e-4).flux_mt - flux
+  expect solution.inductance_uh.is_near(50.0 * rise_mt * 1e-7 / 1e-4 * 1e6, 1e-4)
+}
+
+test "on a point of the curve, the slope that follows it counts" {
+  expect solved(ungapped, 10, 1.25).inductance_uh.is_near(40.0, 1e-9)
+}
+
+test "the curve isn't extended" {
+  expect ungapped.solve(curve, 10, 16.249) is not none
+  expect ungapped.solve(curve, 10, each(16.25, 16.251, 1e9)) is none
+}
+
+test "a flat curve has no inductance" {
+  flat: Magnetization = [(0.0, 0.0), (100.0, 300.0), (900.0, 300.0)]
+  expect ungapped.solve(flat, 10, 5.0)?.inductance_uh == 0.0
+}
+
+test "the flux swings between the peak and the valley, which may be negative" {
+  (ripple, expected) = each((0.0, 0.0), (1.25, 25.0), (2.5, 175.0), (3.75, 325.0), (5.0, 350.0))
+  expect ungapped.flux_amplitude_mt(curve, 10, 2.5, ripple) is some(found)
+    and found.is_near(expected, 1e-9)
+}
+
+test "headroom ends where the inductance falls short, or where the curve does" {
+  start = solved(ungapped, 10, 1.0)
+  expect ungapped.headroom(curve, 10, start, 100.0)
+    == Headroom { amperes: 1.25, is_end_of_curve: false }
+  expect ungapped.headroom(curve, 10, start, 30.0)
+    == Headroom { amperes: 3.75, is_end_of_curve: false }
+  expect ungapped.headroom(curve, 10, start, 1.0)
+    == Headroom { amperes: 16.25, is_end_of_curve: true }
+}
+
+test "a curve has to start at the origin and rise" {
+  bad: List<Point> = each(
+    [],
+    [(0.0, 0.0)],
+    [(1.0, 0.0), (2.0, 1.0)],
+    [(0.0, 0.0), (0.0, 1.0)],
+    [(0.0, 0.0), (1.0, 2.0), (2.0, 1.0)],
+  )
+  expect Magnetization.of(bad) is none
+}
