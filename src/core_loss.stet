@@ -1,5 +1,6 @@
 // Reads a material's loss from its curves. Loss goes roughly as a power of both flux density and
 // frequency, so it's interpolated along straight lines on logarithmic axes, as data sheets draw it.
+import json { Json }
 import ./units { Amount, Positive }
 
 // A flux density's amplitude in mT, which is half its swing, and the loss there in kW/m³.
@@ -12,7 +13,7 @@ pub type Points = List<Point>
     every point in it { (point.0 == 0.0) == (point.1 == 0.0) },
     "can have a zero only in the point [0, 0]"
 
-pub data Curve { frequency_khz: Positive, points: Points }
+pub data Curve is Json { frequency_khz: Positive, points: Points }
 
 pub type Curves = List<Curve>
   where every i in 1..it.size { it[i - 1].frequency_khz < it[i].frequency_khz },

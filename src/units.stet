@@ -13,6 +13,9 @@ pub type Millimeters = Decimal(6)
 pub type Length = Millimeters where 0.001 <= it <= 10_000
 pub type Spacing = Millimeters where 0 <= it <= 10_000
 
+pub type Money = Decimal(4)
+pub type Price = Money where 0 <= it <= 1_000_000_000
+
 // The permeability of free space, in henries per meter.
 pub const mu_0 = 4e-7 * pi
 

@@ -1,10 +1,11 @@
 // Packs round wire into a rectangular window. Each layer lies squarely on the one below, with
 // tape between them, and is filled before the next is begun.
+import json { Json }
 import math { pi }
 import ./units { Length, Millimeters, Spacing, meters }
 
 // The space that the bobbin leaves for wire.
-pub data Window {
+pub data Window is Json {
   length_mm: Length,     // along a layer
   depth_mm: Length,      // across the layers
   perimeter_mm: Length,  // around the bare bobbin

@@ -1,0 +1,101 @@
+// What the user enters. All of it is checked here, as it's read.
+import json { Json }
+import ./circuit { Magnetization }
+import ./core_loss
+import ./units { Amount, Celsius, Length, Millimeters, Positive, Price, Spacing }
+import ./winding { Window }
+
+pub type Name = Text
+  where not it.is_blank(), "can't be blank",
+    not it.char_list().any(c => c.is_unsafe_to_print()), "can't have control characters"
+
+pub data Requirement is Json {
+  inductance_uh: Positive,
+  peak_a: Positive,
+  ripple_a: Amount,  // peak to peak
+  frequency_khz: Positive,
+  ambient_c: Celsius,
+  max_temperature_c: Celsius,
+  cooling_w_per_m2_k: Positive,
+  layer_tape_mm: Spacing = 0,
+}
+  where ripple_a <= 2.0 * peak_a, "ripple_a can't be more than twice peak_a",
+    ambient_c < max_temperature_c, "max_temperature_c must be above ambient_c"
+
+pub data Material is Json { name: Name, magnetization: Magnetization, loss: core_loss.Curves }
+
+pub data Wire is Json { name: Name, copper_mm: Length, outer_mm: Length, price_per_m: Price }
+  where copper_mm <= outer_mm, "outer_mm can't be less than copper_mm"
+
+// The air gaps that a core can be had with. `price` is charged for any gap but 0.
+pub data Gaps is Json { min_mm: Spacing, max_mm: Spacing, step_mm: Length = 0.01, price: Price = 0 }
+  where min_mm <= max_mm, "max_mm can't be less than min_mm"
+
+pub fn Gaps.list(self) -> List<Spacing> {
+  var gaps = List<Spacing>()
+  for units in @min_mm.units..=@max_mm.units by @step_mm.units {
+    gaps.push(Millimeters.units(units))
+  }
+
+  gaps
+}
+
+pub data Core is Json {
+  name: Name,
+  material: Name,
+  price: Price,
+  area_mm2: Positive,
+  path_mm: Length,
+  surface_mm2: Positive,  // of the wound part, which the air cools
+  window: Window,
+  gap: Gaps = Gaps { min_mm: 0, max_mm: 0 },
+}
+  where gap.max_mm < window.length_mm and gap.max_mm < path_mm,
+    "gap.max_mm must be less than both window.length_mm and path_mm"
+
+type Listed<T> = List<T> where not it.is_empty(), "can't be empty"
+
+data File is Json {
+  requirement: Requirement,
+  materials: Listed<Material>,
+  wires: Listed<Wire>,
+  cores: Listed<Core>,
+}
+
+pub data Candidate { core: Core, material: Material }
+pub data Job { requirement: Requirement, wires: List<Wire>, candidates: List<Candidate> }
+
+pub data Invalid { message: Text }
+
+fn check_unique(list: Str, names: [Name]) {
+  var seen = Set<Text>()
+  for at, name in names {
+    if seen.has(name) {
+      fail Invalid { message: "{list}[{at}].name: \"{name}\" is used twice" }
+    }
+
+    seen.add(name)
+  }
+}
+
+pub fn read(source: [u8]) -> Job {
+  file = json.decode_strict<File>(source, accepts_non_finite: false) catch e {
+    place = if e.path.is_empty() { "the job" } else { "{e.path}:" }
+    fail Invalid { message: "{place} {e.reason}" }
+  }
+
+  check_unique("materials", file.materials.map(material => material.name))
+  check_unique("wires", file.wires.map(wire => wire.name))
+  check_unique("cores", file.cores.map(core => core.name))
+
+  var candidates = List<Candidate>()
+  for at, core in file.cores {
+    material = file.materials.first_where(each => each.name == core.material) else fail Invalid {
+      message: "cores[{at}].material: no material is named \"{core.material}\"",
+    }
+
+    candidates.push(Candidate { core, material })
+  }
+
+  Job { requirement: file.requirement, wires: file.wires, candidates }
+}

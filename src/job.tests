@@ -1,0 +1,63 @@
+const example: [u8] = embed "../examples/buck.json"
+
+test "the example is read, and each core is matched with its material" {
+  job = read(example)
+  expect job.requirement.inductance_uh == 220.0 and job.wires[0].outer_mm == 0.704
+  expect job.candidates.map(each => each.core.name).join(", ")
+    == "ETD34, ETD29, E25, E16, E35 powder"
+  expect job.candidates[0].material.name == "power ferrite"
+  expect job.candidates[4].material.name == "iron powder"
+  expect job.candidates[4].core.gap.list() == [0]
+}
+
+test "gaps go up in exact steps, and never past the largest" {
+  expect Gaps { min_mm: 0.1, max_mm: 0.3, step_mm: 0.1 }.list() == [0.1, 0.2, 0.3]
+  expect Gaps { min_mm: 0, max_mm: 0.025 }.list() == [0, 0.01, 0.02]
+}
+
+// Returns the message for the example with one mistake in it.
+fn refusal(right: Str, wrong: Str) -> Text {
+  _ = read(example.replace(right, wrong)) catch e { return e.message }
+  "accepted"
+}
+
+test "a mistake is refused, with its place and its reason" {
+  expect refusal(`"peak_a": 5`, `"peak_a": 0`) == "requirement.peak_a: must be from 1e-9 to 1e9"
+  expect refusal(`"peak_a": 5`, `"peak_a": "NaN"`) == "requirement.peak_a: must be a finite number"
+  expect refusal(`"peak_a": 5,`, `"peak_a": 5`)
+    == "the job must be JSON, but has a syntax error at line 3, column 39"
+  expect refusal(`"peak_a": 5,`, "") == "requirement.peak_a: is needed"
+  expect refusal(`"layer_tape_mm"`, `"layer_tap_mm"`)
+    == "requirement.layer_tap_mm: line 4: layer_tap_mm isn't allowed here. Did you mean layer_tape_mm?"
+  expect refusal(`"ripple_a": 1.2`, `"ripple_a": 10.1`)
+    == "requirement: ripple_a can't be more than twice peak_a"
+  expect refusal(`"ambient_c": 40`, `"ambient_c": 100`)
+    == "requirement: max_temperature_c must be above ambient_c"
+  expect refusal(`[[0, 0], [25, 110]`, `[[25, 110]`)
+    == "materials[0].magnetization: must start at [0, 0] and have another point"
+  expect refusal(`[50, 210]`, `[25, 210]`)
+    == "materials[0].magnetization: must have H rising and B never falling"
+  expect refusal(`[50, 3.4]`, `[50, 0.4]`)
+    == "materials[0].loss[0].points: must have B rising and the loss never falling"
+  expect refusal(`[5, 0.9]`, `[5, 0]`)
+    == "materials[1].loss[0].points: can have a zero only in the point [0, 0]"
+  expect refusal(`"frequency_khz": 200`, `"frequency_khz": 50`)
+    == "materials[0].loss: must be in order of rising frequency"
+  expect refusal(`0.704`, `0.6`) == "wires[0]: outer_mm can't be less than copper_mm"
+  expect refusal(`0.704`, `0.7040001`)
+    == "wires[0].outer_mm: must have at most 6 digits after the point"
+  expect refusal(`"price": 1.45`, `"price": -1`) == "cores[0].price: must be 0 to 1000000000"
+  expect refusal(`"max_mm": 1.5`, `"max_mm": 0.05`)
+    == "cores[3].gap: max_mm can't be less than min_mm"
+  expect refusal(`"max_mm": 1.5`, `"max_mm": 10`)
+    == "cores[3]: gap.max_mm must be less than both window.length_mm and path_mm"
+  expect refusal(`"step_mm": 0.05`, `"step_mm": 0`)
+    == "cores[0].gap.step_mm: must be 0.001 to 10000"
+  expect refusal(`"E16"`, `"E\u001b16"`) == "cores[3].name: can't have control characters"
+  expect refusal(`"E16"`, `"E25"`) == `cores[3].name: "E25" is used twice`
+  expect refusal(`"0.80 mm"`, `"0.63 mm"`) == `wires[1].name: "0.63 mm" is used twice`
+  expect refusal(`"name": "iron powder"`, `"name": "power ferrite"`)
+    == `materials[1].name: "power ferrite" is used twice`
+  expect refusal(`"material": "iron powder"`, `"material": "iron"`)
+    == `cores[4].material: no material is named "iron"`
+}
