@@ -26,9 +26,6 @@ fn interpolate(low: (F64, F64), high: (F64, F64), x: F64) -> F64 {
   low.1 * (high.1 / low.1).pow((x / low.0).ln() / (high.0 / low.0).ln())
 }
 
-pub fn Curve.lowest_mt(self) -> F64 { @points[0].0 }
-pub fn Curve.highest_mt(self) -> F64 { @points[@points.size - 1].0 }
-
 spec fn Curve.covers(self, amplitude_mt: F64) -> Bool {
   any low in @points { low.0 <= amplitude_mt } and any high in @points { amplitude_mt <= high.0 }
 }

@@ -1,7 +1,7 @@
-const example: [u8] = embed "../examples/buck.json"
+import ./samples
 
 test "the example is read, and each core is matched with its material" {
-  job = read(example)
+  job = read(samples.buck_json)
   expect job.requirement.inductance_uh == 220.0 and job.wires[0].outer_mm == 0.704
   expect job.candidates.map(each => each.core.name).join(", ")
     == "ETD34, ETD29, E25, E16, E35 powder"
@@ -17,7 +17,7 @@ test "gaps go up in exact steps, and never past the largest" {
 
 // Returns the message for the example with one mistake in it.
 fn refusal(right: Str, wrong: Str) -> Text {
-  _ = read(example.replace(right, wrong)) catch e { return e.message }
+  _ = read(samples.buck_json.replace(right, wrong)) catch e { return e.message }
   "accepted"
 }
 

@@ -1,0 +1,95 @@
+// One way to build an inductor on a core, and what it takes for that to work.
+//
+// A design has two halves, which share only the turns. The coil depends on the wire, and the flux
+// depends on the gap, so a search can work out each once and try them in pairs.
+import ./circuit { Circuit, Solution }
+import ./copper { Conductor }
+import ./core_loss
+import ./job { Candidate, Core, Requirement, Wire }
+import ./units { Spacing, meters }
+import ./winding { Turns, Winding }
+
+pub data Coil { wire: Wire, winding: Winding, length_m: F64 }
+
+// Returns none if the turns don't fit.
+pub fn wind(need: Requirement, core: Core, wire: Wire, turns: Turns) -> Coil? {
+  packed = try winding.pack(turns, core.window, wire.outer_mm, need.layer_tape_mm)
+  length_m = packed.wire_length(core.window, wire.outer_mm, need.layer_tape_mm)
+  Coil { wire, winding: packed, length_m }
+}
+
+pub fn Coil.conductor(self, need: Requirement, celsius: F64) -> Conductor {
+  Conductor(@wire.copper_mm, @wire.outer_mm, celsius, need.frequency_khz)
+}
+
+pub fn Coil.loss_w(self, need: Requirement, celsius: F64) -> F64 {
+  @conductor(need, celsius).loss_w(@length_m, @winding.layers, need.peak_a, need.ripple_a)
+}
+
+pub fn circuit_of(core: Core, gap: Spacing) -> Circuit {
+  Circuit(core.area_mm2, core.path_mm, gap, core.window.length_mm)
+}
+
+// Returns none if the peak current is beyond the magnetization curve.
+pub fn at_peak(need: Requirement, candidate: Candidate, gap: Spacing, turns: Turns) -> Solution? {
+  circuit_of(candidate.core, gap).solve(candidate.material.magnetization, turns, need.peak_a)
+}
+
+// The peak current has to be on the magnetization curve.
+pub fn flux_amplitude_mt(
+  need: Requirement,
+  candidate: Candidate,
+  gap: Spacing,
+  turns: Turns,
+) -> F64 {
+  circuit_of(candidate.core, gap)
+      .flux_amplitude_mt(candidate.material.magnetization, turns, need.peak_a, need.ripple_a)
+    else panic("the peak is on the curve, and the valley is no further from zero")
+}
+
+// Returns none if the loss curves don't cover the ripple. A steady current needs no curve.
+pub fn core_loss_w(need: Requirement, candidate: Candidate, amplitude_mt: F64) -> F64? {
+  claim if result is not none and need.ripple_a != 0.0 {
+    core_loss.is_measured(candidate.material.loss, need.frequency_khz, amplitude_mt)
+  }
+
+  if need.ripple_a == 0.0 { return 0.0 }
+  kw_per_m3 = try core_loss.density(candidate.material.loss, need.frequency_khz, amplitude_mt)
+  volume_m3 = candidate.core.area_mm2 / 1e6 * meters(candidate.core.path_mm)
+  kw_per_m3 * 1e3 * volume_m3
+}
+
+// Returns the heat that the part gives off at a temperature.
+pub fn cooling_w(need: Requirement, core: Core, celsius: F64) -> F64 {
+  need.cooling_w_per_m2_k * core.surface_mm2 / 1e6 * (celsius - need.ambient_c)
+}
+
+pub data Design { coil: Coil, gap_mm: Spacing, peak: Solution, amplitude_mt: F64, core_loss_w: F64 }
+
+pub fn Design.loss_w(self, need: Requirement, celsius: F64) -> F64 {
+  @core_loss_w + @coil.loss_w(need, celsius)
+}
+
+// A part warms up from the ambient temperature, so it can never reach one at which it would give
+// off more heat than it makes.
+pub fn Design.stays_under(self, need: Requirement, core: Core, celsius: F64) -> Bool {
+  @loss_w(need, celsius) < cooling_w(need, core, celsius)
+}
+
+// Returns the temperature at which losses and cooling balance, erring upward. Copper's loss depends
+// on the temperature, so this halves a range until its ends meet.
+pub fn Design.temperature_c(self, need: Requirement, core: Core) -> F64 {
+  require @stays_under(need, core, need.max_temperature_c)
+  claim need.ambient_c <= result <= need.max_temperature_c
+  claim @stays_under(need, core, result)
+
+  var warming: F64 = need.ambient_c, cooling: F64 = need.max_temperature_c
+  loop {
+    invariant need.ambient_c <= warming <= cooling <= need.max_temperature_c
+    invariant @stays_under(need, core, cooling)
+
+    middle = (warming + cooling) / 2.0
+    if not (warming < middle < cooling) { return cooling }
+    if @stays_under(need, core, middle) { cooling = middle } else { warming = middle }
+  }
+}

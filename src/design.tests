@@ -1,0 +1,54 @@
+import ./samples
+
+// The example's ETD34, with 45 turns of 1 mm wire and a gap of 1.5 mm.
+fn example_design(need: Requirement) -> Design {
+  example = samples.buck()
+  etd34 = example.candidates[0]
+  amplitude_mt = flux_amplitude_mt(need, etd34, 1.5, 45)
+  Design {
+    coil: wind(need, etd34.core, example.wires[2], 45) else panic("it fits"),
+    gap_mm: 1.5,
+    peak: at_peak(need, etd34, 1.5, 45) else panic("it's on the curve"),
+    amplitude_mt,
+    core_loss_w: core_loss_w(need, etd34, amplitude_mt) else panic("it's on the curves"),
+  }
+}
+
+test "a design agrees with a separate calculation" {
+  design = example_design(samples.buck().requirement)
+  expect design.coil.winding.layers == 3 and design.coil.winding.last_layer_turns == 7
+  expect design.coil.length_m.is_near(2.2864, 1e-4)
+  expect design.peak.flux_mt.is_near(276.43, 0.01)
+  expect design.peak.inductance_uh.is_near(231.74, 0.01)
+  expect design.amplitude_mt.is_near(32.80, 0.01)
+  expect design.core_loss_w.is_near(0.02250, 1e-5)
+}
+
+test "with a steady current, the temperature is that of the closed formula" {
+  need = Requirement { ..samples.buck().requirement, ripple_a: 0.0 }
+  design = example_design(need)
+  expect design.core_loss_w == 0.0
+
+  // The loss is linear in the temperature T: cold * (1 + 0.00393 * (T - 20)) = per_kelvin * (T -
+  // 40).
+  cold = 25.0 * 0.021952 * design.coil.length_m
+  per_kelvin = 12.0 * 0.0049
+  expected = (cold * (1.0 - 0.00393 * 20.0) + per_kelvin * 40.0) / (per_kelvin - cold * 0.00393)
+  expect design.temperature_c(need, samples.buck().candidates[0].core).is_near(expected, 1e-3)
+}
+
+test "losses and cooling balance at the temperature, and the part doesn't stay under a lower one" {
+  example = samples.buck()
+  (need, core) = (example.requirement, example.candidates[0].core)
+  design = example_design(need)
+  celsius = design.temperature_c(need, core)
+  expect design.loss_w(need, celsius).is_near(cooling_w(need, core, celsius), 1e-9)
+  expect not design.stays_under(need, core, celsius - 1e-6)
+}
+
+test "a part in thermal runaway stays under no temperature" {
+  example = samples.buck()
+  need = Requirement { ..example.requirement, cooling_w_per_m2_k: 0.5 }
+  expect not example_design(need)
+    .stays_under(need, example.candidates[0].core, each(41.0, 100.0, 1000.0))
+}
