@@ -1,0 +1,234 @@
+// Finds the cheapest design that works on a core, or the reason that there's none.
+//
+// Inductance rises with the turns and then collapses as the core saturates, so every count of turns
+// is tried in order, with every gap and wire, until no higher count can do better.
+import ./circuit { Solution }
+import ./core_loss
+import ./cost { Bill, WireCost }
+import ./design { Coil, Design }
+import ./job { Candidate, Core, Requirement, Wire }
+import ./units { Money, Spacing }
+import ./winding { Turns }
+
+pub data Sheet { design: Design, bill: Bill }
+pub type Verdict = usable(Sheet) | rejected(Reason)
+
+// A reason is about the design that came closest to working.
+pub type Reason =
+  | no_wire_fits
+  | frequency_not_measured
+  | one_turn_leaves_curve
+  | too_little_inductance(strongest: Flux, limit: TurnLimit)
+  | amplitude_not_measured(example: Flux)
+  // `is_data_short` says that another design might have worked, if the loss curves had covered it.
+  | too_hot(coolest: Design, is_data_short: Bool)
+
+// What ruled out any more than so many turns.
+pub type TurnLimit = window(Int) | curve(Int)
+
+pub data Flux { turns: Turns, gap_mm: Spacing, peak: Solution }
+
+// Says that the coil is these turns of its wire, and that they fit the window.
+spec fn is_wound(coil: Coil, need: Requirement, core: Core, turns: Turns) -> Bool {
+  coil.winding.turns == turns
+    and winding.fits(coil.winding, core.window, coil.wire.outer_mm, need.layer_tape_mm)
+    and identical(design.wind(need, core, coil.wire, turns), some(coil))
+}
+
+// Says that the figures in a design are those of its turns, wire and gap, and meet the requirement.
+pub spec fn works(found: Design, need: Requirement, candidate: Candidate) -> Bool {
+  turns = found.coil.winding.turns
+  is_wound(found.coil, need, candidate.core, turns)
+    and identical(design.at_peak(need, candidate, found.gap_mm, turns), some(found.peak))
+    and found.peak.inductance_uh >= need.inductance_uh
+    and identical(
+      found.amplitude_mt,
+      design.flux_amplitude_mt(need, candidate, found.gap_mm, turns),
+    )
+    and identical(design.core_loss_w(need, candidate, found.amplitude_mt), some(found.core_loss_w))
+    and found.stays_under(need, candidate.core, need.max_temperature_c)
+}
+
+// A coil, with its cost, and its loss at the temperature limit.
+data RatedCoil { coil: Coil, cost: WireCost, loss_w: F64 }
+
+spec fn RatedCoil.is_right(self, need: Requirement, core: Core, turns: Turns) -> Bool {
+  is_wound(@coil, need, core, turns)
+    and identical(@loss_w, @coil.loss_w(need, need.max_temperature_c))
+}
+
+// Designs are compared by their cost, and then by their loss at the temperature limit.
+data Best { sheet: Sheet, score: (Money, F64) }
+data Coolest { design: Design, loss_w: F64 }
+
+// The best design so far at each stage of getting one to work.
+data Findings {
+  strongest: Flux? = none,
+  unmeasured: Flux? = none,
+  is_data_short: Bool = false,
+  coolest: Coolest? = none,
+  best: Best? = none,
+}
+
+spec fn Findings.is_sound(self, need: Requirement, candidate: Candidate) -> Bool {
+  if @best is some(best) { works(best.sheet.design, need, candidate) } else { true }
+}
+
+// A wire's cost and loss only grow with the turns, so once this is false for it, it stays false.
+fn Findings.may_improve(self, rated: RatedCoil, core_price: Money, cooling_w: F64) -> Bool {
+  if @best is some(best) {
+    return rated.loss_w < cooling_w and (core_price + rated.cost, rated.loss_w) < best.score
+  }
+
+  @coolest is not some(coolest) or rated.loss_w < coolest.loss_w
+}
+
+fn Findings.coils_to_try(
+  self,
+  need: Requirement,
+  core: Core,
+  wires: [Wire],
+  turns: Turns,
+) -> List<RatedCoil> {
+  claim if succeeds {
+    every rated in result { rated.is_right(need, core, turns) }
+  }
+
+  cooling_w = design.cooling_w(need, core, need.max_temperature_c)
+  var coils = List<RatedCoil>()
+  for wire in wires {
+    invariant every rated in coils { rated.is_right(need, core, turns) }
+
+    coil = design.wind(need, core, wire, turns) else continue
+    rated = RatedCoil {
+      cost: cost.of_wire(coil),
+      loss_w: coil.loss_w(need, need.max_temperature_c),
+      coil,
+    }
+
+    if @may_improve(rated, core.price, cooling_w) { coils.push(rated) }
+  }
+
+  coils
+}
+
+spec fn Flux.is_right(self, need: Requirement, candidate: Candidate) -> Bool {
+  identical(design.at_peak(need, candidate, @gap_mm, @turns), some(@peak))
+}
+
+// Solves the circuit with each gap, and leaves out those that put the peak beyond the curve.
+fn solve_gaps(
+  need: Requirement,
+  candidate: Candidate,
+  gaps: [Spacing],
+  turns: Turns,
+) -> List<Flux> {
+  claim every flux in result { flux.turns == turns and flux.is_right(need, candidate) }
+
+  gaps.filter_map(gap_mm => {
+    peak = try design.at_peak(need, candidate, gap_mm, turns)
+    Flux { turns, gap_mm, peak }
+  })
+}
+
+// Tries each coil with a flux that has enough inductance.
+fn Findings.try_coils(
+  edit self,
+  need: Requirement,
+  candidate: Candidate,
+  flux: Flux,
+  coils: [RatedCoil],
+) {
+  proved require @is_sound(need, candidate)
+  proved require flux.is_right(need, candidate)
+  proved require flux.peak.inductance_uh >= need.inductance_uh
+  proved require every rated in coils { rated.is_right(need, candidate.core, flux.turns) }
+  claim @is_sound(need, candidate)
+
+  cooling_w = design.cooling_w(need, candidate.core, need.max_temperature_c)
+  amplitude_mt = design.flux_amplitude_mt(need, candidate, flux.gap_mm, flux.turns)
+  core_loss_w = design.core_loss_w(need, candidate, amplitude_mt) else {
+    if @unmeasured is none { @unmeasured = flux }
+    if coils.any(rated => rated.loss_w < cooling_w) { @is_data_short = true }
+    return
+  }
+
+  for rated in coils {
+    invariant @is_sound(need, candidate)
+
+    loss_w = core_loss_w + rated.loss_w
+    bill = Bill(candidate.core, flux.gap_mm, rated.cost)
+    score = (bill.total(), loss_w)
+    is_cool = loss_w < cooling_w
+    is_better = if is_cool {
+      @best is not some(best) or score < best.score
+    } else {
+      @coolest is not some(coolest) or loss_w < coolest.loss_w
+    }
+
+    if not is_better { continue }
+
+    found = Design {
+      coil: rated.coil,
+      gap_mm: flux.gap_mm,
+      peak: flux.peak,
+      amplitude_mt,
+      core_loss_w,
+    }
+
+    if is_cool {
+      @best = Best { sheet: Sheet { design: found, bill }, score }
+    } else {
+      @coolest = Coolest { design: found, loss_w }
+    }
+  }
+}
+
+fn Findings.verdict(self, limit: TurnLimit) -> Verdict {
+  if @best is some(best) { return :usable(best.sheet) }
+  if @coolest is some(coolest) { return :rejected(:too_hot(coolest.design, @is_data_short)) }
+  if @unmeasured is some(flux) { return :rejected(:amplitude_not_measured(flux)) }
+  if @strongest is some(flux) { return :rejected(:too_little_inductance(flux, limit)) }
+  :rejected(if limit is :window(_) { :no_wire_fits } else { :one_turn_leaves_curve })
+}
+
+pub fn judge(need: Requirement, wires: [Wire], candidate: Candidate) -> Verdict {
+  claim if succeeds and result is :usable(sheet) { works(sheet.design, need, candidate) }
+
+  if need.ripple_a != 0.0
+      and core_loss.curves_around(candidate.material.loss, need.frequency_khz) is none {
+    return :rejected(:frequency_not_measured)
+  }
+
+  core = candidate.core
+  thinnest = wires.min_by(wire => wire.outer_mm) else return :rejected(:no_wire_fits)
+  gaps = core.gap.list()
+  var findings = Findings {}, turns: Turns = 1
+  while design.wind(need, core, thinnest, turns) is not none {
+    invariant findings.is_sound(need, candidate)
+
+    fluxes = solve_gaps(need, candidate, gaps, turns)
+    strongest =
+      fluxes.max_by(flux => flux.peak.inductance_uh) else return findings.verdict(:curve(turns - 1))
+    if findings.strongest is not some(earlier)
+        or strongest.peak.inductance_uh > earlier.peak.inductance_uh {
+      findings.strongest = strongest
+    }
+
+    if strongest.peak.inductance_uh >= need.inductance_uh {
+      coils = findings.coils_to_try(need, core, wires, turns)
+      if coils.is_empty() { break }
+      for flux in fluxes {
+        invariant findings.is_sound(need, candidate)
+
+        if flux.peak.inductance_uh >= need.inductance_uh {
+          findings.try_coils(need, candidate, flux, coils)
+        }
+      }
+    }
+
+    turns += 1
+  }
+
+  findings.verdict(:window(turns - 1))
+}
