@@ -1,0 +1,42 @@
+// Judges every candidate, and puts those that pass in order of cost.
+import ./job { Candidate, Job }
+import ./search { Reason, Sheet }
+
+pub data Passed { candidate: Candidate, sheet: Sheet }
+pub data Rejected { candidate: Candidate, reason: Reason }
+pub data Ranking { passed: List<Passed>, rejected: List<Rejected> }
+
+// Cores that cost the same, and those that are rejected, stay in the job's order.
+pub fn rank(job: Job) -> Ranking {
+  claim if succeeds {
+    every each in result.passed {
+      search.works(each.sheet.design, job.requirement, each.candidate)
+    }
+  }
+
+  claim if succeeds {
+    every i in 1..result.passed.size {
+      result.passed[i - 1].sheet.bill.total() <= result.passed[i].sheet.bill.total()
+    }
+  }
+
+  // Each core is listed as often as it was entered.
+  claim if succeeds {
+    every name: Text {
+      result.passed.count(each => each.candidate.core.name == name)
+          + result.rejected.count(each => each.candidate.core.name == name)
+        == job.candidates.count(each => each.core.name == name)
+    }
+  }
+
+  var passed = List<Passed>(), rejected = List<Rejected>()
+  for candidate in job.candidates {
+    match search.judge(job.requirement, job.wires, candidate) {
+      :usable(sheet) => passed.push(Passed { candidate, sheet })
+      :rejected(reason) => rejected.push(Rejected { candidate, reason })
+    }
+  }
+
+  passed.sort_by(each => each.sheet.bill.total())
+  Ranking { passed, rejected }
+}
