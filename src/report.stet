@@ -1,0 +1,144 @@
+// Writes the ranking, a winding sheet for each core that passes, and a reason for each of the rest.
+import unicode
+import ./design
+import ./figures { apart, figure, mm }
+import ./job { Requirement }
+import ./ranking { Passed, Ranking, Rejected }
+import ./units { Spacing }
+import ./winding { Winding }
+
+pub fn write(need: Requirement, ranked: Ranking) -> Text {
+  var sections: List<Text> = [summary(need, ranked)]
+  if not ranked.passed.is_empty() { sections.push(ranking_table(need, ranked.passed)) }
+  for at, passed in ranked.passed { sections.push(winding_sheet(need, at + 1, passed)) }
+  for rejected in ranked.rejected { sections.push(rejection(need, rejected)) }
+  sections.join("\n")
+}
+
+fn summary(need: Requirement, ranked: Ranking) -> Text {
+  entered = (ranked.passed.size + ranked.rejected.size).with_noun("core", "cores")
+  "{ranked.passed.size} of {entered} can give {need.inductance_uh} µH at {need.peak_a} A and stay under {need.max_temperature_c} °C.\n"
+}
+
+fn gap_text(gap: Spacing) -> Text {
+  if gap == 0 { "none" } else { mm(gap) }
+}
+
+fn ranking_table(need: Requirement, passed: [Passed]) -> Text {
+  var rows: List<List<Text>> = [["Rank", "Core", "Cost", "Turns", "Wire", "Gap", "µH", "°C"]]
+  for at, each in passed {
+    found = each.sheet.design
+    rows.push([
+      "{at + 1}",
+      each.candidate.core.name,
+      each.sheet.bill.total().text(),
+      "{found.coil.winding.turns}",
+      found.coil.wire.name,
+      gap_text(found.gap_mm),
+      apart(found.peak.inductance_uh, need.inductance_uh).0,
+      apart(found.temperature_c(need, each.candidate.core), need.max_temperature_c).0,
+    ])
+  }
+
+  unicode.format_table(rows, [:right, :left, :right, :right, :left, :left, :right, :right])
+}
+
+fn layers_text(packed: Winding) -> Text {
+  full = packed.turns_per_layer.with_noun("turn", "turns")
+  if packed.last_layer_turns == packed.turns_per_layer { return "{packed.layers} of {full}" }
+  "{packed.layers} ({packed.layers - 1} of {full}, then 1 of {packed.last_layer_turns})"
+}
+
+fn winding_sheet(need: Requirement, rank: Int, passed: Passed) -> Text {
+  (core, material) = (passed.candidate.core, passed.candidate.material)
+  (found, bill) = (passed.sheet.design, passed.sheet.bill)
+  (coil, packed) = (found.coil, found.coil.winding)
+  celsius = found.temperature_c(need, core)
+  (inductance, needed) = apart(found.peak.inductance_uh, need.inductance_uh)
+  (temperature, limit) = apart(celsius, need.max_temperature_c)
+  headroom = design.circuit_of(core, found.gap_mm)
+    .headroom(material.magnetization, packed.turns, found.peak, need.inductance_uh)
+  beyond = if headroom.is_end_of_curve { ", where the magnetization curve ends" } else { "" }
+  tape = if packed.layers > 1 and need.layer_tape_mm > 0 {
+    ", with {mm(need.layer_tape_mm)} of tape between layers"
+  } else {
+    ""
+  }
+
+  cold_milliohms = coil.conductor(need, 20.0).dc_ohms(coil.length_m) * 1e3
+
+  rows: List<List<Text>> = [
+    ["Turns", "{packed.turns}"],
+    ["Wire", "{coil.wire.name}, {figure(coil.length_m)} m plus leads"],
+    ["Layers", "{layers_text(packed)}{tape}"],
+    ["Depth", "{mm(packed.depth_mm)} of the window's {mm(core.window.depth_mm)}"],
+    ["Air gap", gap_text(found.gap_mm)],
+    ["Inductance", "{inductance} µH at {need.peak_a} A"],
+    ["Headroom", "keeps {needed} µH up to {apart(headroom.amperes, need.peak_a).0} A{beyond}"],
+    [
+      "Flux density",
+      "{figure(found.peak.flux_mt)} mT at the peak, with a ripple of ±{figure(found.amplitude_mt)} mT",
+    ],
+    ["Resistance", "{figure(cold_milliohms)} mΩ at 20 °C"],
+    [
+      "Losses",
+      "{figure(coil.loss_w(need, celsius))} W in the copper, {figure(found.core_loss_w)} W in the core",
+    ],
+    ["Temperature", "{temperature} °C, under the limit of {limit} °C"],
+    ["Cost", "{bill.total()} = core {bill.core} + gap {bill.gap} + wire {bill.wire}"],
+  ]
+
+  var sheet = "Winding sheet {rank}: {core.name} ({material.name})\n"
+  for line in unicode.format_table(rows, []).lines() { sheet.add("  {line}\n") }
+  sheet
+}
+
+fn turns_and_gap(turns: Int, gap: Spacing) -> Text {
+  gapped = if gap == 0 { "no gap" } else { "a gap of {mm(gap)}" }
+  "{turns.with_noun("turn", "turns")} and {gapped}"
+}
+
+fn rejection(need: Requirement, rejected: Rejected) -> Text {
+  (core, material) = (rejected.candidate.core, rejected.candidate.material)
+  lines: List<Text> = match rejected.reason {
+    :no_wire_fits => ["Every wire is too thick for its window."]
+    :frequency_not_measured => ["The material's loss curves don't cover {need.frequency_khz} kHz."]
+    :one_turn_leaves_curve => [
+      "Even one turn at {need.peak_a} A takes it past the end of the magnetization curve.",
+    ]
+    :too_little_inductance(strongest, limit) => {
+      (most, needed) = apart(strongest.peak.inductance_uh, need.inductance_uh)
+      [
+        "It gives at most {most} µH at {need.peak_a} A, and {needed} µH is needed.",
+        "That's with {turns_and_gap(strongest.turns, strongest.gap_mm)}.",
+        match limit {
+          :window(turns) => "Its window holds at most {turns.with_noun("turn", "turns")}."
+          :curve(turns) => "More than {turns.with_noun("turn", "turns")} would take it past the end of the magnetization curve."
+        },
+      ]
+    }
+    :amplitude_not_measured(example) => {
+      amplitude = design.flux_amplitude_mt(need, rejected.candidate, example.gap_mm, example.turns)
+      [
+        "The material's loss curves don't cover the ripple of any design with enough inductance.",
+        "With {turns_and_gap(example.turns, example.gap_mm)}, that's ±{figure(amplitude)} mT at {need.frequency_khz} kHz.",
+      ]
+    }
+    :too_hot(coolest, is_data_short) => {
+      limit = need.max_temperature_c
+      (made, shed) = apart(coolest.loss_w(need, limit), design.cooling_w(need, core, limit))
+      var heat: List<Text> = [
+        "It overheats. At {limit} °C its coolest design makes {made} W, and it can shed {shed} W.",
+        "That's with {turns_and_gap(coolest.coil.winding.turns, coolest.gap_mm)}, in the wire {coolest.coil.wire.name}.",
+        "The copper makes {figure(coolest.coil.loss_w(need, limit))} W of it, and the core {figure(coolest.core_loss_w)} W.",
+      ]
+      if is_data_short {
+        heat.push("Other designs couldn't be judged, as the loss curves don't cover their ripple.")
+      }
+
+      heat
+    }
+  }
+
+  "Rejected: {core.name} ({material.name})\n  {lines.join("\n  ")}\n"
+}

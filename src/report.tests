@@ -1,0 +1,68 @@
+import ./core_loss { Curve }
+import ./job { Gaps, Job }
+import ./samples
+
+// The example, with only the ETD34.
+fn etd34_job() -> Job {
+  var example = samples.buck()
+  example.candidates.truncate(1)
+  example
+}
+
+fn report_on(entered: Job) -> Text { write(entered.requirement, ranking.rank(entered)) }
+
+// Returns the lines under the heading of a rejection.
+fn reason_for(entered: Job) -> Text {
+  report_on(entered).lines()[3..].map(line => line.trim()).join(" ")
+}
+
+test "a window that's too shallow" {
+  var entered = etd34_job()
+  entered.candidates[0].core.window.depth_mm = 0.5
+  expect reason_for(entered) == "Every wire is too thick for its window."
+}
+
+test "a current beyond the magnetization curve" {
+  var entered = etd34_job()
+  entered.requirement.peak_a = 1000.0
+  expect reason_for(entered)
+    == "Even one turn at 1000 A takes it past the end of the magnetization curve."
+}
+
+test "a core that saturates for want of a gap" {
+  var entered = etd34_job()
+  entered.candidates[0].core.gap = Gaps { min_mm: 0, max_mm: 0 }
+  expect reason_for(entered)
+    == "It gives at most 6.862 µH at 5 A, and 220 µH is needed. That's with 18 turns and no gap. "
+      + "More than 18 turns would take it past the end of the magnetization curve."
+}
+
+test "a ripple beyond the loss curves" {
+  var entered = etd34_job()
+  entered.candidates[0].material.loss = [
+    Curve { frequency_khz: 100.0, points: [(100.0, 50.0), (200.0, 400.0)] },
+  ]
+  expect reason_for(entered)
+    == "The material's loss curves don't cover the ripple of any design with enough inductance. "
+      + "With 40 turns and a gap of 0.95 mm, that's ±37.74 mT at 100 kHz."
+}
+
+test "a core that overheats, as far as its loss curves go" {
+  var entered = etd34_job()
+  entered.candidates[0].material.loss = [
+    Curve { frequency_khz: 100.0, points: [(30.0, 1e4), (200.0, 1e5)] },
+  ]
+  expect reason_for(entered).starts_with("It overheats.")
+  expect reason_for(entered)
+    .ends_with("Other designs couldn't be judged, as the loss curves don't cover their ripple.")
+}
+
+test "a sheet with one layer and no gap mentions neither tape nor a gap" {
+  var entered = etd34_job()
+  entered.requirement = Requirement { ..entered.requirement, peak_a: 0.1, ripple_a: 0.0 }
+  entered.candidates[0].core.gap = Gaps { min_mm: 0, max_mm: 0 }
+  entered.candidates[0].material.magnetization = [(0.0, 0.0), (25.0, 110.0)]
+  lines = report_on(entered).lines().map(line => line.words().list().join(" "))
+  expect lines.has("Layers 1 of 7 turns") and lines.has("Air gap none")
+  expect lines.has("Headroom keeps 220 µH up to 0.2807 A, where the magnetization curve ends")
+}
