@@ -1,5 +1,6 @@
 import ./core_loss { Curve }
 import ./job { Gaps, Job }
+import ./units { Positive }
 import ./samples
 
 // The example, with only the ETD34.
@@ -65,4 +66,44 @@ test "a sheet with one layer and no gap mentions neither tape nor a gap" {
   lines = report_on(entered).lines().map(line => line.words().list().join(" "))
   expect lines.has("Layers 1 of 7 turns") and lines.has("Air gap none")
   expect lines.has("Headroom keeps 220 µH up to 0.2807 A, where the magnetization curve ends")
+}
+
+table Extreme | value: Positive {
+  least       | 1e-9
+  one         | 1.0
+  most        | 1e9
+}
+
+test "numbers at the ends of their ranges still give a report" (
+  sizes: [Extreme; 9],
+  is_gapped: Bool,
+  has_ripple: Bool,
+) {
+  var entered = etd34_job()
+  entered.requirement = Requirement {
+    ..entered.requirement,
+    inductance_uh: sizes[0].value,
+    peak_a: sizes[1].value,
+    ripple_a: if has_ripple { sizes[1].value } else { 0.0 },
+    frequency_khz: sizes[2].value,
+    cooling_w_per_m2_k: sizes[3].value,
+  }
+
+  edit candidate = entered.candidates[0]
+  candidate.core.area_mm2 = sizes[4].value
+  candidate.core.surface_mm2 = sizes[5].value
+  candidate.core.gap = if is_gapped {
+    Gaps { min_mm: 20, max_mm: 20 }
+  } else {
+    Gaps { min_mm: 0, max_mm: 0 }
+  }
+
+  candidate.material.magnetization = [(0.0, 0.0), (sizes[6].value, sizes[7].value)]
+  candidate.material.loss = [
+    Curve { frequency_khz: 1e-9, points: [(0.0, 0.0), (1e-9, 1e-9), (1e9, sizes[8].value)] },
+    Curve { frequency_khz: 1e9, points: [(0.0, 0.0), (1e9, 1e9)] },
+  ]
+
+  text = report_on(entered)
+  expect text.contains("Winding sheet 1: ETD34") != text.contains("Rejected: ETD34")
 }

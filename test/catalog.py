@@ -1,0 +1,74 @@
+#!/usr/bin/env python3
+# Runs a catalog of 1,000 cores and 37 wires through the built program, $PROGRAM, and checks the
+# rules against what it prints.
+import json
+import os
+import re
+import subprocess
+from decimal import Decimal
+from pathlib import Path
+
+job = json.loads((Path(__file__).parent / "../examples/buck.json").read_text())
+
+wires = {}
+for gauge in range(8, 45):
+    copper = 0.127 * 92 ** ((36 - gauge) / 39)
+    wires[f"AWG{gauge}"] = {
+        "copper_mm": round(copper, 4),
+        "outer_mm": round(copper * 1.1, 4),
+        "price_per_m": round(0.002 + 0.11 * copper**2, 4),
+    }
+
+cores = {}
+for number in range(1000):
+    scale = 0.4 + number * 377 % 1000 / 500  # The sizes come in no order.
+    cores[f"core{number}"] = {
+        "material": "power ferrite",
+        "price": round(1.45 * scale**3, 4),
+        "area_mm2": 97 * scale**2,
+        "path_mm": round(78.6 * scale, 2),
+        "surface_mm2": 4900 * scale**2,
+        "window": {
+            "length_mm": round(20.9 * scale, 2),
+            "depth_mm": round(5.8 * scale, 2),
+            "perimeter_mm": round(42 * scale, 2),
+        },
+        "gap": {"min_mm": 0, "max_mm": round(2.5 * scale, 2), "price": 0.15},
+    }
+
+job["wires"] = [{"name": name, **wire} for name, wire in wires.items()]
+job["cores"] = [{"name": name, **core} for name, core in cores.items()]
+report = subprocess.run(
+    [os.environ["PROGRAM"], "-"],
+    input=json.dumps(job), stdout=subprocess.PIPE, encoding="utf-8", check=True, timeout=60,
+).stdout
+
+
+def numbers(text):
+    return [Decimal(number) for number in re.findall(r"\d+(?:\.\d+)?", text)]
+
+
+passed, costs = [], []
+for name, body in re.findall(r"^Winding sheet \d+: (\w+).*\n((?:  .*\n)+)", report, re.M):
+    sheet = dict(re.split(r"  +", line.strip()) for line in body.splitlines())
+    window = {side: Decimal(str(size)) for side, size in cores[name]["window"].items()}
+    outer = Decimal(str(wires[sheet["Wire"].split(",")[0]]["outer_mm"]))
+    groups = [(int(count), int(turns)) for count, turns in re.findall(r"(\d+) of (\d+)", sheet["Layers"])]
+    layers = sum(count for count, _ in groups)
+
+    assert sum(count * turns for count, turns in groups) == int(sheet["Turns"]), body
+    assert all(turns * outer <= window["length_mm"] for _, turns in groups), body
+    assert layers * outer + (layers - 1) * Decimal("0.05") <= window["depth_mm"], body
+    assert numbers(sheet["Inductance"])[0] >= 220, body
+    assert numbers(sheet["Temperature"])[0] < 100, body
+    assert numbers(sheet["Flux density"])[0] <= 390, body
+    total, *parts = numbers(sheet["Cost"])
+    assert total == sum(parts), body
+    passed.append(name)
+    costs.append(total)
+
+rejected = re.findall(r"^Rejected: (\w+)", report, re.M)
+assert sorted(passed + rejected) == sorted(cores)
+assert costs == sorted(costs)
+assert re.findall(r"^ *\d+  (core\d+)", report, re.M) == passed
+assert len(passed) > 500 and len(rejected) > 100
