@@ -86,6 +86,8 @@ pub fn Design.temperature_c(self, need: Requirement, core: Core) -> F64 {
   var warming: F64 = need.ambient_c, cooling: F64 = need.max_temperature_c
   loop {
     invariant need.ambient_c <= warming <= cooling <= need.max_temperature_c
+
+    // The upper end is always one that the part stays under, so it's safe to return.
     invariant @stays_under(need, core, cooling)
 
     middle = (warming + cooling) / 2.0

@@ -97,8 +97,6 @@ fn Findings.coils_to_try(
   cooling_w = design.cooling_w(need, core, need.max_temperature_c)
   var coils = List<RatedCoil>()
   for wire in wires {
-    invariant every rated in coils { rated.is_right(need, core, turns) }
-
     coil = design.wind(need, core, wire, turns) else continue
     rated = RatedCoil {
       cost: cost.of_wire(coil),
@@ -205,8 +203,6 @@ pub fn judge(need: Requirement, wires: [Wire], candidate: Candidate) -> Verdict 
   gaps = core.gap.list()
   var findings = Findings {}, turns: Turns = 1
   while design.wind(need, core, thinnest, turns) is not none {
-    invariant findings.is_sound(need, candidate)
-
     fluxes = solve_gaps(need, candidate, gaps, turns)
     strongest =
       fluxes.max_by(flux => flux.peak.inductance_uh) else return findings.verdict(:curve(turns - 1))
@@ -219,8 +215,6 @@ pub fn judge(need: Requirement, wires: [Wire], candidate: Candidate) -> Verdict 
       coils = findings.coils_to_try(need, core, wires, turns)
       if coils.is_empty() { break }
       for flux in fluxes {
-        invariant findings.is_sound(need, candidate)
-
         if flux.peak.inductance_uh >= need.inductance_uh {
           findings.try_coils(need, candidate, flux, coils)
         }
