@@ -44,3 +44,15 @@ test "a job that can't be used prints no report, and exits with 2" with scenario
     expect run_command("").exit_code == 2
   })
 }
+
+// It takes some 20,000 turns of 10 m each, at a billion for each meter.
+const priceless: [u8] = embed "../test/priceless.json"
+
+test "a cost that's too large to count stops the run" with scenarios {
+  with_tool(() => {
+    expect run_command("-", input: text_of(priceless)) == CommandResult {
+      exit_code: 2,
+      stderr: "corecheck: a winding's wire costs too much to count\n",
+    }
+  })
+}
