@@ -5,7 +5,7 @@ import random { Rng }
 import ./circuit
 import ./core_loss { Curve }
 import ./job { Candidate, Core, Gaps, Material, Requirement, Wire }
-import ./search
+import ./search { Reason, Sheet }
 import ./units { Millimeters, Money }
 import ./winding { Window }
 
@@ -53,27 +53,35 @@ fn magnetize(part: Candidate, gap: F64, turns: F64, amperes: F64) -> (F64, F64)?
   (teslas * amperes.sign(), turns * turns * area / (path / slope + air))
 }
 
-fn on_log_axes(points: [(F64, F64)], x: F64) -> F64? {
+// Reads a value off a plot whose axes are logarithmic, except next to a zero.
+fn read_plot(points: [(F64, F64)], x: F64) -> F64? {
+  if points.first_where(point => point.0 == x) is some(point) { return point.1 }
   for i in 1..points.size {
     ((x0, y0), (x1, y1)) = (points[i - 1], points[i])
-    if x0 <= x <= x1 {
-      return (y0.ln() + (y1.ln() - y0.ln()) * (x.ln() - x0.ln()) / (x1.ln() - x0.ln())).exp()
-    }
+    if not (x0 < x < x1) { continue }
+    if y0 == 0.0 { return y1 * x / x1 }
+    return (y0.ln() + (y1.ln() - y0.ln()) * (x.ln() - x0.ln()) / (x1.ln() - x0.ln())).exp()
   }
 
   none
 }
 
-// The drawn materials all have two curves.
+// Returns the nearest curve at or below the frequency, and the nearest at or above it.
+fn nearest_curves(need: Requirement, part: Candidate) -> [Curve; 2]? {
+  below = try part.material.loss.last_where(curve => curve.frequency_khz <= need.frequency_khz)
+  above = try part.material.loss.first_where(curve => curve.frequency_khz >= need.frequency_khz)
+  [below, above]
+}
+
 fn core_watts(need: Requirement, part: Candidate, amplitude_mt: F64) -> F64? {
   if need.ripple_a == 0.0 { return 0.0 }
   var by_frequency = List<(F64, F64)>()
-  for curve in part.material.loss {
+  for curve in try nearest_curves(need, part) {
     points: List<(F64, F64)> = curve.points.map(point => (F64(point.0), F64(point.1)))
-    by_frequency.push((curve.frequency_khz, try on_log_axes(points, amplitude_mt)))
+    by_frequency.push((curve.frequency_khz, try read_plot(points, amplitude_mt)))
   }
 
-  density = try on_log_axes(by_frequency, need.frequency_khz)
+  density = try read_plot(by_frequency, need.frequency_khz)
   density * 1e3 * part.core.area_mm2 * 1e-6 * in_meters(part.core.path_mm)
 }
 
@@ -91,26 +99,54 @@ fn copper_watts(need: Requirement, wire: Wire, layers: Int, length: F64, celsius
   ohms * ((need.peak_a - need.ripple_a / 2.0).powi(2) + factor * need.ripple_a.powi(2) / 12.0)
 }
 
-data Working { turns: Int, gap: Millimeters, wire: Text, cost: Money, celsius: F64 }
-data Outcome { working: List<Working> = [], most_uh: F64? = none, least_watts: F64? = none }
+data Working {
+  turns: Int,
+  gap: Millimeters,
+  wire: Size,  // its position in the job
+  cost: Money,
+  watts: F64,  // at the temperature limit
+  celsius: F64,
+}
+
+data Outcome {
+  working: List<Working> = [],
+  most_turns_in_window: Int = 0,
+  most_turns_on_curve: Int = 0,
+  most_uh: F64? = none,
+  unmeasured: List<(Int, Millimeters)> = [],  // turns and gaps whose core loss isn't known
+  is_data_short: Bool = false,
+  least_watts: F64? = none,
+}
 
 fn try_everything(need: Requirement, wires: [Wire], part: Candidate) -> Outcome {
   var outcome = Outcome {}
   core = part.core
   watts_per_kelvin = need.cooling_w_per_m2_k * core.surface_mm2 * 1e-6
+  watts_shed = watts_per_kelvin * (need.max_temperature_c - need.ambient_c)
   for turns in 1..=max_turns {
+    if wires.any(wire => lay(turns, core.window, wire.outer_mm, need.layer_tape_mm) is not none) {
+      outcome.most_turns_in_window = turns
+    }
+
     var gap: Millimeters = core.gap.min_mm - core.gap.step_mm
     while gap + core.gap.step_mm <= core.gap.max_mm {
       gap += core.gap.step_mm
       (top, henries) = magnetize(part, in_meters(gap), F64(turns), need.peak_a) else continue
       (bottom, _) = magnetize(part, in_meters(gap), F64(turns), need.peak_a - need.ripple_a)
         else panic("the valley is inside the peak")
-      for wire in wires {
+      outcome.most_turns_on_curve = turns
+      for at, wire in wires {
         (layers, length) = lay(turns, core.window, wire.outer_mm, need.layer_tape_mm) else continue
         outcome.most_uh = max(outcome.most_uh else 0.0, henries * 1e6)
         if henries * 1e6 < need.inductance_uh { continue }
-        in_core = core_watts(need, part, (top - bottom) * 500.0) else continue
-        at_limit = in_core + copper_watts(need, wire, layers, length, need.max_temperature_c)
+        in_copper = copper_watts(need, wire, layers, length, need.max_temperature_c)
+        in_core = core_watts(need, part, (top - bottom) * 500.0) else {
+          outcome.unmeasured.push((turns, gap))
+          if in_copper < watts_shed { outcome.is_data_short = true }
+          continue
+        }
+
+        at_limit = in_core + in_copper
         outcome.least_watts = min(outcome.least_watts else at_limit, at_limit)
 
         // The ripple's loss can fall as the wire warms, so a whole step could overshoot the
@@ -127,7 +163,7 @@ fn try_everything(need: Requirement, wires: [Wire], part: Candidate) -> Outcome 
         var cost: Money =
           core.price + Money.units((wire.price_per_m.units * millimeters).ceil_div(1000))
         if gap > 0 { cost += core.gap.price }
-        outcome.working.push(Working { turns, gap, wire: wire.name, cost, celsius })
+        outcome.working.push(Working { turns, gap, wire: at, cost, watts: at_limit, celsius })
       }
     }
   }
@@ -147,37 +183,55 @@ fn twentieths(edit rng: Rng, low: Int, high: Int) -> Millimeters {
 // Prices are coarse, and may be 0, so that designs often tie.
 fn price(edit rng: Rng) -> Money { Money.units(rng.below(4) * 500) }
 
-// The magnetization curve may steepen as well as flatten, as noisy data does.
+const frequencies: [F64; 5] = [20.0, 45.0, 100.0, 170.0, 300.0]
+
+// The curve may start at the origin, and may have a flat stretch.
+fn draw_loss_points(edit rng: Rng) -> List<core_loss.Point> {
+  var points: List<core_loss.Point> = [(spread(edit rng, 1.0, 30.0), spread(edit rng, 0.1, 50.0))]
+  for i in 0..2 {
+    growth = if rng.below(6) == 0 { 1.0 } else { spread(edit rng, 3.0, 60.0) }
+    points.push((points[i].0 * spread(edit rng, 2.0, 8.0), points[i].1 * growth))
+  }
+
+  if rng.below(2) == 0 { points.insert(0, (0.0, 0.0)) }
+  points
+}
+
+// The magnetization curve may steepen as well as flatten, as noisy data does, and may stop rising
+// for a stretch. The loss curves are unrelated, so reading the wrong one gives another loss.
 fn draw_material(edit rng: Rng) -> Material {
   var curve: List<circuit.Point> = [(0.0, 0.0)]
   for i in 0..4 {
-    curve.push(
-      (curve[i].0 + spread(edit rng, 20.0, 900.0), curve[i].1 + spread(edit rng, 30.0, 250.0))
-    )
+    rise = if rng.below(6) == 0 { 0.0 } else { spread(edit rng, 30.0, 250.0) }
+    curve.push((curve[i].0 + spread(edit rng, 20.0, 900.0), curve[i].1 + rise))
   }
 
   var loss = List<Curve>()
-  for frequency_khz in [20.0, 300.0] {
-    var points: List<core_loss.Point> = [(spread(edit rng, 1.0, 30.0), spread(edit rng, 0.1, 50.0))]
-    for i in 0..2 {
-      points.push(
-        (points[i].0 * spread(edit rng, 2.0, 8.0), points[i].1 * spread(edit rng, 3.0, 60.0))
-      )
+  for frequency_khz in frequencies {
+    if rng.below(5) > 0 {
+      loss.push(Curve { frequency_khz, points: draw_loss_points(edit rng) })
     }
-
-    loss.push(Curve { frequency_khz, points })
   }
 
   Material { name: "material", magnetization: curve, loss }
 }
 
 fn draw_job(edit rng: Rng) -> (Requirement, List<Wire>, Candidate) {
-  peak_a = spread(edit rng, 0.5, 15.0)
+  peak_a = if rng.below(25) == 0 {
+    spread(edit rng, 100.0, 2000.0)
+  } else {
+    spread(edit rng, 0.5, 15.0)
+  }
+
   need = Requirement {
     inductance_uh: spread(edit rng, 4.0, 200.0),
     peak_a,
     ripple_a: if rng.below(6) == 0 { 0.0 } else { peak_a * spread(edit rng, 0.05, 1.99) },
-    frequency_khz: spread(edit rng, 18.0, 320.0),
+    frequency_khz: if rng.below(3) == 0 {
+      frequencies[rng.below(frequencies.size)]
+    } else {
+      spread(edit rng, 18.0, 320.0)
+    },
     ambient_c: spread(edit rng, 10.0, 60.0),
     max_temperature_c: spread(edit rng, 70.0, 130.0),
     cooling_w_per_m2_k: spread(edit rng, 1.0, 30.0),
@@ -186,15 +240,22 @@ fn draw_job(edit rng: Rng) -> (Requirement, List<Wire>, Candidate) {
 
   var wires = List<Wire>()
   for i in 0..=rng.below(4) {
+    if wires.last() is some(last) and rng.below(4) == 0 {
+      wires.push(Wire { ..last, name: "wire {i}" })
+      continue
+    }
+
     copper_mm = twentieths(edit rng, 10, 24)
     wires.push(Wire {
       name: "wire {i}",
       copper_mm,
-      outer_mm: copper_mm + 0.05,
+      outer_mm: copper_mm + twentieths(edit rng, 1, 3),
       price_per_m: price(edit rng),
     })
   }
 
+  // With fine steps, several gaps often need the same turns.
+  step_mm: Millimeters = if rng.below(3) == 0 { 0.005 } else { 0.2 }
   min_mm = twentieths(edit rng, 0, 2)
   core = Core {
     name: "core",
@@ -210,8 +271,8 @@ fn draw_job(edit rng: Rng) -> (Requirement, List<Wire>, Candidate) {
     },
     gap: Gaps {
       min_mm,
-      max_mm: min_mm + twentieths(edit rng, 0, 16),
-      step_mm: 0.2,
+      max_mm: min_mm + Millimeters.units(step_mm.units * rng.below(17) / 4),
+      step_mm,
       price: price(edit rng),
     },
   }
@@ -219,68 +280,138 @@ fn draw_job(edit rng: Rng) -> (Requirement, List<Wire>, Candidate) {
   (need, wires, Candidate { core, material: draw_material(edit rng) })
 }
 
-// Returns the kind of verdict that both gave.
-fn compare(seed: u64) -> Text {
-  var rng = random.new(seed)
-  (need, wires, part) = draw_job(edit rng)
-  model = try_everything(need, wires, part)
-  reason = match search.judge(need, wires, part) {
-    :usable(sheet) => {
-      found = sheet.design
-      same = model.working.first_where(
-        each => each.turns == found.coil.winding.turns
-          and each.gap == found.gap_mm
-          and each.wire == found.coil.wire.name
-      ) else panic("the model says that the sheet doesn't work")
-      expect same.cost == sheet.bill.total() and model.working.all(each => each.cost >= same.cost)
-      expect same.celsius.is_near(found.temperature_c(need, part.core), 1e-4)
-      return "usable"
-    }
-    :rejected(why) => why
+// What the drawn jobs have to reach, for the comparison to mean something.
+type Case =
+  | usable
+  | tie_in_cost
+  | tie_between_gaps
+  | tie_between_wires
+  | loss_from_origin
+  | own_loss_curve
+  | between_inner_curves
+  | past_flat_stretch
+  | no_wire_fits
+  | one_turn_leaves_curve
+  | frequency_not_measured
+  | window_too_small
+  | curve_too_short
+  | amplitude_not_measured
+  | too_hot
+  | too_hot_with_data_short
+
+fn compare_sheet(
+  sheet: Sheet,
+  model: Outcome,
+  need: Requirement,
+  wires: [Wire],
+  part: Candidate,
+) -> List<Case> {
+  // This is the order of ties in NOTES.md.
+  ranked = model.working.sorted_by(each => (each.cost, each.watts, each.turns, each.gap, each.wire))
+  best = ranked.first() else panic("the model says that no design works")
+  found = sheet.design
+  expect (found.coil.winding.turns, found.gap_mm) == (best.turns, best.gap)
+  expect found.coil.wire == wires[best.wire] and sheet.bill.total() == best.cost
+  expect best.watts.is_near(found.loss_w(need, need.max_temperature_c), 1e-6)
+  expect best.celsius.is_near(found.temperature_c(need, part.core), 1e-4)
+
+  var cases: List<Case> = [:usable]
+  for other in ranked[1..] {
+    if other.cost != best.cost { break }
+    cases.push_unique(:tie_in_cost)
+    if other.watts != best.watts { break }
+    cases.push_unique(if other.gap == best.gap { :tie_between_wires } else { :tie_between_gaps })
   }
 
+  curve = part.material.magnetization
+  for i in 0..found.peak.span {
+    if curve[i].1 == curve[i + 1].1 { cases.push_unique(:past_flat_stretch) }
+  }
+
+  if need.ripple_a > 0.0 and nearest_curves(need, part) is some([below, above]) {
+    if below.points[0].0 == 0.0 and found.amplitude_mt < below.points[1].0 {
+      cases.push(:loss_from_origin)
+    }
+
+    if below == above {
+      cases.push(:own_loss_curve)
+    } else if part.material.loss.first() != below and part.material.loss.last() != above {
+      cases.push(:between_inner_curves)
+    }
+  }
+
+  cases
+}
+
+fn compare_reason(reason: Reason, model: Outcome, need: Requirement, part: Candidate) -> Case {
   expect model.working.is_empty()
+  expect (reason is :frequency_not_measured)
+    == (need.ripple_a > 0.0 and nearest_curves(need, part) is none)
+  (in_window, on_curve) = (model.most_turns_in_window, model.most_turns_on_curve)
   match reason {
-    :no_wire_fits | :one_turn_leaves_curve => {
-      expect model.most_uh is none
-      "nothing to try"
+    :frequency_not_measured => :frequency_not_measured
+    :no_wire_fits => {
+      expect in_window == 0
+      :no_wire_fits
     }
-    :frequency_not_measured => {
-      expect not (20.0 <= need.frequency_khz <= 300.0)
-      "frequency"
+    :one_turn_leaves_curve => {
+      expect in_window > 0 and on_curve == 0
+      :one_turn_leaves_curve
     }
-    :too_little_inductance(strongest, _) => {
+    :too_little_inductance(strongest, limit) => {
       expect model.most_uh is some(most)
         and most < need.inductance_uh
         and most.is_near(strongest.peak.inductance_uh, 1e-6)
-      "inductance"
+      expect limit == if on_curve < in_window { :curve(on_curve) } else { :window(in_window) }
+      if limit is :curve(_) { :curve_too_short } else { :window_too_small }
     }
-    :amplitude_not_measured(_) => {
-      expect model.most_uh is some(most)
-        and most >= need.inductance_uh
-        and model.least_watts is none
-      "amplitude"
+    :amplitude_not_measured(example) => {
+      expect model.least_watts is none and model.unmeasured.has((example.turns, example.gap_mm))
+      :amplitude_not_measured
     }
-    :too_hot(coolest, _) => {
+    :too_hot(coolest, is_data_short) => {
       expect model.least_watts is some(least)
         and least.is_near(coolest.loss_w(need, need.max_temperature_c), 1e-6)
-      "heat"
+      expect is_data_short == model.is_data_short
+      if is_data_short { :too_hot_with_data_short } else { :too_hot }
     }
   }
+}
+
+// Returns the cases that the job reached.
+fn compare(need: Requirement, wires: [Wire], part: Candidate) -> List<Case> {
+  model = try_everything(need, wires, part)
+  match search.judge(need, wires, part) {
+    :usable(sheet) => compare_sheet(sheet, model, need, wires, part)
+    :rejected(reason) => [compare_reason(reason, model, need, part)]
+  }
+}
+
+fn compare_drawn(seed: u64) -> List<Case> {
+  var rng = random.new(seed)
+  (need, wires, part) = draw_job(edit rng)
+  compare(need, wires, part)
 }
 
 test "the search agrees with the model" (seed: u64) {
   set_time_limit(120s)
-  _ = compare(seed)
+  _ = compare_drawn(seed)
 }
 
-test "the drawn jobs reach every kind of verdict" {
+test "the drawn jobs reach every kind of verdict, tie and curve" {
   set_time_limit(120s)
-  var counts = Map<Text, Int>()
-  for seed in 0..1000 { counts.increment(compare(u64(seed))) }
-  expect counts.size == 6 and counts.all((_, count) => count >= 20)
+  var counts = Map<Case, Int>()
+  for seed in 0..2000 {
+    for case in compare_drawn(u64(seed)) { counts.increment(case) }
+  }
+
+  expect Case.all.filter(case => (counts.get(case) else 0) < 20) == []
 }
+
+// A random run once drew this job, and the model's warm-up overshot on it.
+const near_limit: [u8] = embed "../test/near_limit.json"
 
 test "a part whose loss falls as it warms can settle just under the limit" {
-  expect compare(3016387851190293057) == "usable"
+  entered = job.read(near_limit)
+  expect compare(entered.requirement, entered.wires, entered.candidates[0]).has(:usable)
 }

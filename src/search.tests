@@ -97,3 +97,21 @@ test "too much heat says whether more data might have helped" {
   expect judge(need, example.wires, with_loss_points([(30.0, 1e4), (300.0, 1e5)]))
     is :rejected(:too_hot(_, true))
 }
+
+test "of designs with the same cost and loss, fewer turns count for more than a smaller gap" {
+  // All is free but the core, whose loss is the same for any ripple. The current is so small that
+  // the copper's loss is lost in rounding beside it.
+  var flat = with_loss_points([(1e-9, 10.0), (1.0, 10.0)])
+  flat.core.gap = Gaps { min_mm: 0, max_mm: 0.2, step_mm: 0.1 }
+  wires = example.wires.map(wire => Wire { ..wire, price_per_m: 0 }).reversed()
+  tiny = Requirement { ..need, peak_a: 1e-9, ripple_a: 1e-9 }
+
+  // With no gap, the peak is on the flat stretch from 1 turn to 23. A gap keeps it below there.
+  flat.material.magnetization = [(0.0, 0.0), (1e-8, 1e-6), (3e-7, 1e-6), (25.0, 110.0)]
+  found = sheet_for(tiny, wires, flat).design
+  expect (found.coil.winding.turns, found.gap_mm, found.coil.wire) == (14, 0.1, wires[0])
+
+  flat.core.gap.max_mm = 0
+  tied = sheet_for(tiny, wires, flat).design
+  expect tied.coil.winding.turns == 24 and tied.loss_w(tiny, 100.0) == found.loss_w(tiny, 100.0)
+}
