@@ -8,8 +8,16 @@ pub type WireCost = Money where 0 <= it <= 100_000_000_000_000
 
 pub data TooLarge {}
 
+// Says that the amount is the least that pays for the wire's length in whole millimeters.
+pub spec fn pays_for(amount: WireCost, coil: Coil) -> Bool {
+  millimeters = (coil.length_m * 1e3).ceil().to_int() else return false
+  (amount.units - 1) * 1000 < coil.wire.price_per_m.units * millimeters <= amount.units * 1000
+}
+
 // The wire is charged by the whole millimeter, and its cost is rounded up.
 pub fn of_wire(coil: Coil) -> WireCost {
+  claim if succeeds { pays_for(result, coil) }
+
   millimeters = (coil.length_m * 1e3).ceil().to_int() else fail TooLarge {}
   amount = coil.wire.price_per_m.mul_div(millimeters, 1000, :up) else fail TooLarge {}
   WireCost.of(amount) else fail TooLarge {}
@@ -17,8 +25,19 @@ pub fn of_wire(coil: Coil) -> WireCost {
 
 pub data Bill { core: Price, gap: Price, wire: WireCost }
 
+// Says that the bill charges for this core, this gap and this coil.
+pub spec fn Bill.is_for(self, core: Core, gap: Spacing, coil: Coil) -> Bool {
+  @core == core.price
+    and (if gap > 0 { @gap == core.gap.price } else { @gap == 0 })
+    and pays_for(@wire, coil)
+}
+
 pub fn Bill.new(core: Core, gap: Spacing, wire: WireCost) -> Bill {
   Bill { core: core.price, gap: if gap == 0 { 0 } else { core.gap.price }, wire }
 }
 
-pub fn Bill.total(self) -> Money { @core + @gap + @wire }
+pub fn Bill.total(self) -> Money {
+  claim result.units == @core.units + @gap.units + @wire.units
+
+  @core + @gap + @wire
+}

@@ -31,7 +31,16 @@ pub data Wire is Json { name: Name, copper_mm: Length, outer_mm: Length, price_p
 pub data Gaps is Json { min_mm: Spacing, max_mm: Spacing, step_mm: Length = 0.01, price: Price = 0 }
   where min_mm <= max_mm, "max_mm can't be less than min_mm"
 
+pub spec fn Gaps.offers(self, gap: Spacing) -> Bool {
+  @min_mm <= gap <= @max_mm and (gap.units - @min_mm.units) % @step_mm.units == 0
+}
+
 pub fn Gaps.list(self) -> List<Spacing> {
+  claim every gap in result { @offers(gap) }
+  claim every gap: Spacing {
+    if @offers(gap) { result.has(gap) }
+  }
+
   var gaps = List<Spacing>()
   for units in @min_mm.units..=@max_mm.units by @step_mm.units {
     gaps.push(Millimeters.units(units))

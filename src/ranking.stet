@@ -10,7 +10,7 @@ pub data Ranking { passed: List<Passed>, rejected: List<Rejected> }
 pub fn rank(job: Job) -> Ranking {
   claim if succeeds {
     every each in result.passed {
-      search.works(each.sheet.design, job.requirement, each.candidate)
+      each.sheet.is_valid(job.requirement, job.wires, each.candidate)
     }
   }
 

@@ -49,11 +49,28 @@ pub spec fn works(found: Design, need: Requirement, candidate: Candidate) -> Boo
     and found.stays_under(need, candidate.core, need.max_temperature_c)
 }
 
+// Says that the sheet's design works, that it's made of a gap and a wire that were entered, and
+// that the bill is its own.
+pub spec fn Sheet.is_valid(self, need: Requirement, wires: [Wire], candidate: Candidate) -> Bool {
+  works(@design, need, candidate)
+    and candidate.core.gap.offers(@design.gap_mm)
+    and wires.has(@design.coil.wire)
+    and @bill.is_for(candidate.core, @design.gap_mm, @design.coil)
+}
+
 // A coil, with its cost, and its loss at the temperature limit.
 data RatedCoil { coil: Coil, cost: WireCost, loss_w: F64 }
 
-spec fn RatedCoil.is_right(self, need: Requirement, core: Core, turns: Turns) -> Bool {
+spec fn RatedCoil.is_right(
+  self,
+  need: Requirement,
+  wires: [Wire],
+  core: Core,
+  turns: Turns,
+) -> Bool {
   is_wound(@coil, need, core, turns)
+    and wires.has(@coil.wire)
+    and cost.pays_for(@cost, @coil)
     and identical(@loss_w, @coil.loss_w(need, need.max_temperature_c))
 }
 
@@ -70,8 +87,8 @@ data Findings {
   best: Best? = none,
 }
 
-spec fn Findings.is_sound(self, need: Requirement, candidate: Candidate) -> Bool {
-  if @best is some(best) { works(best.sheet.design, need, candidate) } else { true }
+spec fn Findings.is_sound(self, need: Requirement, wires: [Wire], candidate: Candidate) -> Bool {
+  if @best is some(best) { best.sheet.is_valid(need, wires, candidate) } else { true }
 }
 
 // A wire's cost and loss only grow with the turns, so once this is false for it, it stays false.
@@ -91,7 +108,7 @@ fn Findings.coils_to_try(
   turns: Turns,
 ) -> List<RatedCoil> {
   claim if succeeds {
-    every rated in result { rated.is_right(need, core, turns) }
+    every rated in result { rated.is_right(need, wires, core, turns) }
   }
 
   cooling_w = design.cooling_w(need, core, need.max_temperature_c)
@@ -111,7 +128,8 @@ fn Findings.coils_to_try(
 }
 
 spec fn Flux.is_right(self, need: Requirement, candidate: Candidate) -> Bool {
-  identical(design.at_peak(need, candidate, @gap_mm, @turns), some(@peak))
+  candidate.core.gap.offers(@gap_mm)
+    and identical(design.at_peak(need, candidate, @gap_mm, @turns), some(@peak))
 }
 
 // Solves the circuit with each gap, and leaves out those that put the peak beyond the curve.
@@ -121,6 +139,7 @@ fn solve_gaps(
   gaps: [Spacing],
   turns: Turns,
 ) -> List<Flux> {
+  proved require every gap in gaps { candidate.core.gap.offers(gap) }
   claim every flux in result { flux.turns == turns and flux.is_right(need, candidate) }
 
   gaps.filter_map(gap_mm => {
@@ -133,15 +152,16 @@ fn solve_gaps(
 fn Findings.try_coils(
   edit self,
   need: Requirement,
+  wires: ProofOnly<[Wire]>,
   candidate: Candidate,
   flux: Flux,
   coils: [RatedCoil],
 ) {
-  proved require @is_sound(need, candidate)
+  proved require @is_sound(need, wires, candidate)
   proved require flux.is_right(need, candidate)
   proved require flux.peak.inductance_uh >= need.inductance_uh
-  proved require every rated in coils { rated.is_right(need, candidate.core, flux.turns) }
-  claim @is_sound(need, candidate)
+  proved require every rated in coils { rated.is_right(need, wires, candidate.core, flux.turns) }
+  claim @is_sound(need, wires, candidate)
 
   cooling_w = design.cooling_w(need, candidate.core, need.max_temperature_c)
   amplitude_mt = design.flux_amplitude_mt(need, candidate, flux.gap_mm, flux.turns)
@@ -152,7 +172,7 @@ fn Findings.try_coils(
   }
 
   for rated in coils {
-    invariant @is_sound(need, candidate)
+    invariant @is_sound(need, wires, candidate)
 
     loss_w = core_loss_w + rated.loss_w
     bill = Bill(candidate.core, flux.gap_mm, rated.cost)
@@ -191,7 +211,7 @@ fn Findings.verdict(self, limit: TurnLimit) -> Verdict {
 }
 
 pub fn judge(need: Requirement, wires: [Wire], candidate: Candidate) -> Verdict {
-  claim if succeeds and result is :usable(sheet) { works(sheet.design, need, candidate) }
+  claim if succeeds and result is :usable(sheet) { sheet.is_valid(need, wires, candidate) }
 
   if need.ripple_a != 0.0
       and core_loss.curves_around(candidate.material.loss, need.frequency_khz) is none {
@@ -216,7 +236,7 @@ pub fn judge(need: Requirement, wires: [Wire], candidate: Candidate) -> Verdict 
       if coils.is_empty() { break }
       for flux in fluxes {
         if flux.peak.inductance_uh >= need.inductance_uh {
-          findings.try_coils(need, candidate, flux, coils)
+          findings.try_coils(need, proof_only(wires), candidate, flux, coils)
         }
       }
     }
