@@ -4,6 +4,7 @@
 // ampere-turns. Solving takes no iteration: it finds the two points on either side, and
 // interpolates.
 import ./units { Amount, Length, Positive, Spacing, meters, mu_0 }
+import ./winding { Turns }
 
 // A field strength H in A/m, and the flux density B that it gives, in mT.
 pub type Point = (Amount, Amount)
@@ -43,12 +44,20 @@ fn Circuit.webers(self, flux_mt: F64) -> F64 { flux_mt / 1e3 * @area }
 
 // Returns the ampere-turns that bring the core to this point of its curve, by Ampère's law.
 pub fn Circuit.drive_at(self, point: Point) -> F64 {
+  claim 0.0 <= result <= 1e50
+  claim if point.0 == 0.0 and point.1 == 0.0 { result == 0.0 }
+
   point.0 * @path + @webers(point.1) * @gap_reluctance
 }
 
 // Returns the incremental inductance in µH, while the core is between two neighboring points.
-fn Circuit.inductance_uh(self, turns: Int, low: Point, high: Point) -> F64 {
+fn Circuit.inductance_uh(self, turns: Turns, low: Point, high: Point) -> F64 {
+  claim if low.1 == high.1 and @drive_at(low) < @drive_at(high) { result == 0.0 }
+
+  prove if low.1 == high.1 { @webers(high.1 - low.1) == 0.0 }
   permeance = @webers(high.1 - low.1) / (@drive_at(high) - @drive_at(low))
+  prove if low.1 == high.1 and @drive_at(low) < @drive_at(high) { permeance == 0.0 }
+  prove if permeance == 0.0 { F64(turns) * F64(turns) * permeance == 0.0 }
   F64(turns) * F64(turns) * permeance * 1e6
 }
 
@@ -64,9 +73,66 @@ pub spec fn Circuit.is_in_span(self, curve: Magnetization, drive: F64, span: Int
   0 <= span < curve.size - 1 and @drive_at(curve[span]) <= drive < @drive_at(curve[span + 1])
 }
 
+// Says that the solution is read from the line between the two points around the drive: its flux
+// density is on that line and between them, and its inductance is N² times that line's slope.
+pub spec fn Circuit.is_solution(
+  self,
+  curve: Magnetization,
+  turns: Turns,
+  amperes: F64,
+  found: Solution,
+) -> Bool {
+  drive = F64(turns) * amperes
+  if not @is_in_span(curve, drive, found.span) { return false }
+
+  (low, high) = (curve[found.span], curve[found.span + 1])
+  (rise_mt, run) = (high.1 - low.1, @drive_at(high) - @drive_at(low))
+  low.1 <= found.flux_mt <= high.1
+    and found.flux_mt == min(low.1 + (drive - @drive_at(low)) / run * rise_mt, high.1)
+    and identical(
+      found.inductance_uh,
+      F64(turns) * F64(turns) * (rise_mt / 1e3 * @area / run) * 1e6,
+    )
+}
+
+// A later point of the curve has at least the flux of an earlier one, and takes at least its drive.
+proof fn curve_rises(circuit: Circuit, curve: Magnetization, from: Int, to: Int) {
+  require 0 <= from <= to < curve.size
+  claim curve[from].1 <= curve[to].1
+  claim circuit.drive_at(curve[from]) <= circuit.drive_at(curve[to])
+  decreases to
+
+  if from < to {
+    curve_rises(circuit, curve, from, to - 1)
+    drive_rises(circuit, curve[to - 1], curve[to])
+  }
+}
+
+proof fn drive_rises(circuit: Circuit, low: Point, high: Point) {
+  require low.0 <= high.0, low.1 <= high.1
+  claim circuit.drive_at(low) <= circuit.drive_at(high)
+}
+
+proof fn starts_at_low(low: (F64, F64), high: (F64, F64), x: F64) {
+  require 0.0 <= low.0 <= x < high.0 <= 1e50, 0.0 <= low.1 <= high.1 <= 1e9
+
+  spec share = (x - low.0) / (high.0 - low.0)
+  claim low.1 <= low.1 + share * (high.1 - low.1)
+
+  prove 0.0 <= share <= 1.0
+}
+
 // Returns none if the current takes the core to the end of its curve, or past it.
-pub fn Circuit.solve(self, curve: Magnetization, turns: Int, amperes: F64) -> Solution? {
-  claim if result is some(found) { @is_in_span(curve, F64(turns) * amperes, found.span) }
+pub fn Circuit.solve(self, curve: Magnetization, turns: Turns, amperes: F64) -> Solution? {
+  claim if result is some(found) { @is_solution(curve, turns, amperes, found) }
+  claim (result is not none) == (0.0 <= F64(turns) * amperes < @drive_at(curve[curve.size - 1]))
+
+  // No flux density is above the last one measured, and a core that's fully saturated gives no
+  // inductance.
+  claim if result is some(found) { 0.0 <= found.flux_mt <= curve[curve.size - 1].1 }
+  claim if result is some(found) and curve[found.span].1 == curve[found.span + 1].1 {
+    found.inductance_uh == 0.0
+  }
 
   drive = F64(turns) * amperes
   above = curve.partition_point(point => @drive_at(point) <= drive)
@@ -74,10 +140,12 @@ pub fn Circuit.solve(self, curve: Magnetization, turns: Int, amperes: F64) -> So
 
   low = curve[above - 1]
   high = curve[above]
+  proof curve_rises(self, curve, above, curve.size - 1)
+  proof starts_at_low((@drive_at(low), low.1), (@drive_at(high), high.1), drive)
   share = (drive - @drive_at(low)) / (@drive_at(high) - @drive_at(low))
   Solution {
     span: above - 1,
-    flux_mt: low.1 + share * (high.1 - low.1),
+    flux_mt: min(low.1 + share * (high.1 - low.1), high.1),  // Rounding could take it past `high`.
     inductance_uh: @inductance_uh(turns, low, high),
   }
 }
@@ -87,7 +155,7 @@ pub fn Circuit.solve(self, curve: Magnetization, turns: Int, amperes: F64) -> So
 pub fn Circuit.flux_amplitude_mt(
   self,
   curve: Magnetization,
-  turns: Int,
+  turns: Turns,
   peak: F64,
   ripple: F64,
 ) -> F64? {
@@ -103,7 +171,7 @@ pub data Headroom { amperes: F64, is_end_of_curve: Bool }
 pub fn Circuit.headroom(
   self,
   curve: Magnetization,
-  turns: Int,
+  turns: Turns,
   from: Solution,
   needed_uh: F64,
 ) -> Headroom {

@@ -4,7 +4,7 @@ const curve: Magnetization = [(0.0, 0.0), (100.0, 300.0), (300.0, 400.0), (1300.
 const ungapped = Circuit.new(100.0, 125, 0, 20)
 const gapped = Circuit.new(100.0, 125, 1, 20)
 
-fn solved(circuit: Circuit, turns: Int, amperes: F64) -> Solution {
+fn solved(circuit: Circuit, turns: Turns, amperes: F64) -> Solution {
   circuit.solve(curve, turns, amperes) else panic("the test stays on the curve")
 }
 
@@ -48,6 +48,12 @@ test "on a point of the curve, the slope that follows it counts" {
 test "the curve isn't extended" {
   expect ungapped.solve(curve, 10, 16.249) is not none
   expect ungapped.solve(curve, 10, each(16.25, 16.251, 1e9)) is none
+}
+
+test "rounding doesn't take the flux density past the curve's last point" {
+  // As floats, 138.6 + (394.7 - 138.6) is more than 394.7.
+  awkward: Magnetization = [(0.0, 0.0), (49.9, 138.6), (119.9, 394.7)]
+  expect ungapped.solve(awkward, 1, 14.987499999999999)?.flux_mt == 394.7
 }
 
 test "a flat curve has no inductance" {

@@ -34,7 +34,7 @@ pub fn circuit_of(core: Core, gap: Spacing) -> Circuit {
 pub fn at_peak(need: Requirement, candidate: Candidate, gap: Spacing, turns: Turns) -> Solution? {
   claim if result is some(peak) {
     circuit_of(candidate.core, gap)
-      .is_in_span(candidate.material.magnetization, F64(turns) * need.peak_a, peak.span)
+      .is_solution(candidate.material.magnetization, turns, need.peak_a, peak)
   }
 
   circuit_of(candidate.core, gap).solve(candidate.material.magnetization, turns, need.peak_a)

@@ -11,7 +11,8 @@ pub data Window is Json {
   perimeter_mm: Length,  // around the bare bobbin
 }
 
-pub type Turns = Int where it >= 1
+// The largest window holds 10^14 turns of the thinnest wire, so a search never reaches this limit.
+pub type Turns = Int where 1 <= it <= 1_000_000_000_000_000
 
 pub data Winding {
   turns: Turns,
