@@ -43,3 +43,21 @@ test "a point at the origin covers small amplitudes, by a straight line" {
     and loss.is_near(steinmetz(100.0, 20.0) / 4.0, 1e-12)
   expect density(from_zero, 100.0, 0.0) == 0.0
 }
+
+test "only the two neighboring curves count, even if others cover the amplitude" {
+  four: Curves = [
+    measured(25.0, [1.0, 300.0]),
+    Curve { frequency_khz: 50.0, points: [(10.0, 9.0), (20.0, 9.0)] },
+    Curve { frequency_khz: 200.0, points: [(10.0, 4.0), (30.0, 4.0)] },
+    measured(400.0, [1.0, 300.0]),
+  ]
+  expect density(four, 100.0, 15.0) is some(loss) and loss.is_near(6.0, 1e-12)
+  expect density(four, 200.0, 25.0) == 4.0
+  expect density(four, each(30.0, 50.0, 100.0), 25.0) is none
+}
+
+test "rounding doesn't take a loss past the curve's last point" {
+  // As floats, 0.3 * (0.7 / 0.3) is more than 0.7.
+  awkward: Curves = [Curve { frequency_khz: 50.0, points: [(1.0, 0.3), (200.0, 0.7)] }]
+  expect density(awkward, 50.0, 199.99999999999997) == 0.7
+}

@@ -54,9 +54,10 @@ pub fn flux_amplitude_mt(
 
 // Returns none if the loss curves don't cover the ripple. A steady current needs no curve.
 pub fn core_loss_w(need: Requirement, candidate: Candidate, amplitude_mt: F64) -> F64? {
-  claim if result is not none and need.ripple_a != 0.0 {
-    core_loss.is_measured(candidate.material.loss, need.frequency_khz, amplitude_mt)
-  }
+  claim (result is not none)
+    == (need.ripple_a == 0.0
+      or core_loss.is_measured(candidate.material.loss, need.frequency_khz, amplitude_mt))
+  claim if result is some(watts) { watts >= 0.0 }
 
   if need.ripple_a == 0.0 { return 0.0 }
   kw_per_m3 = try core_loss.density(candidate.material.loss, need.frequency_khz, amplitude_mt)
