@@ -76,9 +76,45 @@ pub data Job { requirement: Requirement, wires: List<Wire>, candidates: List<Can
 
 pub data Invalid { message: Text }
 
+spec fn are_unique(names: [Name]) -> Bool {
+  every j in 0..names.size {
+    every i in 0..j { names[i] != names[j] }
+  }
+}
+
+// Says that no list has a name twice, and that each core names one of the materials.
+spec fn File.is_consistent(self) -> Bool {
+  are_unique(@materials.map(material => material.name))
+    and are_unique(@wires.map(wire => wire.name))
+    and are_unique(@cores.map(core => core.name))
+    and every core in @cores {
+      any material in @materials { material.name == core.material }
+    }
+}
+
+spec fn Candidate.is_from(self, core: Core, materials: [Material]) -> Bool {
+  identical(@core, core)
+    and @material.name == core.material
+    and any material in materials { identical(material, @material) }
+}
+
+// Says that the job has just what the file has, with each core beside the material that it names.
+spec fn Job.is_from(self, file: File) -> Bool {
+  identical(@requirement, file.requirement)
+    and @wires == file.wires
+    and @candidates.size == file.cores.size
+    and every i, core in file.cores { @candidates[i].is_from(core, file.materials) }
+}
+
 fn check_unique(list: Str, names: [Name]) {
+  claim succeeds == are_unique(names)
+
   var seen = Set<Text>()
   for at, name in names {
+    invariant every other: Text {
+      seen.has(other) == any i in 0..at { names[i] == other }
+    }
+
     if seen.has(name) {
       fail Invalid { message: "{list}[{at}].name: \"{name}\" is used twice" }
     }
@@ -87,8 +123,13 @@ fn check_unique(list: Str, names: [Name]) {
   }
 }
 
+fn decode(source: [u8]) -> File { json.decode_strict<File>(source, accepts_non_finite: false) }
+
 pub fn read(source: [u8]) -> Job {
-  file = json.decode_strict<File>(source, accepts_non_finite: false) catch e {
+  claim succeeds == (decode(source) returns file and file.is_consistent())
+  claim if succeeds { decode(source) returns file and result.is_from(file) }
+
+  file = decode(source) catch e {
     place = if e.path.is_empty() { "the job" } else { "{e.path}:" }
     fail Invalid { message: "{place} {e.reason}" }
   }

@@ -23,6 +23,23 @@ fn report_error(exit_code: u8, message: Str) -> u8 {
 }
 
 fn main() -> u8 {
+  // The report is on the whole ranking of the job that was read, with nothing changed in between.
+  claim before job.read(bytes) {
+    any io.Reader.read_all(_, _) returned all { all == bytes }
+  }
+
+  claim before ranking.rank(given) { last job.read returned found and identical(found, given) }
+  claim before report.write(need, listed) {
+    any ranking.rank(given) returned found {
+      identical(need, given.requirement) and identical(listed, found)
+    }
+  }
+
+  // A script can trust the exit code to say whether some core passed.
+  claim every ranking.rank(_) returned found {
+    result == 3 or result == if found.passed.is_empty() { 1 } else { 0 }
+  }
+
   options = cli.read<Options>("corecheck") catch e { return cli.report(e) }
   source = io.reader_or_stdin(options.job.path()).read_all() catch e {
     return report_error(2, "{e}")

@@ -6,6 +6,10 @@ pub data Passed { candidate: Candidate, sheet: Sheet }
 pub data Rejected { candidate: Candidate, reason: Reason }
 pub data Ranking { passed: List<Passed>, rejected: List<Rejected> }
 
+spec fn is_entered(candidate: Candidate, job: Job) -> Bool {
+  any entered in job.candidates { identical(entered, candidate) }
+}
+
 // Cores that cost the same, and those that are rejected, stay in the job's order.
 pub fn rank(job: Job) -> Ranking {
   claim if succeeds {
@@ -27,6 +31,12 @@ pub fn rank(job: Job) -> Ranking {
           + result.rejected.count(each => each.candidate.core.name == name)
         == job.candidates.count(each => each.core.name == name)
     }
+  }
+
+  // It's listed with the dimensions and the material that it was entered with.
+  claim if succeeds {
+    every each in result.passed { is_entered(each.candidate, job) }
+      and every each in result.rejected { is_entered(each.candidate, job) }
   }
 
   var passed = List<Passed>(), rejected = List<Rejected>()
