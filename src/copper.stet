@@ -1,9 +1,12 @@
 // The resistance of a winding, to direct current and to the ripple.
+part proofs/copper
+
 import math { pi }
 import ./units { Length, meters, mu_0 }
 
 // A wire at one temperature and frequency.
 pub type Conductor { ohms_per_meter: F64, skin_factor: F64, proximity_factor: F64 }
+  where 0.0 <= ohms_per_meter <= 1e6, 0.0 <= skin_factor <= 1e9, 0.0 <= proximity_factor <= 1e9
 
 // Annealed copper, in ohm-meters.
 fn resistivity(celsius: F64) -> F64 { 1.7241e-8 * (1.0 + 0.00393 * (celsius - 20.0)) }

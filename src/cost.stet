@@ -41,3 +41,22 @@ pub fn Bill.total(self) -> Money {
 
   @core + @gap + @wire
 }
+
+pub proof fn more_wire_costs_more(
+  short: Coil,
+  short_cost: WireCost,
+  long: Coil,
+  long_cost: WireCost,
+) {
+  require short.wire == long.wire, 0.0 <= short.length_m <= long.length_m
+  require pays_for(short_cost, short), pays_for(long_cost, long)
+  claim short_cost <= long_cost
+
+  prove short.length_m * 1e3 <= long.length_m * 1e3
+
+  if (short.length_m * 1e3).ceil().to_int() is some(less)
+      and (long.length_m * 1e3).ceil().to_int() is some(more) {
+    prove less <= more
+    prove short.wire.price_per_m.units * less <= short.wire.price_per_m.units * more
+  }
+}

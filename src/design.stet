@@ -26,6 +26,25 @@ pub fn Coil.loss_w(self, need: Requirement, celsius: F64) -> F64 {
   @conductor(need, celsius).loss_w(@length_m, @winding.layers, need.peak_a, need.ripple_a)
 }
 
+pub proof fn coil_grows(need: Requirement, core: Core, few: Coil, many: Coil) {
+  require few.wire == many.wire, few.winding.turns <= many.winding.turns
+  require identical(wind(need, core, few.wire, few.winding.turns), some(few))
+  require identical(wind(need, core, many.wire, many.winding.turns), some(many))
+  claim 0.0 <= few.length_m <= many.length_m
+  claim 0.0 <= few.loss_w(need, need.max_temperature_c) <= many.loss_w(need, need.max_temperature_c)
+
+  winding.more_turns_take_more_wire(
+    few.winding, many.winding, core.window, few.wire.outer_mm, need.layer_tape_mm,
+  )
+  copper.more_wire_loses_more(
+    few.conductor(need, need.max_temperature_c),
+    (few.length_m, few.winding.layers),
+    (many.length_m, many.winding.layers),
+    need.peak_a,
+    need.ripple_a,
+  )
+}
+
 pub fn circuit_of(core: Core, gap: Spacing) -> Circuit {
   Circuit(core.area_mm2, core.path_mm, gap, core.window.length_mm)
 }
@@ -38,6 +57,19 @@ pub fn at_peak(need: Requirement, candidate: Candidate, gap: Spacing, turns: Tur
   }
 
   circuit_of(candidate.core, gap).solve(candidate.material.magnetization, turns, need.peak_a)
+}
+
+pub proof fn fewer_turns_stay_on_curve(
+  need: Requirement,
+  candidate: Candidate,
+  gap: Spacing,
+  few: Turns,
+  many: Turns,
+) {
+  require few <= many, at_peak(need, candidate, gap, many) is not none
+  claim at_peak(need, candidate, gap, few) is not none
+
+  prove 0.0 <= F64(few) * need.peak_a <= F64(many) * need.peak_a
 }
 
 // The peak current has to be on the magnetization curve.

@@ -71,6 +71,7 @@ spec fn RatedCoil.is_right(
   is_wound(@coil, need, core, turns)
     and wires.has(@coil.wire)
     and cost.pays_for(@cost, @coil)
+    and @coil.loss_w(need, need.max_temperature_c) returns _
     and identical(@loss_w, @coil.loss_w(need, need.max_temperature_c))
 }
 

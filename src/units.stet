@@ -19,6 +19,10 @@ pub type Price = Money where 0 <= it <= 1_000_000_000
 // The permeability of free space, in henries per meter.
 pub const mu_0 = 4e-7 * pi
 
-pub fn meters(length: Millimeters) -> F64 { F64(length.units) / 1e9 }
+pub fn meters(length: Millimeters) -> F64 {
+  claim if 0 <= length <= 10_000 { 0.0 <= result <= 10.0 }
+
+  F64(length.units) / 1e9
+}
 
 expect meters(2.5) == 0.0025

@@ -1,5 +1,7 @@
 // Packs round wire into a rectangular window. Each layer lies squarely on the one below, with
 // tape between them, and is filled before the next is begun.
+part proofs/winding
+
 import json { Json }
 import math { pi }
 import ./units { Length, Millimeters, Spacing, meters }
@@ -62,15 +64,17 @@ pub fn pack(turns: Turns, window: Window, diameter: Length, tape: Spacing) -> Wi
   }
 }
 
+// Adds up, for all turns, the number of layers that lie under each.
+fn layers_under(turns_per_layer: Int, full_layers: Int, last_layer_turns: Int) -> F64 {
+  full = F64(full_layers)
+  F64(turns_per_layer) * full * (full - 1.0) / 2.0 + F64(last_layer_turns) * full
+}
+
 // Returns the length of wire in meters, without leads. Whatever the bobbin's shape, a turn that
 // lies some height above it is longer than its perimeter by 2π times that height.
 pub fn Winding.wire_length(self, window: Window, diameter: Length, tape: Spacing) -> F64 {
   first_turn = meters(window.perimeter_mm) + pi * meters(diameter)
   growth_per_layer = 2.0 * pi * (meters(diameter) + meters(tape))
-
-  // This adds up, for all turns, the number of layers that lie under each.
-  full_layers = F64(@layers - 1)
-  layers_under = F64(@turns_per_layer) * full_layers * (full_layers - 1.0) / 2.0
-    + F64(@last_layer_turns) * full_layers
-  F64(@turns) * first_turn + layers_under * growth_per_layer
+  under = layers_under(@turns_per_layer, @layers - 1, @last_layer_turns)
+  F64(@turns) * first_turn + under * growth_per_layer
 }
