@@ -52,12 +52,16 @@ pub fn Circuit.drive_at(self, point: Point) -> F64 {
 
 // Returns the incremental inductance in µH, while the core is between two neighboring points.
 fn Circuit.inductance_uh(self, turns: Turns, low: Point, high: Point) -> F64 {
+  claim if low.1 <= high.1 and @drive_at(low) < @drive_at(high) { result >= 0.0 }
   claim if low.1 == high.1 and @drive_at(low) < @drive_at(high) { result == 0.0 }
 
   prove if low.1 == high.1 { @webers(high.1 - low.1) == 0.0 }
+  prove if low.1 <= high.1 { 0.0 <= @webers(high.1 - low.1) <= 1e20 }
   permeance = @webers(high.1 - low.1) / (@drive_at(high) - @drive_at(low))
   prove if low.1 == high.1 and @drive_at(low) < @drive_at(high) { permeance == 0.0 }
   prove if permeance == 0.0 { F64(turns) * F64(turns) * permeance == 0.0 }
+  prove if low.1 <= high.1 and @drive_at(low) < @drive_at(high) { permeance >= 0.0 }
+  prove 1.0 <= F64(turns) * F64(turns) <= 1e31
   F64(turns) * F64(turns) * permeance * 1e6
 }
 
@@ -88,6 +92,7 @@ pub spec fn Circuit.is_solution(
   (low, high) = (curve[found.span], curve[found.span + 1])
   (rise_mt, run) = (high.1 - low.1, @drive_at(high) - @drive_at(low))
   low.1 <= found.flux_mt <= high.1
+    and found.inductance_uh >= 0.0
     and found.flux_mt == min(low.1 + (drive - @drive_at(low)) / run * rise_mt, high.1)
     and identical(
       found.inductance_uh,

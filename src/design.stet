@@ -56,6 +56,8 @@ pub fn at_peak(need: Requirement, candidate: Candidate, gap: Spacing, turns: Tur
       .is_solution(candidate.material.magnetization, turns, need.peak_a, peak)
   }
 
+  claim if result is some(peak) { peak.inductance_uh >= 0.0 }
+
   circuit_of(candidate.core, gap).solve(candidate.material.magnetization, turns, need.peak_a)
 }
 

@@ -24,6 +24,26 @@ pub fn rank(job: Job) -> Ranking {
     }
   }
 
+  // No design that works is cheaper than a core's sheet.
+  claim if succeeds {
+    every each in result.passed {
+      every rival: Sheet {
+        if rival.is_valid(job.requirement, job.wires, each.candidate) {
+          each.sheet.bill.total() <= rival.bill.total()
+        }
+      }
+    }
+  }
+
+  // No design works on a core that's rejected.
+  claim if succeeds {
+    every each in result.rejected {
+      every rival: Sheet {
+        not rival.is_valid(job.requirement, job.wires, each.candidate)
+      }
+    }
+  }
+
   // Each core is listed as often as it was entered.
   claim if succeeds {
     every name: Text {

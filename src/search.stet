@@ -2,6 +2,8 @@
 //
 // Inductance rises with the turns and then collapses as the core saturates, so every count of turns
 // is tried in order, with every gap and wire, until no higher count can do better.
+part proofs/search
+
 import ./circuit { Solution }
 import ./core_loss
 import ./cost { Bill, WireCost }
@@ -46,6 +48,7 @@ pub spec fn works(found: Design, need: Requirement, candidate: Candidate) -> Boo
       design.flux_amplitude_mt(need, candidate, found.gap_mm, turns),
     )
     and identical(design.core_loss_w(need, candidate, found.amplitude_mt), some(found.core_loss_w))
+    and found.stays_under(need, candidate.core, need.max_temperature_c) returns _
     and found.stays_under(need, candidate.core, need.max_temperature_c)
 }
 
@@ -57,6 +60,8 @@ pub spec fn Sheet.is_valid(self, need: Requirement, wires: [Wire], candidate: Ca
     and wires.has(@design.coil.wire)
     and @bill.is_for(candidate.core, @design.gap_mm, @design.coil)
 }
+
+spec fn Sheet.turns(self) -> Turns { @design.coil.winding.turns }
 
 // A coil, with its cost, and its loss at the temperature limit.
 data RatedCoil { coil: Coil, cost: WireCost, loss_w: F64 }
@@ -89,7 +94,31 @@ data Findings {
 }
 
 spec fn Findings.is_sound(self, need: Requirement, wires: [Wire], candidate: Candidate) -> Bool {
-  if @best is some(best) { best.sheet.is_valid(need, wires, candidate) } else { true }
+  if @best is some(best)
+      and not (best.sheet.is_valid(need, wires, candidate)
+        and best.score.0 == best.sheet.bill.total()) {
+    return false
+  }
+
+  @coolest is not some(coolest)
+    or (coolest.loss_w >= 0.0
+      and not (coolest.loss_w < design.cooling_w(need, candidate.core, need.max_temperature_c)))
+}
+
+// Says that a design has been found that costs no more than the rival.
+spec fn Findings.matches(self, rival: Sheet) -> Bool {
+  @best is some(best) and best.score.0 <= rival.bill.total()
+}
+
+spec fn Findings.is_no_worse_than(self, earlier: Findings) -> Bool {
+  earlier.best is not some(was) or (@best is some(now) and now.score.0 <= was.score.0)
+}
+
+// Says that the sheet has this flux's turns and gap, and the wire of one of these coils.
+spec fn Sheet.is_among(self, flux: Flux, coils: [RatedCoil]) -> Bool {
+  @turns() == flux.turns
+    and @design.gap_mm == flux.gap_mm
+    and any rated in coils { rated.coil.wire == @design.coil.wire }
 }
 
 // A wire's cost and loss only grow with the turns, so once this is false for it, it stays false.
@@ -104,17 +133,37 @@ fn Findings.may_improve(self, rated: RatedCoil, core_price: Money, cooling_w: F6
 fn Findings.coils_to_try(
   self,
   need: Requirement,
-  core: Core,
   wires: [Wire],
+  candidate: Candidate,
   turns: Turns,
 ) -> List<RatedCoil> {
+  proved require @is_sound(need, wires, candidate)
   claim if succeeds {
-    every rated in result { rated.is_right(need, wires, core, turns) }
+    every rated in result { rated.is_right(need, wires, candidate.core, turns) }
   }
 
+  // A wire is only left out if it can't give a cheaper design, with these turns or more.
+  claim if succeeds {
+    every rival: Sheet {
+      if rival.is_valid(need, wires, candidate) and rival.turns() >= turns {
+        @matches(rival) or any rated in result { rated.coil.wire == rival.design.coil.wire }
+      }
+    }
+  }
+
+  core = candidate.core
   cooling_w = design.cooling_w(need, core, need.max_temperature_c)
   var coils = List<RatedCoil>()
-  for wire in wires {
+  for at, wire in wires {
+    invariant every rival: Sheet {
+      if rival.is_valid(need, wires, candidate)
+          and rival.turns() >= turns
+          and wires[..at].has(rival.design.coil.wire) {
+        @matches(rival) or any kept in coils { kept.coil.wire == rival.design.coil.wire }
+      }
+    }
+
+    proof rivals_fit(need, wires, candidate, wire, turns)
     coil = design.wind(need, core, wire, turns) else continue
     rated = RatedCoil {
       cost: cost.of_wire(coil),
@@ -122,6 +171,7 @@ fn Findings.coils_to_try(
       coil,
     }
 
+    proof dropping_is_safe(self, need, wires, candidate, rated, turns)
     if @may_improve(rated, core.price, cooling_w) { coils.push(rated) }
   }
 
@@ -142,6 +192,11 @@ fn solve_gaps(
 ) -> List<Flux> {
   proved require every gap in gaps { candidate.core.gap.offers(gap) }
   claim every flux in result { flux.turns == turns and flux.is_right(need, candidate) }
+  claim every gap in gaps {
+    if design.at_peak(need, candidate, gap, turns) is not none {
+      any flux in result { flux.gap_mm == gap }
+    }
+  }
 
   gaps.filter_map(gap_mm => {
     peak = try design.at_peak(need, candidate, gap_mm, turns)
@@ -163,6 +218,10 @@ fn Findings.try_coils(
   proved require flux.peak.inductance_uh >= need.inductance_uh
   proved require every rated in coils { rated.is_right(need, wires, candidate.core, flux.turns) }
   claim @is_sound(need, wires, candidate)
+  claim @is_no_worse_than(old self)
+  claim every rival: Sheet {
+    if rival.is_valid(need, wires, candidate) and rival.is_among(flux, coils) { @matches(rival) }
+  }
 
   cooling_w = design.cooling_w(need, candidate.core, need.max_temperature_c)
   amplitude_mt = design.flux_amplitude_mt(need, candidate, flux.gap_mm, flux.turns)
@@ -172,8 +231,16 @@ fn Findings.try_coils(
     return
   }
 
-  for rated in coils {
+  for at, rated in coils {
     invariant @is_sound(need, wires, candidate)
+    invariant @is_no_worse_than(old self)
+    invariant every rival: Sheet {
+      if rival.is_valid(need, wires, candidate) and rival.is_among(flux, coils[..at]) {
+        @matches(rival)
+      }
+    }
+
+    proof same_parts_same_figures(need, wires, candidate, flux, rated, core_loss_w)
 
     loss_w = core_loss_w + rated.loss_w
     bill = Bill(candidate.core, flux.gap_mm, rated.cost)
@@ -214,6 +281,15 @@ fn Findings.verdict(self, limit: TurnLimit) -> Verdict {
 pub fn judge(need: Requirement, wires: [Wire], candidate: Candidate) -> Verdict {
   claim if succeeds and result is :usable(sheet) { sheet.is_valid(need, wires, candidate) }
 
+  // If any turns, wire and gap would work, the core passes, and its sheet costs no more.
+  claim if succeeds {
+    every rival: Sheet {
+      if rival.is_valid(need, wires, candidate) {
+        result is :usable(sheet) and sheet.bill.total() <= rival.bill.total()
+      }
+    }
+  }
+
   if need.ripple_a != 0.0
       and core_loss.curves_around(candidate.material.loss, need.frequency_khz) is none {
     return :rejected(:frequency_not_measured)
@@ -224,6 +300,14 @@ pub fn judge(need: Requirement, wires: [Wire], candidate: Candidate) -> Verdict 
   gaps = core.gap.list()
   var findings = Findings {}, turns: Turns = 1
   while design.wind(need, core, thinnest, turns) is not none {
+    invariant findings.is_sound(need, wires, candidate)
+    invariant every rival: Sheet {
+      if rival.is_valid(need, wires, candidate) and rival.turns() < turns {
+        findings.matches(rival)
+      }
+    }
+
+    proof rivals_are_on_curve(need, wires, candidate, turns)
     fluxes = solve_gaps(need, candidate, gaps, turns)
     strongest =
       fluxes.max_by(flux => flux.peak.inductance_uh) else return findings.verdict(:curve(turns - 1))
@@ -233,9 +317,19 @@ pub fn judge(need: Requirement, wires: [Wire], candidate: Candidate) -> Verdict 
     }
 
     if strongest.peak.inductance_uh >= need.inductance_uh {
-      coils = findings.coils_to_try(need, core, wires, turns)
+      coils = findings.coils_to_try(need, wires, candidate, turns)
       if coils.is_empty() { break }
-      for flux in fluxes {
+      spec before = findings
+      for at, flux in fluxes {
+        invariant findings.is_sound(need, wires, candidate)
+        invariant findings.is_no_worse_than(before)
+        invariant every rival: Sheet {
+          if rival.is_valid(need, wires, candidate)
+              and any tried in fluxes[..at] { rival.is_among(tried, coils) } {
+            findings.matches(rival)
+          }
+        }
+
         if flux.peak.inductance_uh >= need.inductance_uh {
           findings.try_coils(need, proof_only(wires), candidate, flux, coils)
         }
@@ -245,5 +339,6 @@ pub fn judge(need: Requirement, wires: [Wire], candidate: Candidate) -> Verdict 
     turns += 1
   }
 
+  proof rivals_fit(need, wires, candidate, thinnest, turns)
   findings.verdict(:window(turns - 1))
 }

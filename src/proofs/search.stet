@@ -1,0 +1,104 @@
+// Why the search misses nothing. A rival is any valid sheet, whether or not the search tries it.
+part of search
+
+// No design works with these turns or more, in a wire this thick or thicker, unless these fit.
+proof fn rivals_fit(
+  need: Requirement,
+  wires: [Wire],
+  candidate: Candidate,
+  wire: Wire,
+  turns: Turns,
+) {
+  claim every rival: Sheet {
+    if rival.is_valid(need, wires, candidate)
+        and rival.turns() >= turns
+        and rival.design.coil.wire.outer_mm >= wire.outer_mm {
+      design.wind(need, candidate.core, wire, turns) is not none
+    }
+  } by {
+    winding.less_fits_too(
+      rival.design.coil.winding, candidate.core.window, rival.design.coil.wire.outer_mm,
+      need.layer_tape_mm, turns, wire.outer_mm,
+    )
+  }
+}
+
+// A gap that works with these turns or more keeps these on the magnetization curve.
+proof fn rivals_are_on_curve(need: Requirement, wires: [Wire], candidate: Candidate, turns: Turns) {
+  claim every rival: Sheet {
+    if rival.is_valid(need, wires, candidate) and rival.turns() >= turns {
+      design.at_peak(need, candidate, rival.design.gap_mm, turns) is not none
+    }
+  } by {
+    design.fewer_turns_stay_on_curve(need, candidate, rival.design.gap_mm, turns, rival.turns())
+  }
+}
+
+proof fn core_loss_only_adds(core_w: F64, copper_w: F64) {
+  require core_w >= 0.0, copper_w >= 0.0
+  claim copper_w <= core_w + copper_w
+}
+
+// A coil that can't improve on the findings can't do so with more turns either.
+proof fn dropping_is_safe(
+  findings: Findings,
+  need: Requirement,
+  wires: [Wire],
+  candidate: Candidate,
+  rated: RatedCoil,
+  turns: Turns,
+) {
+  require findings.is_sound(need, wires, candidate),
+    rated.is_right(need, wires, candidate.core, turns)
+
+  spec cooling_w = design.cooling_w(need, candidate.core, need.max_temperature_c)
+  claim every rival: Sheet {
+    if rival.is_valid(need, wires, candidate)
+        and rival.turns() >= turns
+        and rival.design.coil.wire == rated.coil.wire {
+      findings.matches(rival) or findings.may_improve(rated, candidate.core.price, cooling_w)
+    }
+  } by {
+    design.coil_grows(need, candidate.core, rated.coil, rival.design.coil)
+    cost.more_wire_costs_more(rated.coil, rated.cost, rival.design.coil, rival.bill.wire)
+    core_loss_only_adds(
+      rival.design.core_loss_w,
+      rival.design.coil.loss_w(need, need.max_temperature_c),
+    )
+    prove rival.design.coil.loss_w(need, need.max_temperature_c)
+      <= rival.design.loss_w(need, need.max_temperature_c)
+    prove rated.loss_w < cooling_w
+  }
+}
+
+// A rival with these turns, this gap and this wire has the loss and the bill that the search finds.
+proof fn same_parts_same_figures(
+  need: Requirement,
+  wires: [Wire],
+  candidate: Candidate,
+  flux: Flux,
+  rated: RatedCoil,
+  core_loss_w: F64,
+) {
+  require rated.is_right(need, wires, candidate.core, flux.turns)
+  require identical(
+    design.core_loss_w(
+      need,
+      candidate,
+      design.flux_amplitude_mt(need, candidate, flux.gap_mm, flux.turns),
+    ),
+    some(core_loss_w),
+  )
+  claim core_loss_w + rated.loss_w >= 0.0
+  claim every rival: Sheet {
+    if rival.is_valid(need, wires, candidate)
+        and rival.turns() == flux.turns
+        and rival.design.gap_mm == flux.gap_mm
+        and rival.design.coil.wire == rated.coil.wire {
+      core_loss_w + rated.loss_w < design.cooling_w(need, candidate.core, need.max_temperature_c)
+        and rival.bill == Bill(candidate.core, flux.gap_mm, rated.cost)
+    }
+  }
+
+  design.coil_grows(need, candidate.core, rated.coil, rated.coil)
+}
