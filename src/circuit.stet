@@ -164,6 +164,11 @@ pub fn Circuit.flux_amplitude_mt(
   peak: F64,
   ripple: F64,
 ) -> F64? {
+  // The valley has to be on the curve too.
+  claim (result is not none)
+    == (@solve(curve, turns, peak) is not none
+      and @solve(curve, turns, (peak - ripple).abs()) is not none)
+
   valley = peak - ripple
   top = try @solve(curve, turns, peak)
   bottom = try @solve(curve, turns, valley.abs())

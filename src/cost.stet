@@ -17,6 +17,9 @@ pub spec fn pays_for(amount: WireCost, coil: Coil) -> Bool {
 // The wire is charged by the whole millimeter, and its cost is rounded up.
 pub fn of_wire(coil: Coil) -> WireCost {
   claim if succeeds { pays_for(result, coil) }
+  claim if fails and coil.length_m >= 0.0 {
+    every amount: WireCost { not pays_for(amount, coil) }
+  }
 
   millimeters = (coil.length_m * 1e3).ceil().to_int() else fail TooLarge {}
   amount = coil.wire.price_per_m.mul_div(millimeters, 1000, :up) else fail TooLarge {}

@@ -13,6 +13,10 @@ pub data Coil { wire: Wire, winding: Winding, length_m: F64 }
 
 // Returns none if the turns don't fit.
 pub fn wind(need: Requirement, core: Core, wire: Wire, turns: Turns) -> Coil? {
+  claim (result is none)
+    == (winding.pack(turns, core.window, wire.outer_mm, need.layer_tape_mm) is none)
+  claim if result is some(coil) { coil.wire == wire }
+
   packed = try winding.pack(turns, core.window, wire.outer_mm, need.layer_tape_mm)
   length_m = packed.wire_length(core.window, wire.outer_mm, need.layer_tape_mm)
   Coil { wire, winding: packed, length_m }
@@ -57,6 +61,10 @@ pub fn at_peak(need: Requirement, candidate: Candidate, gap: Spacing, turns: Tur
   }
 
   claim if result is some(peak) { peak.inductance_uh >= 0.0 }
+  claim if result is none {
+    candidate.material.magnetization.last() is some(end)
+      and F64(turns) * need.peak_a >= circuit_of(candidate.core, gap).drive_at(end)
+  }
 
   circuit_of(candidate.core, gap).solve(candidate.material.magnetization, turns, need.peak_a)
 }

@@ -1,4 +1,5 @@
 // Judges every candidate, and puts those that pass in order of cost.
+import ./cost
 import ./job { Candidate, Job }
 import ./search { Reason, Sheet }
 
@@ -58,6 +59,8 @@ pub fn rank(job: Job) -> Ranking {
     every each in result.passed { is_entered(each.candidate, job) }
       and every each in result.rejected { is_entered(each.candidate, job) }
   }
+
+  claim if fails { cost.of_wire failed _ }
 
   var passed = List<Passed>(), rejected = List<Rejected>()
   for candidate in job.candidates {
