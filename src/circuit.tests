@@ -77,6 +77,11 @@ test "headroom ends where the inductance falls short, or where the curve does" {
     == Headroom { amperes: 16.25, is_end_of_curve: true }
 }
 
+test "exactly the needed inductance counts as headroom" {
+  start = solved(ungapped, 10, 2.5)
+  expect ungapped.headroom(curve, 10, start, start.inductance_uh).amperes == 3.75
+}
+
 test "a curve has to start at the origin and rise" {
   bad: List<Point> = each(
     [],

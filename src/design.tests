@@ -52,3 +52,12 @@ test "a part in thermal runaway stays under no temperature" {
   expect not example_design(need)
     .stays_under(need, example.candidates[0].core, each(41.0, 100.0, 1000.0))
 }
+
+test "a part that settles exactly at the limit isn't under it" {
+  example = samples.buck()
+  (need, core) = (example.requirement, example.candidates[0].core)
+  var design = example_design(need)
+  design.coil.length_m = 0.0
+  design.core_loss_w = cooling_w(need, core, 100.0)
+  expect not design.stays_under(need, core, 100.0) and design.stays_under(need, core, 100.001)
+}

@@ -61,3 +61,29 @@ test "a mistake is refused, with its place and its reason" {
   expect refusal(`"material": "iron powder"`, `"material": "iron"`)
     == `cores[4].material: no material is named "iron"`
 }
+
+test "a limit is allowed, and anything past it is refused" {
+  expect refusal(`"ripple_a": 1.2`, `"ripple_a": 10`) == "accepted"
+  expect refusal(`"ambient_c": 40`, `"ambient_c": -200`) == "accepted"
+  expect refusal(`"ambient_c": 40`, `"ambient_c": -200.1`)
+    == "requirement.ambient_c: must be from -200 to 1000"
+  expect refusal(`"path_mm": 37.6`, `"path_mm": 1.500001`) == "accepted"
+  expect refusal(`"path_mm": 37.6`, `"path_mm": 1.5`)
+    == "cores[3]: gap.max_mm must be less than both window.length_mm and path_mm"
+}
+
+test "a blank name is refused" {
+  expect refusal(`"E16"`, `" "`) == "cores[3].name: can't be blank"
+}
+
+test "an empty list is refused" {
+  list = each("materials", "wires", "cores")
+  (_, some(rest)) = samples.buck_json.cut_bytes("\"{list}\": [") else panic("the example has it")
+  (items, _) = rest.cut_bytes("\n  ]")
+  expect refusal(items.utf8_lossy(), "") == "{list}: can't be empty"
+}
+
+test "there's no tape unless it's asked for" {
+  expect read(samples.buck_json.replace(`, "layer_tape_mm": 0.05`, "")).requirement.layer_tape_mm
+    == 0
+}

@@ -68,6 +68,46 @@ test "a sheet with one layer and no gap mentions neither tape nor a gap" {
   expect lines.has("Headroom keeps 220 µH up to 0.2807 A, where the magnetization curve ends")
 }
 
+// The ETD34 with a steady current and no gap, in a window that 10 turns of its thinnest wire fill.
+// By hand, those give 543.56234 µH. At 100 °C they make 0.339355 mW.
+fn full_window_job() -> Job {
+  var entered = etd34_job()
+  entered.requirement = Requirement {
+    ..entered.requirement,
+    inductance_uh: 543.56,
+    peak_a: 0.1,
+    ripple_a: 0.0,
+  }
+
+  edit core = entered.candidates[0].core
+  core.gap = Gaps { min_mm: 0, max_mm: 0 }
+  (core.window.length_mm, core.window.depth_mm) = (3.52, 1.458)
+  entered
+}
+
+test "a sheet that only just passes has the digits to show it" {
+  var entered = full_window_job()
+  entered.requirement.max_temperature_c = 40.0049
+  lines = report_on(entered).lines().map(line => line.words().list().join(" "))
+  expect lines[3] == "1 ETD34 1.4711 10 0.63 mm none 543.562 40.0047"
+  expect lines.has("Layers 2 of 5 turns, with 0.05 mm of tape between layers")
+  expect lines.has("Depth 1.458 mm of the window's 1.458 mm")
+  expect lines.has("Inductance 543.562 µH at 0.1 A")
+  expect lines.has("Temperature 40.0047 °C, under the limit of 40.0049 °C")
+}
+
+test "a core that only just fails has the digits to show it" {
+  var entered = full_window_job()
+  entered.requirement.cooling_w_per_m2_k = 0.00115426
+  expect reason_for(entered).starts_with(
+    "It overheats. At 100 °C its coolest design makes 0.000339355 W, and it can shed 0.000339352 W."
+  )
+
+  entered.requirement.inductance_uh = 543.57
+  expect reason_for(entered)
+    .starts_with("It gives at most 543.56 µH at 0.1 A, and 543.57 µH is needed.")
+}
+
 table Extreme | value: Positive {
   least       | 1e-9
   one         | 1.0
