@@ -55,11 +55,8 @@ pub proof fn more_wire_costs_more(
   require pays_for(short_cost, short), pays_for(long_cost, long)
   claim short_cost <= long_cost
 
-  prove short.length_m * 1e3 <= long.length_m * 1e3
-
   if (short.length_m * 1e3).ceil().to_int() is some(less)
       and (long.length_m * 1e3).ceil().to_int() is some(more) {
     prove less <= more
-    prove short.wire.price_per_m.units * less <= short.wire.price_per_m.units * more
   }
 }

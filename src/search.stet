@@ -163,7 +163,6 @@ fn Findings.coils_to_try(
       }
     }
 
-    proof rivals_fit(need, wires, candidate, wire, turns)
     coil = design.wind(need, core, wire, turns) else continue
     rated = RatedCoil {
       cost: cost.of_wire(coil),

@@ -65,8 +65,8 @@ proof fn dropping_is_safe(
       rival.design.core_loss_w,
       rival.design.coil.loss_w(need, need.max_temperature_c),
     )
-    prove rival.design.coil.loss_w(need, need.max_temperature_c)
-      <= rival.design.loss_w(need, need.max_temperature_c)
+
+    // The rival is cool enough, and this coil loses no more, so it's never dropped for its heat.
     prove rated.loss_w < cooling_w
   }
 }

@@ -13,13 +13,8 @@ pub proof fn less_fits_too(
   require fits(many, window, thick, tape), turns <= many.turns, thin <= thick
   claim pack(turns, window, thin, tape) is not none
 
-  spec room_in_layer = window.length_mm.units / thin.units
-  spec room_for_layers = (window.depth_mm.units + tape.units) / (thin.units + tape.units)
   prove many.turns_per_layer * thin.units <= window.length_mm.units
-  prove many.turns_per_layer <= room_in_layer
   prove many.layers * (thin.units + tape.units) <= window.depth_mm.units + tape.units
-  prove many.layers <= room_for_layers
-  prove many.turns <= many.turns_per_layer * many.layers <= room_in_layer * room_for_layers
 }
 
 // In these lemmas, a winding is given as its full layers and the turns in its last one.
