@@ -34,3 +34,10 @@ test "the loss is that of the triangle's RMS current" {
   (ripple, mean_square) = each((0.0, 9.0), (3.0, 3.0), (6.0, 3.0), (1.0, 19.0 / 3.0))
   expect wire.loss_w(2.0, 1, 3.0, ripple).is_near(mean_square * wire.dc_ohms(2.0), 1e-12)
 }
+
+test "no wire, temperature or frequency that a job allows is out of a Conductor's range" {
+  copper: Length = each(0.001, 1, 10_000)
+  outer: Length = if each(true, false) { copper } else { 10_000 }
+  wire = Conductor(copper, outer, each(-200.0, 1000.0), F64(10).powi(each(-9..=9)))
+  expect ac_ratio(wire, 2) >= 1.0
+}
