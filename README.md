@@ -56,21 +56,47 @@ of a list has its own `name`. Prices are in any one currency.
   one. Leave a margin, and measure a sample before you order.
 
 ## How sure it is
-Proved, for every job:
-- A passing design's layers hold exactly its turns and lie inside the window. A winding is only said
-  not to fit if no such layers exist.
-- Its computed inductance at peak current is at least the required one.
-- At the temperature limit, its computed losses are less than its cooling. The same holds at the
-  temperature that's found for it, which isn't above the limit.
-- Its peak is between two points of the magnetization curve. A core loss for a ripple is only given
-  if the amplitude was measured both at or below the frequency and at or above it.
-- Each core is either ranked or rejected, once, and the ranking is in order of computed cost.
+The proofs are about the program's computed figures, rounding included, for every run that finishes.
+They don't show that the physics is right, and nothing has been compared with a real inductor.
+
+Proved:
+- **The job.** Once the JSON is decoded, the job has just its requirement, wires and cores, each core
+  with the material that it names. It's accepted exactly if no list repeats a name and those materials
+  exist. After that, ranking only fails if a winding's wire costs too much to count.
+- **Fit.** A passing design's layers hold exactly its turns and lie inside the window. A winding is
+  only ruled out for its size if no such layers exist.
+- **Inductance.** At peak current it's at least the required one. The peak is between two neighboring
+  points of the magnetization curve, and the flux density and the inductance come from the line
+  between those two. The code holds the flux density to the upper one, against rounding. A peak only
+  counts as beyond the curve if it reaches the last point.
+- **Heat.** At the temperature limit, the losses are less than the cooling. The same holds at the
+  temperature that's found for the design, which isn't above the limit.
+- **Loss data.** A ripple gets a core loss exactly if its amplitude is covered by the frequency's own
+  curve, or else by both neighboring curves. The loss in kW/m³ is between the values measured around
+  it on those curves. The code holds it to that range, so where it lies inside is only tested, as is
+  turning it into watts.
+- **The sheet.** Its gap is one that the core offers, and its wire is one of the job's. Its bill is
+  that core's price, the gap's price if it has one, and the price of its computed length of wire.
+- **The search.** If any whole turns, with an entered wire and an offered gap, would pass all of the
+  above, then the core passes, and its sheet costs no more than that design. This compares windings
+  that fill each layer before the next, and whose wire costs at most 10^14.
+- **The ranking.** Each core is either ranked or rejected, once and as it was entered, and the ranking
+  is in order of those bills. That ranking is what the report is written from. Unless output is lost,
+  the exit code is then 0 if a core passed, and 1 if none did.
 
 Only tested:
-- The formulas for flux, inductance, wire length, losses, cooling and cost, against separate
-  calculations and a slow model. Nothing has been compared with a real inductor.
-- That the search finds the cheapest design among the wires and gaps entered, rejects no core that
-  could work, and gives the right reason. The model tries every design on thousands of random jobs.
-- Reading the job, and printing the report. A script checks the printed sheets of 1,000 cores.
+- The formulas for the gap's reluctance, the ampere-turns, the ripple's amplitude, wire length, losses
+  and cooling, against separate calculations and a slow model. The claims use these same formulas.
+- Which of several equally cheap designs is chosen, and which reason a rejected core gets. The model
+  tries every design on thousands of random jobs, and a test checks that they reach each kind of
+  reason and curve, and ties in cost, gap and wire. A tie between turns has a test of its own.
+- That cores of the same cost, and rejected cores, keep their order.
+- The headroom, and that the temperature found is where losses and cooling balance.
+- Decoding the JSON, and writing and printing the report. A script checks the sheets of 1,000 cores.
+- That a run finishes, and doesn't crash.
 
-The job's ranges and the order of its curves are checked at run time, as it's read.
+Checked at run time:
+- The job's ranges and the order of its curves, as it's read.
+- That each circuit's reluctance, and each wire's resistance and Dowell terms, are finite and not
+  negative, and that an interpolated loss is a number. The proofs rely on these checks, and the
+  program would stop without a report if one failed.
