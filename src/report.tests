@@ -68,6 +68,31 @@ test "a sheet with one layer and no gap mentions neither tape nor a gap" {
   expect lines.has("Headroom keeps 220 µH up to 0.2807 A, where the magnetization curve ends")
 }
 
+test "the headroom doesn't include smaller currents that have too little inductance" {
+  // B was read to the nearest mT, so the saturated end of this curve is a staircase. By hand, 48
+  // turns have 113.9 µH on its one step, from 1.965 A to 2.006 A, and none on either side.
+  var entered = etd34_job()
+  entered.requirement = Requirement {
+    ..entered.requirement,
+    inductance_uh: 110.0,
+    peak_a: 2.0,
+    ripple_a: 0.0,
+  }
+
+  entered.candidates[0].core.gap = Gaps { min_mm: 0, max_mm: 0 }
+  entered.candidates[0].material.magnetization = [
+    (0.0, 0.0),
+    (100.0, 388.0),
+    (1200.0, 388.0),
+    (1225.0, 389.0),
+    (1400.0, 389.0),
+  ]
+  lines = report_on(entered).lines().map(line => line.words().list().join(" "))
+  expect lines.has("Turns 48") and lines.has("Inductance 113.9 µH at 2 A")
+  expect lines.first_where(line => line.starts_with("Headroom"))
+    == "Headroom keeps 110 µH only from 1.965 A up to 2.006 A"
+}
+
 // The ETD34 with a steady current and no gap, in a window that 10 turns of its thinnest wire fill.
 // By hand, those give 543.56234 µH. At 100 °C they make 0.339355 mW.
 fn full_window_job() -> Job {
