@@ -5,6 +5,8 @@ import random { Rng }
 import ./circuit
 import ./core_loss { Curve }
 import ./job { Candidate, Core, Gaps, Material, Requirement, Wire }
+import ./ranking { Passed, Ranking }
+import ./report
 import ./search { Reason, Sheet }
 import ./units { Millimeters, Money }
 import ./winding { Window }
@@ -290,6 +292,7 @@ type Case =
   | own_loss_curve
   | between_inner_curves
   | past_flat_stretch
+  | short_below_peak
   | no_wire_fits
   | one_turn_leaves_curve
   | frequency_not_measured
@@ -298,6 +301,18 @@ type Case =
   | amplitude_not_measured
   | too_hot
   | too_hot_with_data_short
+
+// Returns the least and the most current at which the printed sheet promises the inductance.
+fn promised_amperes(sheet: Sheet, need: Requirement, part: Candidate) -> (F64, F64) {
+  ranked = Ranking { passed: [Passed { candidate: part, sheet }], rejected: [] }
+  text = report.write(need, ranked)
+  line = text.lines().first_where(each => each.contains("Headroom")) else panic("a sheet has one")
+  match line.words().filter_map(word => word.to_float()) {
+    [_, most] => (0.0, most)
+    [_, least, most] => (least, most)
+    else => panic("it gives the inductance, and then one or two currents")
+  }
+}
 
 fn compare_sheet(
   sheet: Sheet,
@@ -321,6 +336,19 @@ fn compare_sheet(
     cases.push_unique(:tie_in_cost)
     if other.watts != best.watts { break }
     cases.push_unique(if other.gap == best.gap { :tie_between_wires } else { :tie_between_gaps })
+  }
+
+  // The part has the inductance at every current that its sheet promises, but for their rounding.
+  (least, most) = promised_amperes(sheet, need, part)
+  expect least * 0.9995 <= need.peak_a <= most * 1.0005
+  for step in 1..40 {
+    amperes = most * F64(step) / 40.0
+    (_, henries) = magnetize(part, in_meters(best.gap), F64(best.turns), amperes)
+      else panic("the sheet promises a current beyond the curve")
+    if henries * 1e6 < need.inductance_uh {
+      expect amperes < least * 1.0005
+      cases.push_unique(:short_below_peak)
+    }
   }
 
   curve = part.material.magnetization
