@@ -47,7 +47,8 @@ of a list has its own `name`. Prices are in any one currency.
 ## The physics
 - **Flux.** The core is in series with one gap, with McLyman's fringing factor. The magnetization
   curve is straight between its points, and the inductance is its slope, so enter plenty of points
-  around the knee. The sheet's headroom says how much more current the design can take.
+  around the knee. The sheet's headroom gives the currents around the peak that have the required
+  inductance. If it says "only from", there's too little below that current.
 - **Losses.** Core loss is interpolated on logarithmic axes, at the ripple's flux amplitude. Copper
   loss is for the mean current, and for the ripple at its fundamental by Dowell's formula.
 - **Heat.** The whole part has one temperature, at which its losses equal its cooling.

@@ -175,8 +175,9 @@ pub fn Circuit.flux_amplitude_mt(
   (top.flux_mt - bottom.flux_mt.copysign(valley)) / 2.0
 }
 
-// How far the current can rise before the inductance is too low, or is no longer known.
-pub data Headroom { amperes: F64, is_end_of_curve: Bool }
+// The currents around a solution that have enough inductance. Above them it's too low, or is no
+// longer known. It can be too low below them as well, since a curve may steepen as it rises.
+pub data Headroom { least_a: F64, most_a: F64, is_end_of_curve: Bool }
 
 pub fn Circuit.headroom(
   self,
@@ -186,10 +187,15 @@ pub fn Circuit.headroom(
   needed_uh: F64,
 ) -> Headroom {
   last = curve.size - 1
-  var reached = from.span
-  while reached < last and @inductance_uh(turns, curve[reached], curve[reached + 1]) >= needed_uh {
-    reached += 1
+  var low = from.span, high = from.span
+  while low > 0 and @inductance_uh(turns, curve[low - 1], curve[low]) >= needed_uh { low -= 1 }
+  while high < last and @inductance_uh(turns, curve[high], curve[high + 1]) >= needed_uh {
+    high += 1
   }
 
-  Headroom { amperes: @drive_at(curve[reached]) / F64(turns), is_end_of_curve: reached == last }
+  Headroom {
+    least_a: @drive_at(curve[low]) / F64(turns),
+    most_a: @drive_at(curve[high]) / F64(turns),
+    is_end_of_curve: high == last,
+  }
 }

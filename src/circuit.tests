@@ -70,16 +70,33 @@ test "the flux swings between the peak and the valley, which may be negative" {
 test "headroom ends where the inductance falls short, or where the curve does" {
   start = solved(ungapped, 10, 1.0)
   expect ungapped.headroom(curve, 10, start, 100.0)
-    == Headroom { amperes: 1.25, is_end_of_curve: false }
+    == Headroom { least_a: 0.0, most_a: 1.25, is_end_of_curve: false }
   expect ungapped.headroom(curve, 10, start, 30.0)
-    == Headroom { amperes: 3.75, is_end_of_curve: false }
+    == Headroom { least_a: 0.0, most_a: 3.75, is_end_of_curve: false }
   expect ungapped.headroom(curve, 10, start, 1.0)
-    == Headroom { amperes: 16.25, is_end_of_curve: true }
+    == Headroom { least_a: 0.0, most_a: 16.25, is_end_of_curve: true }
 }
 
 test "exactly the needed inductance counts as headroom" {
   start = solved(ungapped, 10, 2.5)
-  expect ungapped.headroom(curve, 10, start, start.inductance_uh).amperes == 3.75
+  expect ungapped.headroom(curve, 10, start, start.inductance_uh).most_a == 3.75
+}
+
+test "headroom starts after the nearest stretch below the peak that falls short" {
+  // Ten turns have 40, 240, 8, 160 and 240 µH on these five stretches.
+  uneven: Magnetization = [
+    (0.0, 0.0),
+    (100.0, 50.0),
+    (200.0, 350.0),
+    (300.0, 360.0),
+    (400.0, 560.0),
+    (500.0, 860.0),
+  ]
+  start = ungapped.solve(uneven, 10, 6.0) else panic("it's on the curve")
+  exact_uh = ungapped.inductance_uh(10, uneven[3], uneven[4])
+  (needed_uh, least_a) = each((200.0, 5.0), (exact_uh, 3.75), (30.0, 3.75), (7.0, 0.0))
+  expect ungapped.headroom(uneven, 10, start, needed_uh)
+    == Headroom { least_a, most_a: 6.25, is_end_of_curve: true }
 }
 
 test "a curve has to start at the origin and rise" {

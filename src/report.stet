@@ -1,5 +1,6 @@
 // Writes the ranking, a winding sheet for each core that passes, and a reason for each of the rest.
 import unicode
+import ./circuit { Headroom }
 import ./design
 import ./figures { apart, figure, mm }
 import ./job { Requirement }
@@ -49,6 +50,17 @@ fn layers_text(packed: Winding) -> Text {
   "{packed.layers} ({packed.layers - 1} of {full}, then 1 of {packed.last_layer_turns})"
 }
 
+fn currents_text(headroom: Headroom, peak_a: F64) -> Text {
+  start = if headroom.least_a > 0.0 {
+    "only from {apart(headroom.least_a, peak_a).0} A "
+  } else {
+    ""
+  }
+
+  beyond = if headroom.is_end_of_curve { ", where the magnetization curve ends" } else { "" }
+  "{start}up to {apart(headroom.most_a, peak_a).0} A{beyond}"
+}
+
 fn winding_sheet(need: Requirement, rank: Int, passed: Passed) -> Text {
   (core, material) = (passed.candidate.core, passed.candidate.material)
   (found, bill) = (passed.sheet.design, passed.sheet.bill)
@@ -58,7 +70,6 @@ fn winding_sheet(need: Requirement, rank: Int, passed: Passed) -> Text {
   (temperature, limit) = apart(celsius, need.max_temperature_c)
   headroom = design.circuit_of(core, found.gap_mm)
     .headroom(material.magnetization, packed.turns, found.peak, need.inductance_uh)
-  beyond = if headroom.is_end_of_curve { ", where the magnetization curve ends" } else { "" }
   tape = if packed.layers > 1 and need.layer_tape_mm > 0 {
     ", with {mm(need.layer_tape_mm)} of tape between layers"
   } else {
@@ -74,7 +85,7 @@ fn winding_sheet(need: Requirement, rank: Int, passed: Passed) -> Text {
     ["Depth", "{mm(packed.depth_mm)} of the window's {mm(core.window.depth_mm)}"],
     ["Air gap", gap_text(found.gap_mm)],
     ["Inductance", "{inductance} µH at {need.peak_a} A"],
-    ["Headroom", "keeps {needed} µH up to {apart(headroom.amperes, need.peak_a).0} A{beyond}"],
+    ["Headroom", "keeps {needed} µH {currents_text(headroom, need.peak_a)}"],
     [
       "Flux density",
       "{figure(found.peak.flux_mt)} mT at the peak, with a ripple of ±{figure(found.amplitude_mt)} mT",
