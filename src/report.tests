@@ -58,6 +58,36 @@ test "a core that overheats, as far as its loss curves go" {
     .ends_with("Other designs couldn't be judged, as the loss curves don't cover their ripple.")
 }
 
+const curve_note = "Other designs couldn't be judged, as the magnetization curve ends too soon."
+
+// Keeps only the first points of the material's curve.
+fn cut_short(take entered: Job, points: Size) -> Job {
+  var changed = entered
+  edit material = changed.candidates[0].material
+  material.magnetization = copy material.magnetization[..points]
+  changed
+}
+
+test "a reason doesn't blame the window alone, if the magnetization curve ends too soon" {
+  var entered = etd34_job()
+  entered.requirement.inductance_uh = 150.0
+  entered.candidates[0].core.window.depth_mm = 4.5
+  entered.candidates[0].core.window.length_mm = 16.5
+  entered.wires = copy entered.wires[3..]
+  expect report_on(entered).starts_with("1 of 1 core")
+  expect reason_for(cut_short(entered, 3))
+    .ends_with("Its window holds at most 36 turns. {curve_note}")
+}
+
+test "a reason doesn't blame the heat alone, if the magnetization curve ends too soon" {
+  var entered = etd34_job()
+  entered.requirement.max_temperature_c = 54.0
+  expect report_on(entered).starts_with("1 of 1 core")
+  reason = reason_for(cut_short(entered, 4))
+  expect reason.starts_with("It overheats.")
+  expect reason.ends_with(curve_note)
+}
+
 test "a sheet with one layer and no gap mentions neither tape nor a gap" {
   var entered = etd34_job()
   entered.requirement = Requirement { ..entered.requirement, peak_a: 0.1, ripple_a: 0.0 }
