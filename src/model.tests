@@ -4,7 +4,7 @@ import math { pi }
 import random { Rng }
 import ./circuit
 import ./core_loss { Curve }
-import ./job { Candidate, Core, Gaps, Material, Requirement, Wire }
+import ./job { Candidate, Core, Gaps, Job, Material, Requirement, Wire }
 import ./ranking { Passed, Ranking }
 import ./report
 import ./search { Reason, Sheet }
@@ -442,4 +442,30 @@ const near_limit: [u8] = embed "../test/near_limit.json"
 test "a part whose loss falls as it warms can settle just under the limit" {
   entered = job.read(near_limit)
   expect compare(entered.requirement, entered.wires, entered.candidates[0]).has(:usable)
+}
+
+// Returns the part with a magnetization curve that goes on along its last stretch.
+fn with_longer_curve(part: Candidate) -> Candidate {
+  var longer = part
+  curve = part.material.magnetization
+  (low, high) = (curve[curve.size - 2], curve[curve.size - 1])
+  far: circuit.Point = (high.0 + 1000.0 * (high.0 - low.0), high.1 + 1000.0 * (high.1 - low.1))
+  longer.material.magnetization = curve + [far]
+  longer
+}
+
+test "if a core would pass with more of its magnetization curve, its reason says that it ends" {
+  set_time_limit(120s)
+  var count = 0
+  for seed in 0..2000 {
+    var rng = random.new(u64(seed))
+    (need, wires, part) = draw_job(edit rng)
+    if search.judge(need, wires, with_longer_curve(part)) is not :usable(_) { continue }
+    ranked = ranking.rank(Job { requirement: need, wires, candidates: [part] })
+    if ranked.rejected.is_empty() { continue }
+    expect report.write(need, ranked).contains("magnetization curve")
+    count += 1
+  }
+
+  expect count >= 50
 }
