@@ -35,6 +35,8 @@
   if it falls on a step.
 - A core whose loss curves miss the frequency is rejected for that alone. Any other reason is about
   the design that got furthest, through fit, inductance, loss data and heat in that order.
+- A reason adds that the magnetization curve ends too soon if some design past its end fits, stays
+  cool on its copper loss alone, and still has the inductance on the curve's last stretch.
 - One mistake, such as an unknown field, a repeated name or an empty list of cores, wires or
   materials, refuses the whole job. So does a winding whose wire would cost more than 10^14.
 - Lengths are 0.001 to 10,000 mm with up to six decimal places, prices are up to 10^9 with four,

@@ -65,6 +65,11 @@ fn Circuit.inductance_uh(self, turns: Turns, low: Point, high: Point) -> F64 {
   F64(turns) * F64(turns) * permeance * 1e6
 }
 
+// Returns the inductance in µH just before the curve ends.
+pub fn Circuit.last_inductance_uh(self, curve: Magnetization, turns: Turns) -> F64 {
+  @inductance_uh(turns, curve[curve.size - 2], curve[curve.size - 1])
+}
+
 pub data Solution {
   span: Size,  // The core is between this point of the curve and the next.
   flux_mt: F64,

@@ -112,6 +112,25 @@ pub fn cooling_w(need: Requirement, core: Core, celsius: F64) -> F64 {
   need.cooling_w_per_m2_k * core.surface_mm2 / 1e6 * (celsius - need.ambient_c)
 }
 
+// Returns true if a design might work, but for a peak that's past the magnetization curve: it fits,
+// its copper alone stays cool, and it still has enough inductance where the curve ends.
+pub fn is_curve_short(need: Requirement, wires: [Wire], candidate: Candidate) -> Bool {
+  // The smallest gap leaves the curve first and has the most inductance, and the fewest turns fit
+  // best and lose least, so they stand for all the others.
+  (core, curve) = (candidate.core, candidate.material.magnetization)
+  tightest = circuit_of(core, core.gap.min_mm)
+  too_few = winding.max_turns.partition_point(
+    fewer => tightest.solve(curve, fewer + 1, need.peak_a) is not none
+      or tightest.last_inductance_uh(curve, fewer + 1) < need.inductance_uh
+  )
+  turns = Turns.of(too_few + 1) else return false
+  limit = need.max_temperature_c
+  wires.any(
+    wire => wind(need, core, wire, turns) is some(coil)
+      and coil.loss_w(need, limit) < cooling_w(need, core, limit)
+  )
+}
+
 pub data Design { coil: Coil, gap_mm: Spacing, peak: Solution, amplitude_mt: F64, core_loss_w: F64 }
 
 pub fn Design.loss_w(self, need: Requirement, celsius: F64) -> F64 {

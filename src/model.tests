@@ -4,6 +4,7 @@ import math { pi }
 import random { Rng }
 import ./circuit
 import ./core_loss { Curve }
+import ./design
 import ./job { Candidate, Core, Gaps, Job, Material, Requirement, Wire }
 import ./ranking { Passed, Ranking }
 import ./report
@@ -34,12 +35,25 @@ fn lay(turns: Int, window: Window, outer: Millimeters, tape: Millimeters) -> (In
   (layers, length)
 }
 
+// Returns the ampere-turns that the gap takes for each tesla.
+fn air_drive(core: Core, gap: F64) -> F64 {
+  if gap == 0.0 { return 0.0 }
+  ratio = 2.0 * in_meters(core.window.length_mm) / gap
+  gap / mu / (1.0 + gap / (core.area_mm2 * 1e-6).sqrt() * ratio.ln())
+}
+
+// Returns the incremental inductance in henries, on the curve's last stretch.
+fn last_henries(part: Candidate, gap: F64, turns: F64) -> F64 {
+  [.., low, high] = part.material.magnetization[..] else panic("a curve has two points")
+  iron = in_meters(part.core.path_mm) * (high.0 - low.0) / ((high.1 - low.1) * 1e-3)
+  turns * turns * part.core.area_mm2 * 1e-6 / (iron + air_drive(part.core, gap))
+}
+
 // Returns the flux density in teslas and the incremental inductance in henries.
 fn magnetize(part: Candidate, gap: F64, turns: F64, amperes: F64) -> (F64, F64)? {
   (curve, area, path) =
     (part.material.magnetization, part.core.area_mm2 * 1e-6, in_meters(part.core.path_mm))
-  ratio = 2.0 * in_meters(part.core.window.length_mm) / gap
-  air = if gap == 0.0 { 0.0 } else { gap / mu / (1.0 + gap / area.sqrt() * ratio.ln()) }
+  air = air_drive(part.core, gap)
 
   var low = 0.0, high: F64 = curve[curve.size - 1].0, teslas = 0.0, slope = 0.0
   if high * path + curve[curve.size - 1].1 * 1e-3 * air <= turns * amperes.abs() { return none }
@@ -117,6 +131,7 @@ data Outcome {
   most_uh: F64? = none,
   unmeasured: List<(Int, Millimeters)> = [],  // turns and gaps whose core loss isn't known
   is_data_short: Bool = false,
+  is_curve_short: Bool = false,
   least_watts: F64? = none,
 }
 
@@ -133,7 +148,19 @@ fn try_everything(need: Requirement, wires: [Wire], part: Candidate) -> Outcome 
     var gap: Millimeters = core.gap.min_mm - core.gap.step_mm
     while gap + core.gap.step_mm <= core.gap.max_mm {
       gap += core.gap.step_mm
-      (top, henries) = magnetize(part, in_meters(gap), F64(turns), need.peak_a) else continue
+      (top, henries) = magnetize(part, in_meters(gap), F64(turns), need.peak_a) else {
+        if last_henries(part, in_meters(gap), F64(turns)) * 1e6 < need.inductance_uh { continue }
+        for wire in wires {
+          (layers, length) =
+            lay(turns, core.window, wire.outer_mm, need.layer_tape_mm) else continue
+          if copper_watts(need, wire, layers, length, need.max_temperature_c) < watts_shed {
+            outcome.is_curve_short = true
+          }
+        }
+
+        continue
+      }
+
       (bottom, _) = magnetize(part, in_meters(gap), F64(turns), need.peak_a - need.ripple_a)
         else panic("the valley is inside the peak")
       outcome.most_turns_on_curve = turns
@@ -409,6 +436,7 @@ fn compare_reason(reason: Reason, model: Outcome, need: Requirement, part: Candi
 // Returns the cases that the job reached.
 fn compare(need: Requirement, wires: [Wire], part: Candidate) -> List<Case> {
   model = try_everything(need, wires, part)
+  expect design.is_curve_short(need, wires, part) == model.is_curve_short
   match search.judge(need, wires, part) {
     :usable(sheet) => compare_sheet(sheet, model, need, wires, part)
     :rejected(reason) => [compare_reason(reason, model, need, part)]
@@ -457,7 +485,7 @@ fn with_longer_curve(part: Candidate) -> Candidate {
 test "if a core would pass with more of its magnetization curve, its reason says that it ends" {
   set_time_limit(120s)
   var count = 0
-  for seed in 0..2000 {
+  for seed in 0..10_000 {
     var rng = random.new(u64(seed))
     (need, wires, part) = draw_job(edit rng)
     if search.judge(need, wires, with_longer_curve(part)) is not :usable(_) { continue }

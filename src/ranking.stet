@@ -1,10 +1,11 @@
 // Judges every candidate, and puts those that pass in order of cost.
 import ./cost
+import ./design
 import ./job { Candidate, Job }
 import ./search { Reason, Sheet }
 
 pub data Passed { candidate: Candidate, sheet: Sheet }
-pub data Rejected { candidate: Candidate, reason: Reason }
+pub data Rejected { candidate: Candidate, reason: Reason, is_curve_short: Bool }
 pub data Ranking { passed: List<Passed>, rejected: List<Rejected> }
 
 spec fn is_entered(candidate: Candidate, job: Job) -> Bool {
@@ -66,7 +67,10 @@ pub fn rank(job: Job) -> Ranking {
   for candidate in job.candidates {
     match search.judge(job.requirement, job.wires, candidate) {
       :usable(sheet) => passed.push(Passed { candidate, sheet })
-      :rejected(reason) => rejected.push(Rejected { candidate, reason })
+      :rejected(reason) => {
+        is_curve_short = design.is_curve_short(job.requirement, job.wires, candidate)
+        rejected.push(Rejected { candidate, reason, is_curve_short })
+      }
     }
   }
 

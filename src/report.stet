@@ -111,7 +111,7 @@ fn turns_and_gap(turns: Int, gap: Spacing) -> Text {
 
 fn rejection(need: Requirement, rejected: Rejected) -> Text {
   (core, material) = (rejected.candidate.core, rejected.candidate.material)
-  lines: List<Text> = match rejected.reason {
+  var lines: List<Text> = match rejected.reason {
     :no_wire_fits => ["Every wire is too thick for its window."]
     :frequency_not_measured => ["The material's loss curves don't cover {need.frequency_khz} kHz."]
     :one_turn_leaves_curve => [
@@ -149,6 +149,11 @@ fn rejection(need: Requirement, rejected: Rejected) -> Text {
 
       heat
     }
+  }
+
+  if rejected.is_curve_short
+      and rejected.reason is not :frequency_not_measured | :one_turn_leaves_curve {
+    lines.push("Other designs couldn't be judged, as the magnetization curve ends too soon.")
   }
 
   "Rejected: {core.name} ({material.name})\n  {lines.join("\n  ")}\n"

@@ -88,6 +88,12 @@ test "a reason doesn't blame the heat alone, if the magnetization curve ends too
   expect reason.ends_with(curve_note)
 }
 
+test "a frequency beyond the loss curves is the only reason, even with a short magnetization curve" {
+  var entered = etd34_job()
+  entered.requirement.frequency_khz = 500.0
+  expect reason_for(cut_short(entered, 3)) == "The material's loss curves don't cover 500 kHz."
+}
+
 test "a sheet with one layer and no gap mentions neither tape nor a gap" {
   var entered = etd34_job()
   entered.requirement = Requirement { ..entered.requirement, peak_a: 0.1, ripple_a: 0.0 }

@@ -14,7 +14,9 @@ pub data Window is Json {
 }
 
 // The largest window holds 10^14 turns of the thinnest wire, so a search never reaches this limit.
-pub type Turns = Int where 1 <= it <= 1_000_000_000_000_000
+pub const max_turns = 1_000_000_000_000_000
+
+pub type Turns = Int where 1 <= it <= max_turns
 
 pub data Winding {
   turns: Turns,
