@@ -38,10 +38,16 @@ for number in range(1000):
 
 job["wires"] = [{"name": name, **wire} for name, wire in wires.items()]
 job["cores"] = [{"name": name, **core} for name, core in cores.items()]
-report = subprocess.run(
-    [os.environ["PROGRAM"], "-"],
-    input=json.dumps(job), stdout=subprocess.PIPE, encoding="utf-8", check=True, timeout=60,
-).stdout
+
+
+def run(job):
+    return subprocess.run(
+        [os.environ["PROGRAM"], "-"],
+        input=json.dumps(job), stdout=subprocess.PIPE, encoding="utf-8", check=True, timeout=60,
+    ).stdout
+
+
+report = run(job)
 
 
 def numbers(text):
@@ -72,3 +78,11 @@ assert sorted(passed + rejected) == sorted(cores)
 assert costs == sorted(costs)
 assert re.findall(r"^ *\d+  (core\d+)", report, re.M) == passed
 assert len(passed) > 500 and len(rejected) > 100
+
+# A choke for a small current can take fine wire, of which a gap's price would buy thousands of
+# turns. The search has no need to try those, whether or not a core can be had without a gap.
+job["requirement"].update(inductance_uh=1000, peak_a=0.1, ripple_a=0.02)
+for number, core in enumerate(job["cores"]):
+    core["gap"].update(min_mm=0.1 if number % 4 else 0, price=1)
+
+assert run(job).startswith("1000 of 1,000 cores")
