@@ -151,6 +151,18 @@ fn Findings.coils_to_try(
     }
   }
 
+  // A wire is only kept while some gap that's still on the curve could make it as cheap as the
+  // best.
+  claim if succeeds and @best is some(best) {
+    every rated in result {
+      any flux: Flux {
+        flux.turns == turns
+          and flux.is_right(need, candidate)
+          and Bill(candidate.core, flux.gap_mm, rated.cost).total() <= best.score.0
+      }
+    }
+  }
+
   core = candidate.core
   cooling_w = design.cooling_w(need, core, need.max_temperature_c)
   var coils = List<RatedCoil>()
