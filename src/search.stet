@@ -121,31 +121,51 @@ spec fn Sheet.is_among(self, flux: Flux, coils: [RatedCoil]) -> Bool {
     and any rated in coils { rated.coil.wire == @design.coil.wire }
 }
 
-// A wire's cost and loss only grow with the turns, so once this is false for it, it stays false.
-fn Findings.may_improve(self, rated: RatedCoil, core_price: Money, cooling_w: F64) -> Bool {
+// A wire's cost and loss only grow with the turns, and so does the smallest gap that's on the
+// curve. So once this is false for a wire, it stays false.
+fn Findings.may_improve(
+  self,
+  rated: RatedCoil,
+  core: Core,
+  least_gap: Spacing,
+  cooling_w: F64,
+) -> Bool {
   if @best is some(best) {
-    return rated.loss_w < cooling_w and (core_price + rated.cost, rated.loss_w) < best.score
+    least_cost = Bill(core, least_gap, rated.cost).total()
+    return rated.loss_w < cooling_w and (least_cost, rated.loss_w) < best.score
   }
 
   @coolest is not some(coolest) or rated.loss_w < coolest.loss_w
 }
 
+// Says that no design with this flux's turns or more works with a smaller gap.
+spec fn Flux.has_least_gap(self, need: Requirement, wires: [Wire], candidate: Candidate) -> Bool {
+  every rival: Sheet {
+    if rival.is_valid(need, wires, candidate) and rival.turns() >= @turns {
+      @gap_mm <= rival.design.gap_mm
+    }
+  }
+}
+
+// `tightest` has the turns to try, and the smallest gap that keeps them on the curve.
 fn Findings.coils_to_try(
   self,
   need: Requirement,
   wires: [Wire],
   candidate: Candidate,
-  turns: Turns,
+  tightest: Flux,
 ) -> List<RatedCoil> {
   proved require @is_sound(need, wires, candidate)
+  proved require tightest.is_right(need, candidate)
+  proved require tightest.has_least_gap(need, wires, candidate)
   claim if succeeds {
-    every rated in result { rated.is_right(need, wires, candidate.core, turns) }
+    every rated in result { rated.is_right(need, wires, candidate.core, tightest.turns) }
   }
 
   // A wire is only left out if it can't give a cheaper design, with these turns or more.
   claim if succeeds {
     every rival: Sheet {
-      if rival.is_valid(need, wires, candidate) and rival.turns() >= turns {
+      if rival.is_valid(need, wires, candidate) and rival.turns() >= tightest.turns {
         @matches(rival) or any rated in result { rated.coil.wire == rival.design.coil.wire }
       }
     }
@@ -156,14 +176,14 @@ fn Findings.coils_to_try(
   claim if succeeds and @best is some(best) {
     every rated in result {
       any flux: Flux {
-        flux.turns == turns
+        flux.turns == tightest.turns
           and flux.is_right(need, candidate)
           and Bill(candidate.core, flux.gap_mm, rated.cost).total() <= best.score.0
       }
     }
   }
 
-  core = candidate.core
+  (core, turns) = (candidate.core, tightest.turns)
   cooling_w = design.cooling_w(need, core, need.max_temperature_c)
   var coils = List<RatedCoil>()
   for at, wire in wires {
@@ -182,8 +202,8 @@ fn Findings.coils_to_try(
       coil,
     }
 
-    proof dropping_is_safe(self, need, wires, candidate, rated, turns)
-    if @may_improve(rated, core.price, cooling_w) { coils.push(rated) }
+    proof dropping_is_safe(self, need, wires, candidate, rated, tightest)
+    if @may_improve(rated, core, tightest.gap_mm, cooling_w) { coils.push(rated) }
   }
 
   coils
@@ -328,7 +348,8 @@ pub fn judge(need: Requirement, wires: [Wire], candidate: Candidate) -> Verdict 
     }
 
     if strongest.peak.inductance_uh >= need.inductance_uh {
-      coils = findings.coils_to_try(need, wires, candidate, turns)
+      tightest = fluxes.min_by(flux => flux.gap_mm) else panic("the strongest is one of them")
+      coils = findings.coils_to_try(need, wires, candidate, tightest)
       if coils.is_empty() { break }
       spec before = findings
       for at, flux in fluxes {

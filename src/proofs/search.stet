@@ -46,17 +46,19 @@ proof fn dropping_is_safe(
   wires: [Wire],
   candidate: Candidate,
   rated: RatedCoil,
-  turns: Turns,
+  tightest: Flux,
 ) {
   require findings.is_sound(need, wires, candidate),
-    rated.is_right(need, wires, candidate.core, turns)
+    rated.is_right(need, wires, candidate.core, tightest.turns),
+    tightest.has_least_gap(need, wires, candidate)
 
   spec cooling_w = design.cooling_w(need, candidate.core, need.max_temperature_c)
   claim every rival: Sheet {
     if rival.is_valid(need, wires, candidate)
-        and rival.turns() >= turns
+        and rival.turns() >= tightest.turns
         and rival.design.coil.wire == rated.coil.wire {
-      findings.matches(rival) or findings.may_improve(rated, candidate.core.price, cooling_w)
+      findings.matches(rival)
+        or findings.may_improve(rated, candidate.core, tightest.gap_mm, cooling_w)
     }
   } by {
     design.coil_grows(need, candidate.core, rated.coil, rival.design.coil)
