@@ -66,15 +66,15 @@ test "a curve is only too short if a design past its end might work" {
   // By hand, with the smallest gap and this curve, 4 turns are past its end, and 15 give 220 µH.
   example = samples.buck()
   var need = copy example.requirement, etd34 = copy example.candidates[0]
-  etd34.material.magnetization = [(0.0, 0.0), (50.0, 210.0)]
+  samples.set_magnetization(edit etd34, [(0.0, 0.0), (50.0, 210.0)])
   (etd34.core.window.length_mm, etd34.core.window.depth_mm) = (10.56, 0.704)
   expect is_curve_short(need, example.wires, etd34)
 
   match each("window", "heat", "saturated", "on the curve") {
     "window" => etd34.core.window.length_mm = 10.559
     "heat" => need.cooling_w_per_m2_k = 1.0
-    "saturated" => etd34.material.magnetization = [(0.0, 0.0), (50.0, 210.0), (60.0, 210.0)]
-    else => etd34.material.magnetization = [(0.0, 0.0), (500.0, 2100.0)]
+    "saturated" => samples.set_magnetization(edit etd34, [(0.0, 0.0), (50.0, 210.0), (60.0, 210.0)])
+    else => samples.set_magnetization(edit etd34, [(0.0, 0.0), (500.0, 2100.0)])
   }
 
   expect not is_curve_short(need, example.wires, etd34)

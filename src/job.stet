@@ -66,12 +66,14 @@ type Listed<T> = List<T> where not it.is_empty(), "can't be empty"
 
 data File is Json {
   requirement: Requirement,
-  materials: Listed<Material>,
+  materials: Listed<Frozen<Material>>,
   wires: Listed<Wire>,
   cores: Listed<Core>,
 }
 
-pub data Candidate { core: Core, material: Material }
+// Cores share their material, since its curves may have thousands of points.
+pub data Candidate { core: Core, material: Frozen<Material> }
+
 pub data Job { requirement: Requirement, wires: List<Wire>, candidates: List<Candidate> }
 
 pub data Invalid { message: Text }
@@ -92,7 +94,7 @@ spec fn File.is_consistent(self) -> Bool {
     }
 }
 
-spec fn Candidate.is_from(self, core: Core, materials: [Material]) -> Bool {
+spec fn Candidate.is_from(self, core: Core, materials: [Frozen<Material>]) -> Bool {
   identical(@core, core)
     and @material.name == core.material
     and any material in materials { identical(material, @material) }

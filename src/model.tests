@@ -8,6 +8,7 @@ import ./design
 import ./job { Candidate, Core, Gaps, Job, Material, Requirement, Wire }
 import ./ranking { Passed, Ranking }
 import ./report
+import ./samples
 import ./search { Reason, Sheet }
 import ./units { Millimeters, Money }
 import ./winding { Window }
@@ -306,7 +307,7 @@ fn draw_job(edit rng: Rng) -> (Requirement, List<Wire>, Candidate) {
     },
   }
 
-  (need, wires, Candidate { core, material: draw_material(edit rng) })
+  (need, wires, Candidate { core, material: Frozen.of(draw_material(edit rng)) })
 }
 
 // What the drawn jobs have to reach, for the comparison to mean something.
@@ -478,7 +479,7 @@ fn with_longer_curve(part: Candidate) -> Candidate {
   curve = part.material.magnetization
   (low, high) = (curve[curve.size - 2], curve[curve.size - 1])
   far: circuit.Point = (high.0 + 1000.0 * (high.0 - low.0), high.1 + 1000.0 * (high.1 - low.1))
-  longer.material.magnetization = curve + [far]
+  samples.set_magnetization(edit longer, curve + [far])
   longer
 }
 

@@ -40,9 +40,9 @@ test "a core that saturates for want of a gap" {
 
 test "a ripple beyond the loss curves" {
   var entered = etd34_job()
-  entered.candidates[0].material.loss = [
+  samples.set_loss(edit entered.candidates[0], [
     Curve { frequency_khz: 100.0, points: [(100.0, 50.0), (200.0, 400.0)] },
-  ]
+  ])
   expect reason_for(entered)
     == "The material's loss curves don't cover the ripple of any design with enough inductance. "
       + "With 40 turns and a gap of 0.95 mm, that's ±37.74 mT at 100 kHz."
@@ -50,9 +50,9 @@ test "a ripple beyond the loss curves" {
 
 test "a core that overheats, as far as its loss curves go" {
   var entered = etd34_job()
-  entered.candidates[0].material.loss = [
+  samples.set_loss(edit entered.candidates[0], [
     Curve { frequency_khz: 100.0, points: [(30.0, 1e4), (200.0, 1e5)] },
-  ]
+  ])
   expect reason_for(entered).starts_with("It overheats.")
   expect reason_for(entered)
     .ends_with("Other designs couldn't be judged, as the loss curves don't cover their ripple.")
@@ -63,8 +63,8 @@ const curve_note = "Other designs couldn't be judged, as the magnetization curve
 // Keeps only the first points of the material's curve.
 fn cut_short(take entered: Job, points: Size) -> Job {
   var changed = entered
-  edit material = changed.candidates[0].material
-  material.magnetization = copy material.magnetization[..points]
+  curve = copy changed.candidates[0].material.magnetization[..points]
+  samples.set_magnetization(edit changed.candidates[0], curve)
   changed
 }
 
@@ -98,7 +98,7 @@ test "a sheet with one layer and no gap mentions neither tape nor a gap" {
   var entered = etd34_job()
   entered.requirement = Requirement { ..entered.requirement, peak_a: 0.1, ripple_a: 0.0 }
   entered.candidates[0].core.gap = Gaps { min_mm: 0, max_mm: 0 }
-  entered.candidates[0].material.magnetization = [(0.0, 0.0), (25.0, 110.0)]
+  samples.set_magnetization(edit entered.candidates[0], [(0.0, 0.0), (25.0, 110.0)])
   lines = report_on(entered).lines().map(line => line.words().list().join(" "))
   expect lines.has("Layers 1 of 7 turns") and lines.has("Air gap none")
   expect lines.has("Headroom keeps 220 µH up to 0.2807 A, where the magnetization curve ends")
@@ -116,13 +116,13 @@ test "the headroom doesn't include smaller currents that have too little inducta
   }
 
   entered.candidates[0].core.gap = Gaps { min_mm: 0, max_mm: 0 }
-  entered.candidates[0].material.magnetization = [
+  samples.set_magnetization(edit entered.candidates[0], [
     (0.0, 0.0),
     (100.0, 388.0),
     (1200.0, 388.0),
     (1225.0, 389.0),
     (1400.0, 389.0),
-  ]
+  ])
   lines = report_on(entered).lines().map(line => line.words().list().join(" "))
   expect lines.has("Turns 48") and lines.has("Inductance 113.9 µH at 2 A")
   expect lines.first_where(line => line.starts_with("Headroom"))
@@ -199,11 +199,11 @@ test "numbers at the ends of their ranges still give a report" (
     Gaps { min_mm: 0, max_mm: 0 }
   }
 
-  candidate.material.magnetization = [(0.0, 0.0), (sizes[6].value, sizes[7].value)]
-  candidate.material.loss = [
+  samples.set_magnetization(edit candidate, [(0.0, 0.0), (sizes[6].value, sizes[7].value)])
+  samples.set_loss(edit candidate, [
     Curve { frequency_khz: 1e-9, points: [(0.0, 0.0), (1e-9, 1e-9), (1e9, sizes[8].value)] },
     Curve { frequency_khz: 1e9, points: [(0.0, 0.0), (1e9, 1e9)] },
-  ]
+  ])
 
   text = report_on(entered)
   expect text.contains("Winding sheet 1: ETD34") != text.contains("Rejected: ETD34")

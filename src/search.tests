@@ -1,82 +1,78 @@
 import ./job { Gaps }
 import ./samples
 
-const example = samples.buck()
-const need = example.requirement
-const etd34 = example.candidates[0]
+const need = samples.buck().requirement
+const stock = samples.buck().wires
+
+fn etd34() -> Candidate { samples.buck().candidates[0] }
 
 fn sheet_for(changed: Requirement, wires: [Wire], candidate: Candidate) -> Sheet {
   :usable(sheet) = judge(changed, wires, candidate) else panic("the core should pass")
   sheet
 }
 
-fn with_core(core: Core) -> Candidate { Candidate { ..etd34, core } }
+fn with_core(core: Core) -> Candidate { Candidate { ..etd34(), core } }
 
 test "a core that works gets a sheet" {
-  sheet = sheet_for(need, example.wires, etd34)
+  sheet = sheet_for(need, stock, etd34())
   expect sheet.design.peak.inductance_uh >= 220.0
-  expect sheet.design.temperature_c(need, etd34.core) < 100.0
+  expect sheet.design.temperature_c(need, etd34().core) < 100.0
 }
 
 test "exactly the required inductance is enough, and a hair less isn't" {
-  first = sheet_for(need, example.wires, etd34).design
+  first = sheet_for(need, stock, etd34()).design
   exact = first.peak.inductance_uh
-  expect sheet_for(Requirement { ..need, inductance_uh: exact }, example.wires, etd34).design
-    == first
+  expect sheet_for(Requirement { ..need, inductance_uh: exact }, stock, etd34()).design == first
   above = exact.nextafter(F64.infinity())
-  expect sheet_for(Requirement { ..need, inductance_uh: above }, example.wires, etd34).design
-    != first
+  expect sheet_for(Requirement { ..need, inductance_uh: above }, stock, etd34()).design != first
 }
 
 test "a limit just under a design's temperature rules it out" {
-  first = sheet_for(need, example.wires, etd34)
-  celsius = first.design.temperature_c(need, etd34.core)
-  expect sheet_for(Requirement { ..need, max_temperature_c: celsius + 1e-6 }, example.wires, etd34)
+  first = sheet_for(need, stock, etd34())
+  celsius = first.design.temperature_c(need, etd34().core)
+  expect sheet_for(Requirement { ..need, max_temperature_c: celsius + 1e-6 }, stock, etd34())
     == first
-  cooler =
-    sheet_for(Requirement { ..need, max_temperature_c: celsius - 1e-6 }, example.wires, etd34)
+  cooler = sheet_for(Requirement { ..need, max_temperature_c: celsius - 1e-6 }, stock, etd34())
   expect cooler.design != first.design and cooler.bill.total() >= first.bill.total()
 }
 
 test "more turns with no gap win, if the gap costs more than the wire" {
   small = Requirement { ..need, peak_a: 0.2, ripple_a: 0.0 }
   gaps = Gaps { min_mm: 0, max_mm: 0.1, price: 5 }
-  expect sheet_for(small, example.wires, with_core(Core { ..etd34.core, gap: gaps })).design.gap_mm
-    == 0
+  expect sheet_for(small, stock, with_core(Core { ..etd34().core, gap: gaps })).design.gap_mm == 0
 }
 
 test "a steady current needs no loss curves" {
-  var bare = etd34
-  bare.material.loss = []
-  expect judge(need, example.wires, bare) == :rejected(:frequency_not_measured)
-  expect sheet_for(Requirement { ..need, ripple_a: 0.0 }, example.wires, bare).design.core_loss_w
-    == 0.0
+  var bare = etd34()
+  samples.set_loss(edit bare, [])
+  expect judge(need, stock, bare) == :rejected(:frequency_not_measured)
+  expect sheet_for(Requirement { ..need, ripple_a: 0.0 }, stock, bare).design.core_loss_w == 0.0
 }
 
 test "a window that's too small for any wire is a reason" {
-  var shallow = etd34
+  var shallow = etd34()
   shallow.core.window.depth_mm = 0.7
-  expect judge(need, example.wires, shallow) == :rejected(:no_wire_fits)
+  expect judge(need, stock, shallow) == :rejected(:no_wire_fits)
 }
 
 test "a current that's beyond the curve with one turn is a reason" {
-  expect judge(Requirement { ..need, peak_a: 1000.0 }, example.wires, etd34)
+  expect judge(Requirement { ..need, peak_a: 1000.0 }, stock, etd34())
     == :rejected(:one_turn_leaves_curve)
 }
 
 test "too little inductance says what stopped the turns" {
   // The E16's window takes 3 layers of 14 turns.
-  e16 = example.candidates[3]
-  expect judge(need, example.wires, e16) is :rejected(:too_little_inductance(_, :window(42)))
+  e16 = samples.buck().candidates[3]
+  expect judge(need, stock, e16) is :rejected(:too_little_inductance(_, :window(42)))
 
   // With no gap, 1200 A/m over 78.6 mm is 18.9 turns of 5 A.
-  ungapped = with_core(Core { ..etd34.core, gap: Gaps { min_mm: 0, max_mm: 0 } })
-  expect judge(need, example.wires, ungapped) is :rejected(:too_little_inductance(_, :curve(18)))
+  ungapped = with_core(Core { ..etd34().core, gap: Gaps { min_mm: 0, max_mm: 0 } })
+  expect judge(need, stock, ungapped) is :rejected(:too_little_inductance(_, :curve(18)))
 }
 
 fn with_loss_points(points: core_loss.Points) -> Candidate {
-  var changed = etd34
-  changed.material.loss = [core_loss.Curve { frequency_khz: 100.0, points }]
+  var changed = etd34()
+  samples.set_loss(edit changed, [core_loss.Curve { frequency_khz: 100.0, points }])
   changed
 }
 
@@ -87,14 +83,13 @@ test "a ripple below or above the loss curve doesn't pass" {
     [(200.0, 0.1), (300.0, 0.2)]
   }
 
-  expect judge(need, example.wires, with_loss_points(points))
-    is :rejected(:amplitude_not_measured(_))
+  expect judge(need, stock, with_loss_points(points)) is :rejected(:amplitude_not_measured(_))
 }
 
 test "too much heat says whether more data might have helped" {
-  expect judge(need, example.wires, with_loss_points([(1.0, 1e4), (300.0, 1e5)]))
+  expect judge(need, stock, with_loss_points([(1.0, 1e4), (300.0, 1e5)]))
     is :rejected(:too_hot(_, false))
-  expect judge(need, example.wires, with_loss_points([(30.0, 1e4), (300.0, 1e5)]))
+  expect judge(need, stock, with_loss_points([(30.0, 1e4), (300.0, 1e5)]))
     is :rejected(:too_hot(_, true))
 }
 
@@ -103,11 +98,11 @@ test "of designs with the same cost and loss, fewer turns count for more than a 
   // the copper's loss is lost in rounding beside it.
   var flat = with_loss_points([(1e-9, 10.0), (1.0, 10.0)])
   flat.core.gap = Gaps { min_mm: 0, max_mm: 0.2, step_mm: 0.1 }
-  wires = example.wires.map(wire => Wire { ..wire, price_per_m: 0 }).reversed()
+  wires = stock.map(wire => Wire { ..wire, price_per_m: 0 }).reversed()
   tiny = Requirement { ..need, peak_a: 1e-9, ripple_a: 1e-9 }
 
   // With no gap, the peak is on the flat stretch from 1 turn to 23. A gap keeps it below there.
-  flat.material.magnetization = [(0.0, 0.0), (1e-8, 1e-6), (3e-7, 1e-6), (25.0, 110.0)]
+  samples.set_magnetization(edit flat, [(0.0, 0.0), (1e-8, 1e-6), (3e-7, 1e-6), (25.0, 110.0)])
   found = sheet_for(tiny, wires, flat).design
   expect (found.coil.winding.turns, found.gap_mm, found.coil.wire) == (14, 0.1, wires[0])
 
