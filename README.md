@@ -83,7 +83,8 @@ Proved:
   that fill each layer before the next, and whose wire costs at most 10^14.
 - **The ranking.** Each core is either ranked or rejected, once and as it was entered, and the ranking
   is in order of those bills. That ranking is what the report is written from. Unless output is lost,
-  the exit code is then 0 if a core passed, and 1 if none did.
+  the exit code is then 0 if a core passed, and 1 if none did. It's 2 if the job couldn't be read or
+  ranked.
 
 Only tested:
 - The formulas for the gap's reluctance, the ampere-turns, the ripple's amplitude, wire length, losses

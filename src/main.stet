@@ -40,6 +40,11 @@ fn main() -> u8 {
     result == 3 or result == if found.passed.is_empty() { 1 } else { 0 }
   }
 
+  // A job that couldn't be read or ranked never looks like one with a verdict.
+  claim every io.Reader.read_all(_, _) failed _ { result == 2 }
+  claim every job.read(_) failed _ { result == 2 }
+  claim every ranking.rank(_) failed _ { result == 2 }
+
   options = cli.read<Options>("corecheck") catch e { return cli.report(e) }
   source = io.reader_or_stdin(options.job.path()).read_all() catch e {
     return report_error(2, "{e}")
