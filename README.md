@@ -18,7 +18,8 @@ illustrative, begins:
        2  ETD34  1.6822     40  0.63 mm  1.15 mm  221.7  83.47
 
 Give `-` to read the job from standard input. The exit code is 0 if some core passes, 1 if none
-does, 2 if the job can't be read or is invalid, and 3 if output was lost.
+does, 2 if the job can't be read or is invalid, and 3 if output was lost. If a pipe's reader
+leaves early, as `head` may, it ends quietly with 141.
 
 The time grows with the turns and gaps to try. A thousand power cores with 37 wires take about two
 seconds, and a core with tens of thousands of turns to try takes a few tenths of a second.

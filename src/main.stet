@@ -1,7 +1,7 @@
 // corecheck JOB
 //
 // Exits with 0 if some core passes, 1 if none does, 2 if the job can't be read or is invalid, and 3
-// if output was lost.
+// if output was lost. A closed pipe ends it with 141, before main can return.
 import cli
 import io
 import system

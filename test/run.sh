@@ -32,5 +32,9 @@ expect_text err 'no such file or folder'
 expect_exit 3 sh -c '"$PROGRAM" "$1" > /dev/full' sh "$examples/buck.json"
 expect_text err 'the output is incomplete'
 
+# The pipe is opened for writing, and then its only reader is closed.
+mkfifo pipe
+expect_exit 141 sh -c '"$PROGRAM" "$1" 3<> pipe > pipe 3<&-' sh "$examples/buck.json"
+
 expect_exit 0 "$PROGRAM" --help
 expect_text out usage
