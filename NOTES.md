@@ -4,12 +4,27 @@
 - **Which inductance?** It's taken to be the incremental one, the slope of flux against current at
   the peak, which is what an LCR meter reads under bias. Flux divided by current would pass cores
   that are already deep in saturation.
+- **Must a core also keep its inductance below the peak?** Only the peak is judged. On a curve that
+  steepens, such as steel's or one read in whole mT, a core can pass with too little or even none at
+  smaller currents, and its sheet then says "only from". The alternative is to reject it if it falls
+  short anywhere in the ripple, or anywhere from zero.
+- **Is a straight line between the curve's points safe enough?** It overstates the slope late in each
+  stretch, where the cheapest design often lies. The example's ETD29 passes with 221.4 µH, but would
+  have about 215 of the required 220 on a smooth curve through the same points. The alternative is to
+  use the lesser of that stretch's slope and the next, which would reject some cores that work.
 - **What about a ripple too small for the loss curve?** Curves are never extended, even downward, so
-  such a design can't pass. The user can add the point `[0, 0]` to cover it.
+  such a design can't pass. The user can add the point `[0, 0]` to cover it. Otherwise the core is
+  rejected after a slow search, or its sheet has extra turns just to reach the curve, and doesn't say
+  so: 540 µH for a requirement of 100, in one trial. The alternative is to charge a smaller ripple the
+  loss at the curve's first point, which can only be too much.
+- **Should the search ever give up?** It has no limit on time, since one would refuse some real jobs.
+  A valid job with a window of meters and wire of a micrometer would in effect never finish.
 - **Which shapes?** The window is taken to be a rectangle, as on the bobbin of an E, ETD, PQ, RM or
   pot core, and the wire to be one solid round copper strand. Toroids, foil and litz aren't modeled.
 - **Should there be a margin for tolerances?** The spec gives none, so none is added. The cheapest
   design is usually close to a limit, so the user has to put any margin into the requirement.
+  That has to cover the losses that README.md leaves out, too. The ripple's harmonics alone would add
+  0.8 °C to the example's ETD29 at a duty cycle of 10%, and more with a larger ripple.
 
 ## Rules that must always hold
 1. The winding on my sheet fits the core's window, in whole turns and whole layers.
@@ -38,7 +53,9 @@
 - A reason adds that the magnetization curve ends too soon if some design past its end fits, stays
   cool on its copper loss alone, and still has the inductance on the curve's last stretch.
 - One mistake, such as an unknown field, a repeated name or an empty list of cores, wires or
-  materials, refuses the whole job. So does a winding whose wire would cost more than 10^14.
+  materials, refuses the whole job. So does a winding whose wire would cost more than 10^14, even if
+  another wire would do.
+- Names are compared exactly, so two that differ only in case or by a space are different names.
 - Lengths are 0.001 to 10,000 mm with up to six decimal places, prices are up to 10^9 with four,
   temperatures are -200 to 1,000 °C, and other numbers are 10^-9 to 10^9. Gaps, tape, prices, the
   ripple and points of curves can be 0.

@@ -21,8 +21,10 @@ Give `-` to read the job from standard input. The exit code is 0 if some core pa
 does, 2 if the job can't be read or is invalid, and 3 if output was lost. If a pipe's reader
 leaves early, as `head` may, it ends quietly with 141.
 
-The time grows with the turns and gaps to try. A thousand power cores with 37 wires take about two
-seconds, and a core with tens of thousands of turns to try takes a few tenths of a second.
+The time grows with the turns and gaps to try. A thousand power cores with 37 wires take a second or
+two. But if no design has both the inductance and a ripple that's on the loss curves, every winding
+that fits is tried, which at 10 mA with fine wire takes about two seconds for each core. A larger
+`step_mm` shortens that, and for a small ripple so does starting the loss curves at `[0, 0]`.
 
 ## The job
 A job is a JSON object with `requirement`, and the lists `materials`, `wires` and `cores`. Each item
@@ -94,9 +96,11 @@ Only tested:
   tries every design on thousands of random jobs, and a test checks that they reach each kind of
   reason and curve, and ties in cost, gap and wire. A tie between turns has a test of its own.
 - That cores of the same cost, and rejected cores, keep their order.
-- The headroom, and that the temperature found is where losses and cooling balance.
+- Whether a reason says that the magnetization curve ends too soon, against the same model.
+- The headroom, and that the temperature found is where losses and cooling balance. The model tries
+  currents across the headroom that each sheet prints.
 - Decoding the JSON, and writing and printing the report. A script checks the sheets of 1,000 cores.
-- That a run finishes, and doesn't crash.
+- That a run finishes, and doesn't crash. The script also limits its time, at 5 A and at 0.1 A.
 
 Checked at run time:
 - The job's ranges and the order of its curves, as it's read.
