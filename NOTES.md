@@ -1,13 +1,6 @@
 # Notes
 
 ## Open questions about the spec
-- **Which inductance?** It's taken to be the incremental one, the slope of flux against current at
-  the peak, which is what an LCR meter reads under bias. Flux divided by current would pass cores
-  that are already deep in saturation.
-- **Must a core also keep its inductance below the peak?** Only the peak is judged. On a curve that
-  steepens, such as steel's or one read in whole mT, a core can pass with too little or even none at
-  smaller currents, and its sheet then says "only from". The alternative is to reject it if it falls
-  short anywhere in the ripple, or anywhere from zero.
 - **Is a straight line between the curve's points safe enough?** It overstates the slope late in each
   stretch, where the cheapest design often lies. The example's ETD29 passes with 221.4 µH, but would
   have about 215 of the required 220 on a smooth curve through the same points. The alternative is to
@@ -17,14 +10,6 @@
   rejected after a slow search, or its sheet has extra turns just to reach the curve, and doesn't say
   so: 540 µH for a requirement of 100, in one trial. The alternative is to charge a smaller ripple the
   loss at the curve's first point, which can only be too much.
-- **Should the search ever give up?** It has no limit on time, since one would refuse some real jobs.
-  A valid job with a window of meters and wire of a micrometer would in effect never finish.
-- **Which shapes?** The window is taken to be a rectangle, as on the bobbin of an E, ETD, PQ, RM or
-  pot core, and the wire to be one solid round copper strand. Toroids, foil and litz aren't modeled.
-- **Should there be a margin for tolerances?** The spec gives none, so none is added. The cheapest
-  design is usually close to a limit, so the user has to put any margin into the requirement.
-  That has to cover the losses that README.md leaves out, too. The ripple's harmonics alone would add
-  0.8 °C to the example's ETD29 at a duty cycle of 10%, and more with a larger ripple.
 
 ## Rules that must always hold
 1. The winding on my sheet fits the core's window, in whole turns and whole layers.
@@ -35,6 +20,13 @@
 6. Every core that I entered gets a sheet or a reason, and those that pass are listed cheapest first.
 
 ## Other rules
+- Inductance is incremental: the slope of flux against current, as an LCR meter reads it under bias.
+- Only the peak is judged. A core can pass with too little inductance at smaller currents, and "only
+  from" on its sheet is the warning.
+- The search has no time limit, though a window of meters with wire of a micrometer would in effect
+  never finish.
+- A window is a rectangle, and a wire is one solid round copper strand.
+- No margin is added for tolerances or for the ripple's harmonics.
 - Each layer lies squarely on the one below, and is filled before the next. Wires never nest.
 - Of designs that cost the same, the sheet has the one with the least loss at the temperature limit.
   After that it has the fewest turns, the smallest gap, and the wire that was entered first.
