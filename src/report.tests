@@ -94,6 +94,23 @@ test "a frequency beyond the loss curves is the only reason, even with a short m
   expect reason_for(cut_short(entered, 3)) == "The material's loss curves don't cover 500 kHz."
 }
 
+// The example's ETD29, with four of the ferrite's nine points.
+fn sparse_etd29_job() -> Job {
+  var entered = samples.buck()
+  entered.candidates = copy entered.candidates[1..2]
+  samples.set_magnetization(edit entered.candidates[0], [
+    (0.0, 0.0),
+    (50.0, 210.0),
+    (250.0, 362.0),
+    (1200.0, 390.0),
+  ])
+  entered
+}
+
+test "a core doesn't pass on the slope of a long stretch across the knee" {
+  expect report_on(sparse_etd29_job()).starts_with("0 of 1 core")
+}
+
 test "a sheet with one layer and no gap mentions neither tape nor a gap" {
   var entered = etd34_job()
   entered.requirement = Requirement { ..entered.requirement, peak_a: 0.1, ripple_a: 0.0 }
