@@ -3,6 +3,8 @@
 // The magnetization curve is straight between its points, so the flux is too, as a function of the
 // ampere-turns. Solving takes no iteration: it finds the two points on either side, and
 // interpolates.
+part proofs/circuit
+
 import ./units { Amount, Length, Positive, Spacing, meters, mu_0 }
 import ./winding { Turns }
 

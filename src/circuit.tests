@@ -1,3 +1,5 @@
+import random { Rng }
+
 const curve: Magnetization = [(0.0, 0.0), (100.0, 300.0), (300.0, 400.0), (1300.0, 450.0)]
 
 // Its path is an eighth of a meter, so that a test can land exactly on a point of the curve.
@@ -108,4 +110,76 @@ test "a curve has to start at the origin and rise" {
     [(0.0, 0.0), (1.0, 2.0), (2.0, 1.0)],
   )
   expect Magnetization.of(bad) is none
+}
+
+// A smooth material that never steepens, by Fröhlich's law.
+data Smooth { saturation_mt: F64, knee: F64 }
+
+fn Smooth.point(self, field: F64) -> Point { (field, @saturation_mt * field / (field + @knee)) }
+
+fn Smooth.henries_per_meter(self, field: F64) -> F64 {
+  @saturation_mt * 1e-3 * @knee / (field + @knee).powi(2)
+}
+
+// A winding on a smooth material, with the inductance that it really has, and points to judge it
+// by.
+data Trial { circuit: Circuit, turns: Turns, amperes: F64, real_uh: F64, measured: Magnetization }
+
+fn draw_trial(edit rng: Rng) -> Trial {
+  material = Smooth {
+    saturation_mt: 300.0 + 1500.0 * rng.float(),
+    knee: 20.0 + 500.0 * rng.float(),
+  }
+
+  var measured: List<Point> = [(0.0, 0.0)]
+  for i in 0..2 + rng.below(12) {
+    measured.push(material.point(measured[i].0 + 300.0.pow(rng.float())))
+  }
+
+  circuit = Circuit.new(100.0, 125, units.Millimeters.units(rng.below(4) * 300_000), 20)
+  turns = 1 + rng.below(100)
+  field = measured[measured.size - 1].0 * (0.001 + rng.float())
+  reluctance = 0.125 / (material.henries_per_meter(field) * 1e-4) + circuit.gap_reluctance
+  Trial {
+    circuit,
+    turns,
+    amperes: circuit.drive_at(material.point(field)) / F64(turns),
+    real_uh: F64(turns * turns) / reluctance * 1e6,
+    measured,
+  }
+}
+
+fn Trial.credited_uh(self, points: Magnetization) -> F64? {
+  @circuit.solve(points, @turns, @amperes)?.inductance_uh
+}
+
+test "a winding is never credited with more than it has on a smooth curve that never steepens" {
+  var rng = random.new(1), count = 0
+  for _ in 0..10_000 {
+    trial = draw_trial(edit rng)
+    credited_uh = trial.credited_uh(trial.measured) else continue
+    expect credited_uh <= trial.real_uh * (1.0 + 1e-9)
+    count += 1
+  }
+
+  expect count >= 5000
+}
+
+test "on a curve that never steepens, leaving points out never raises the inductance" {
+  var rng = random.new(2), count = 0
+  for _ in 0..10_000 {
+    trial = draw_trial(edit rng)
+    var kept: List<Point> = [(0.0, 0.0)]
+    for point in trial.measured[1..] {
+      if rng.below(3) > 0 { kept.push(point) }
+    }
+
+    fewer = Magnetization.of(kept) else continue
+    coarse_uh = trial.credited_uh(fewer) else continue
+    expect trial.credited_uh(trial.measured) is some(fine_uh)
+      and coarse_uh <= fine_uh * (1.0 + 1e-9)
+    count += 1
+  }
+
+  expect count >= 3000
 }
