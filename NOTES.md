@@ -1,10 +1,6 @@
 # Notes
 
 ## Open questions about the spec
-- **Is a straight line between the curve's points safe enough?** It overstates the slope late in each
-  stretch, where the cheapest design often lies. The example's ETD29 passes with 221.4 µH, but would
-  have about 215 of the required 220 on a smooth curve through the same points. The alternative is to
-  use the lesser of that stretch's slope and the next, which would reject some cores that work.
 - **What about a ripple too small for the loss curve?** Curves are never extended, even downward, so
   such a design can't pass. The user can add the point `[0, 0]` to cover it. Otherwise the core is
   rejected after a slow search, or its sheet has extra turns just to reach the curve, and doesn't say
@@ -16,8 +12,11 @@
 2. A core that passes has the inductance that I asked for at my peak current.
 3. A core that passes stays under my temperature limit.
 4. No core passes on a value from beyond the ends of a material's curves.
-5. No core is rejected if some turns, wire and gap would make it work, and its sheet is the cheapest.
+5. No core is rejected if some turns, wire and gap would pass, with the inductance that README.md's
+   rule credits them with, and its sheet is the cheapest.
 6. Every core that I entered gets a sheet or a reason, and those that pass are listed cheapest first.
+7. On a magnetization curve that never steepens, leaving points out never raises the inductance
+   that's credited to a winding, apart from rounding.
 
 ## Other rules
 - Inductance is incremental: the slope of flux against current, as an LCR meter reads it under bias.
@@ -32,8 +31,8 @@
   After that it has the fewest turns, the smallest gap, and the wire that was entered first.
 - Cores that cost the same, and rejected cores, stay in the order they were entered.
 - Wire is charged by the whole millimeter, without leads, and rounded up to four decimal places.
-- A peak that's exactly on a point of the magnetization curve gets the slope after that point, so one
-  on the last point counts as beyond the data.
+- A peak that's exactly on a point of the magnetization curve belongs to the stretch after it, so one
+  on the last point but one counts as beyond the data.
 - A loss curve's end points count as data. Between two frequencies, both curves have to cover the
   amplitude. From a point `[0, 0]` to the next, loss is a straight line on plain axes.
 - A steady current has no core loss, and needs no loss curves.
@@ -42,8 +41,9 @@
   if it falls on a step.
 - A core whose loss curves miss the frequency is rejected for that alone. Any other reason is about
   the design that got furthest, through fit, inductance, loss data and heat in that order.
-- A reason adds that the magnetization curve ends too soon if some design past its end fits, stays
-  cool on its copper loss alone, and still has the inductance on the curve's last stretch.
+- A reason adds that the magnetization curve ends too soon if some design whose peak is on its last
+  stretch, or past it, fits, stays cool on its copper loss alone, and has the inductance by that
+  stretch's own slope.
 - One mistake, such as an unknown field, a repeated name or an empty list of cores, wires or
   materials, refuses the whole job. So does a winding whose wire would cost more than 10^14, even if
   another wire would do.

@@ -13,9 +13,9 @@ illustrative, begins:
 
     2 of 5 cores can give 220 µH at 5 A and stay under 100 °C.
 
-    Rank  Core     Cost  Turns  Wire     Gap         µH     °C
-       1  ETD29  1.4012     49  0.80 mm  1.35 mm  221.4  84.34
-       2  ETD34  1.6822     40  0.63 mm  1.15 mm  221.7  83.47
+    Rank  Core     Cost  Turns  Wire     Gap        µH     °C
+       1  ETD29  1.4157     53  0.80 mm  1.7 mm  222.9  89.14
+       2  ETD34  1.6910     44  0.63 mm  1.5 mm  221.6  88.76
 
 Give `-` to read the job from standard input. The exit code is 0 if some core passes, 1 if none
 does, 2 if the job can't be read or is invalid, and 3 if output was lost. If a pipe's reader
@@ -37,7 +37,7 @@ of a list has its own `name`. Prices are in any one currency.
 | | `ambient_c`, `max_temperature_c` | The air's temperature, and the part's limit |
 | | `cooling_w_per_m2_k` | Heat given off per area and degree: about 10 to 15 in still air |
 | | `layer_tape_mm` | Optional: insulation between layers |
-| material | `magnetization` | Points `[H in A/m, B in mT]`, rising from `[0, 0]` |
+| material | `magnetization` | At least three points `[H in A/m, B in mT]`, rising from `[0, 0]` |
 | | `loss` | Curves by rising `frequency_khz`, with `points` of `[B in mT, kW/m³]`. B is half the swing |
 | wire | `copper_mm`, `outer_mm` | The diameter, bare and insulated |
 | | `price_per_m` | The price of a meter |
@@ -49,9 +49,14 @@ of a list has its own `name`. Prices are in any one currency.
 
 ## The physics
 - **Flux.** The core is in series with one gap, with McLyman's fringing factor. The magnetization
-  curve is straight between its points, and the inductance is its slope, so enter plenty of points
-  around the knee. The sheet's headroom gives the currents around the peak that have the required
-  inductance. If it says "only from", there's too little below that current.
+  curve is straight between its points, and the part between two neighbors is a *stretch*.
+- **Inductance.** The points can't settle the slope between them, so the inductance at a current is
+  the lesser of what its own stretch and the next one give. The last stretch has no next one, so a
+  peak there counts as beyond the data. This is safe where the real curve doesn't steepen. Where it
+  does, as at the start of steel's, the figure can still be too high. Widely spaced points cost
+  turns, or reject cores that would work, so enter plenty around the knee, and two beyond your peak.
+- **Headroom.** The sheet gives the currents around the peak that have the required inductance, by
+  that same rule. If it says "only from", there's too little below that current.
 - **Losses.** Core loss is interpolated on logarithmic axes, at the ripple's flux amplitude. Copper
   loss is for the mean current, and for the ripple at its fundamental by Dowell's formula.
 - **Heat.** The whole part has one temperature, at which its losses equal its cooling.
@@ -69,10 +74,14 @@ Proved:
   exist. After that, ranking only fails if a winding's wire costs too much to count.
 - **Fit.** A passing design's layers hold exactly its turns and lie inside the window. A winding is
   only ruled out for its size if no such layers exist.
-- **Inductance.** At peak current it's at least the required one. The peak is between two neighboring
-  points of the magnetization curve, and the flux density and the inductance come from the line
-  between those two. The code holds the flux density to the upper one, against rounding. A peak only
-  counts as beyond the curve if it reaches the last point.
+- **Inductance.** At peak current it's at least the required one. The peak is on a stretch before the
+  last, the flux density comes from that stretch's line, and the inductance is the lesser of what
+  that line and the next one give. The code holds the flux density to the stretch's upper end,
+  against rounding. A peak only counts as beyond the data if it reaches the last stretch.
+- **Fewer points.** On a curve that never steepens, leaving points out never raises the inductance
+  that's credited to a winding. That's for curves whose computed slopes never steepen, from a stretch
+  to any line between two points that begins there or later. Rounding can make points on one straight
+  line miss that.
 - **Heat.** At the temperature limit, the losses are less than the cooling. The same holds at the
   temperature that's found for the design, which isn't above the limit.
 - **Loss data.** A ripple gets a core loss exactly if its amplitude is covered by the frequency's own
@@ -90,6 +99,8 @@ Proved:
   ranked.
 
 Only tested:
+- That a winding is never credited with more than it really has, on thousands of smooth curves that
+  never steepen.
 - The formulas for the gap's reluctance, the ampere-turns, the ripple's amplitude, wire length, losses
   and cooling, against separate calculations and a slow model. The claims use these same formulas.
 - Which of several equally cheap designs is chosen, and which reason a rejected core gets. The model

@@ -3,6 +3,10 @@
 // The magnetization curve is straight between its points, so the flux is too, as a function of the
 // ampere-turns. Solving takes no iteration: it finds the two points on either side, and
 // interpolates.
+//
+// A stretch is the part of the curve between two neighboring points. Its slope is only an average,
+// which overstates the real one late in the stretch. So the inductance is the lesser of what the
+// core's own stretch and the next one give, and the last stretch counts as beyond the data.
 part proofs/circuit
 
 import ./units { Amount, Length, Positive, Spacing, meters, mu_0 }
@@ -12,8 +16,8 @@ import ./winding { Turns }
 pub type Point = (Amount, Amount)
 
 pub type Magnetization = List<Point>
-  where it.size >= 2 and it[0].0 == 0.0 and it[0].1 == 0.0,
-    "must start at [0, 0] and have another point",
+  where it.size >= 3, "must have at least three points",
+    it[0].0 == 0.0 and it[0].1 == 0.0, "must start at [0, 0]",
     every i in 1..it.size { it[i - 1].0 < it[i].0 and it[i - 1].1 <= it[i].1 },
     "must have H rising and B never falling"
 
@@ -52,22 +56,36 @@ pub fn Circuit.drive_at(self, point: Point) -> F64 {
   point.0 * @path + @webers(point.1) * @gap_reluctance
 }
 
-// Returns the incremental inductance in µH, while the core is between two neighboring points.
+// Returns the incremental inductance in µH that the line between two points gives.
 fn Circuit.inductance_uh(self, turns: Turns, low: Point, high: Point) -> F64 {
-  claim if low.1 <= high.1 and @drive_at(low) < @drive_at(high) { result >= 0.0 }
-  claim if low.1 == high.1 and @drive_at(low) < @drive_at(high) { result == 0.0 }
+  claim if low.0 <= high.0 and low.1 <= high.1 { result >= 0.0 }
+  claim if low.1 == high.1 { result == 0.0 }
 
-  prove if low.1 == high.1 { @webers(high.1 - low.1) == 0.0 }
-  prove if low.1 <= high.1 { 0.0 <= @webers(high.1 - low.1) <= 1e20 }
-  permeance = @webers(high.1 - low.1) / (@drive_at(high) - @drive_at(low))
-  prove if low.1 == high.1 and @drive_at(low) < @drive_at(high) { permeance == 0.0 }
-  prove if permeance == 0.0 { F64(turns) * F64(turns) * permeance == 0.0 }
-  prove if low.1 <= high.1 and @drive_at(low) < @drive_at(high) { permeance >= 0.0 }
+  // Close points can round to the same drive, which leaves their line either flat or vertical.
+  (rise, run) = (@webers(high.1 - low.1), @drive_at(high) - @drive_at(low))
+  if rise == 0.0 { return 0.0 }
+  if run == 0.0 { return F64.infinity() }
+
+  prove if low.0 <= high.0 and low.1 <= high.1 { 0.0 < rise <= 1e20 and run > 0.0 } by {
+    drive_rises(self, low, high)
+  }
+
+  permeance = rise / run
+  prove if low.0 <= high.0 and low.1 <= high.1 { permeance >= 0.0 }
   prove 1.0 <= F64(turns) * F64(turns) <= 1e31
   F64(turns) * F64(turns) * permeance * 1e6
 }
 
-// Returns the inductance in µH just before the curve ends.
+// Returns the inductance in µH that a winding is credited with, on the stretch that begins at
+// `span`.
+fn Circuit.credited_uh(self, curve: Magnetization, turns: Turns, span: Size) -> F64 {
+  min(
+    @inductance_uh(turns, curve[span], curve[span + 1]),
+    @inductance_uh(turns, curve[span + 1], curve[span + 2]),
+  )
+}
+
+// Returns the inductance in µH that the last stretch's own slope gives.
 pub fn Circuit.last_inductance_uh(self, curve: Magnetization, turns: Turns) -> F64 {
   @inductance_uh(turns, curve[curve.size - 2], curve[curve.size - 1])
 }
@@ -78,14 +96,21 @@ pub data Solution {
   inductance_uh: F64,
 }
 
-// Says that the drive is between two measured points. The curve's last point is left out, since
-// the slope that follows it isn't known.
+// Says that the drive is on this stretch, and that another follows it. A point belongs to the
+// stretch after it.
 pub spec fn Circuit.is_in_span(self, curve: Magnetization, drive: F64, span: Int) -> Bool {
-  0 <= span < curve.size - 1 and @drive_at(curve[span]) <= drive < @drive_at(curve[span + 1])
+  0 <= span < curve.size - 2 and @drive_at(curve[span]) <= drive < @drive_at(curve[span + 1])
 }
 
-// Says that the solution is read from the line between the two points around the drive: its flux
-// density is on that line and between them, and its inductance is N² times that line's slope.
+// Returns N² times the slope of flux against drive between two points, in µH.
+spec fn Circuit.slope_uh(self, turns: Turns, low: Point, high: Point) -> F64 {
+  (rise, run) = ((high.1 - low.1) / 1e3 * @area, @drive_at(high) - @drive_at(low))
+  if rise == 0.0 { return 0.0 }
+  if run == 0.0 { F64.infinity() } else { F64(turns) * F64(turns) * (rise / run) * 1e6 }
+}
+
+// Says that the flux density is on the line between the two points around the drive, and between
+// them, and that the inductance is the lesser of what that line and the next one give.
 pub spec fn Circuit.is_solution(
   self,
   curve: Magnetization,
@@ -103,14 +128,14 @@ pub spec fn Circuit.is_solution(
     and found.flux_mt == min(low.1 + (drive - @drive_at(low)) / run * rise_mt, high.1)
     and identical(
       found.inductance_uh,
-      F64(turns) * F64(turns) * (rise_mt / 1e3 * @area / run) * 1e6,
+      min(@slope_uh(turns, low, high), @slope_uh(turns, high, curve[found.span + 2])),
     )
 }
 
-// A later point of the curve has at least the flux of an earlier one, and takes at least its drive.
+// A later point of the curve has at least the field, the flux and the drive of an earlier one.
 proof fn curve_rises(circuit: Circuit, curve: Magnetization, from: Int, to: Int) {
   require 0 <= from <= to < curve.size
-  claim curve[from].1 <= curve[to].1
+  claim curve[from].0 <= curve[to].0 and curve[from].1 <= curve[to].1
   claim circuit.drive_at(curve[from]) <= circuit.drive_at(curve[to])
   decreases to
 
@@ -134,10 +159,10 @@ proof fn starts_at_low(low: (F64, F64), high: (F64, F64), x: F64) {
   prove 0.0 <= share <= 1.0
 }
 
-// Returns none if the current takes the core to the end of its curve, or past it.
+// Returns none if the current takes the core to its curve's last stretch, or past it.
 pub fn Circuit.solve(self, curve: Magnetization, turns: Turns, amperes: F64) -> Solution? {
   claim if result is some(found) { @is_solution(curve, turns, amperes, found) }
-  claim (result is not none) == (0.0 <= F64(turns) * amperes < @drive_at(curve[curve.size - 1]))
+  claim (result is not none) == (0.0 <= F64(turns) * amperes < @drive_at(curve[curve.size - 2]))
 
   // No flux density is above the last one measured, and a core that's fully saturated gives no
   // inductance.
@@ -148,17 +173,18 @@ pub fn Circuit.solve(self, curve: Magnetization, turns: Turns, amperes: F64) -> 
 
   drive = F64(turns) * amperes
   above = curve.partition_point(point => @drive_at(point) <= drive)
-  if above == 0 or above == curve.size { return none }
+  proof drive_rises(self, curve[curve.size - 2], curve[curve.size - 1])
+  if above == 0 or above >= curve.size - 1 { return none }
 
   low = curve[above - 1]
   high = curve[above]
-  proof curve_rises(self, curve, above, curve.size - 1)
+  proof curve_rises(self, curve, above, curve.size - 2)
   proof starts_at_low((@drive_at(low), low.1), (@drive_at(high), high.1), drive)
   share = (drive - @drive_at(low)) / (@drive_at(high) - @drive_at(low))
   Solution {
     span: above - 1,
     flux_mt: min(low.1 + share * (high.1 - low.1), high.1),  // Rounding could take it past `high`.
-    inductance_uh: @inductance_uh(turns, low, high),
+    inductance_uh: @credited_uh(curve, turns, above - 1),
   }
 }
 
@@ -184,7 +210,7 @@ pub fn Circuit.flux_amplitude_mt(
 
 // The currents around a solution that have enough inductance. Above them it's too low, or is no
 // longer known. It can be too low below them as well, since a curve may steepen as it rises.
-pub data Headroom { least_a: F64, most_a: F64, is_end_of_curve: Bool }
+pub data Headroom { least_a: F64, most_a: F64, reaches_last_stretch: Bool }
 
 pub fn Circuit.headroom(
   self,
@@ -193,16 +219,14 @@ pub fn Circuit.headroom(
   from: Solution,
   needed_uh: F64,
 ) -> Headroom {
-  last = curve.size - 1
+  last = curve.size - 2
   var low = from.span, high = from.span
-  while low > 0 and @inductance_uh(turns, curve[low - 1], curve[low]) >= needed_uh { low -= 1 }
-  while high < last and @inductance_uh(turns, curve[high], curve[high + 1]) >= needed_uh {
-    high += 1
-  }
+  while low > 0 and @credited_uh(curve, turns, low - 1) >= needed_uh { low -= 1 }
+  while high < last and @credited_uh(curve, turns, high) >= needed_uh { high += 1 }
 
   Headroom {
     least_a: @drive_at(curve[low]) / F64(turns),
     most_a: @drive_at(curve[high]) / F64(turns),
-    is_end_of_curve: high == last,
+    reaches_last_stretch: high == last,
   }
 }

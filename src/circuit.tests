@@ -1,32 +1,39 @@
 import random { Rng }
 
-const curve: Magnetization = [(0.0, 0.0), (100.0, 300.0), (300.0, 400.0), (1300.0, 450.0)]
+// With no gap, ten turns have 240, 40, 4 and 2 µH by the slopes of these four stretches.
+const curve: Magnetization = [
+  (0.0, 0.0),
+  (100.0, 300.0),
+  (300.0, 400.0),
+  (1300.0, 450.0),
+  (3300.0, 500.0),
+]
 
 // Its path is an eighth of a meter, so that a test can land exactly on a point of the curve.
 const ungapped = Circuit.new(100.0, 125, 0, 20)
 const gapped = Circuit.new(100.0, 125, 1, 20)
 
-fn solved(circuit: Circuit, turns: Turns, amperes: F64) -> Solution {
-  circuit.solve(curve, turns, amperes) else panic("the test stays on the curve")
+fn solved(circuit: Circuit, turns: Turns, amperes: F64, points: Magnetization = curve) -> Solution {
+  circuit.solve(points, turns, amperes) else panic("the test stays on the curve")
 }
 
-test "with no gap, H is NI/l, and L is N²A/l times the curve's slope" {
+test "with no gap, H is NI/l, and L is N²A/l times the next stretch's slope" {
   solution = solved(ungapped, 10, 2.5)
   expect solution.flux_mt.is_near(350.0, 1e-9)
-  expect solution.inductance_uh.is_near(40.0, 1e-9)
+  expect solution.inductance_uh.is_near(4.0, 1e-9)
 }
 
 test "a gap adds its reluctance, less what fringing takes off" {
   // By hand: the factor is 1 + 0.1 ln 40 = 1.36889, so the gap has 5,813,294 /H and the core
-  // 416,667.
+  // 416,667, or 2,500,000 on the next stretch.
   expect gapped.gap_reluctance.is_near(5_813_294.0, 10.0)
   solution = solved(gapped, 50, 2.0)
-  expect solution.inductance_uh.is_near(401.29, 0.01)
+  expect solution.inductance_uh.is_near(300.72, 0.01)
   expect solution.flux_mt.is_near(160.51, 0.01)
 }
 
-test "the solution obeys Ampère's law, and the inductance is its slope" {
-  amperes = each(0.1, 3.0, 4.5, 5.3, 6.0, 8.4)
+test "the solution obeys Ampère's law, and the inductance is its slope a stretch later" {
+  (amperes, later) = each((0.1, 4.5), (3.0, 4.5), (4.5, 6.0), (5.3, 6.0), (6.0, 9.0), (8.4, 9.0))
   solution = solved(gapped, 50, amperes)
   flux = solution.flux_mt
   field = if flux < 300.0 {
@@ -39,28 +46,44 @@ test "the solution obeys Ampère's law, and the inductance is its slope" {
 
   expect (field * 0.125 + flux * 1e-7 * gapped.gap_reluctance).is_near(50.0 * amperes, 1e-9)
 
-  rise_mt = solved(gapped, 50, amperes + 1e-4).flux_mt - flux
+  longer: Magnetization = curve + [(9000.0, 510.0)]
+  rise_mt =
+    solved(gapped, 50, later + 1e-4, longer).flux_mt - solved(gapped, 50, later, longer).flux_mt
   expect solution.inductance_uh.is_near(50.0 * rise_mt * 1e-7 / 1e-4 * 1e6, 1e-4)
 }
 
-test "on a point of the curve, the slope that follows it counts" {
-  expect solved(ungapped, 10, 1.25).inductance_uh.is_near(40.0, 1e-9)
+test "a point of the curve belongs to the stretch after it" {
+  expect solved(ungapped, 10, 1.249).inductance_uh.is_near(40.0, 1e-9)
+  expect solved(ungapped, 10, 1.25).inductance_uh.is_near(4.0, 1e-9)
 }
 
-test "the curve isn't extended" {
+test "a stretch gives its own inductance, if the next one is steeper" {
+  steepening: Magnetization = [(0.0, 0.0), (100.0, 50.0), (200.0, 350.0)]
+  expect solved(ungapped, 10, 1.0, steepening).inductance_uh.is_near(40.0, 1e-9)
+}
+
+test "the curve isn't extended, and its last stretch counts as beyond it" {
   expect ungapped.solve(curve, 10, 16.249) is not none
-  expect ungapped.solve(curve, 10, each(16.25, 16.251, 1e9)) is none
+  expect ungapped.solve(curve, 10, each(16.25, 16.251, 41.249, 41.25, 1e9)) is none
 }
 
-test "rounding doesn't take the flux density past the curve's last point" {
+test "rounding doesn't take the flux density past the end of its stretch" {
   // As floats, 138.6 + (394.7 - 138.6) is more than 394.7.
-  awkward: Magnetization = [(0.0, 0.0), (49.9, 138.6), (119.9, 394.7)]
+  awkward: Magnetization = [(0.0, 0.0), (49.9, 138.6), (119.9, 394.7), (200.0, 394.7)]
   expect ungapped.solve(awkward, 1, 14.987499999999999)?.flux_mt == 394.7
 }
 
-test "a flat curve has no inductance" {
-  flat: Magnetization = [(0.0, 0.0), (100.0, 300.0), (900.0, 300.0)]
-  expect ungapped.solve(flat, 10, 5.0)?.inductance_uh == 0.0
+test "a flat stretch has no inductance, and nor does the one before it" {
+  flat: Magnetization = [(0.0, 0.0), (100.0, 300.0), (900.0, 300.0), (1000.0, 310.0)]
+  expect ungapped.solve(flat, 10, each(1.0, 5.0))?.inductance_uh == 0.0
+}
+
+test "the next stretch may be so short that its ends round to the same drive" {
+  (flux_mt, expected) = each((300.0, 0.0), (400.0, 186.0))
+  close: Magnetization = [(0.0, 0.0), (127.0, 300.0), (127.00000000000001, flux_mt)]
+  circuit = Circuit.new(100.0, 127, 0, 20)
+  expect circuit.drive_at(close[1]) == circuit.drive_at(close[2])
+  expect solved(circuit, 10, 1.0, close).inductance_uh.is_near(expected, 1e-3)
 }
 
 test "the flux swings between the peak and the valley, which may be negative" {
@@ -69,14 +92,14 @@ test "the flux swings between the peak and the valley, which may be negative" {
     and found.is_near(expected, 1e-9)
 }
 
-test "headroom ends where the inductance falls short, or where the curve does" {
+test "headroom ends where the inductance falls short, or where the last stretch begins" {
   start = solved(ungapped, 10, 1.0)
-  expect ungapped.headroom(curve, 10, start, 100.0)
-    == Headroom { least_a: 0.0, most_a: 1.25, is_end_of_curve: false }
   expect ungapped.headroom(curve, 10, start, 30.0)
-    == Headroom { least_a: 0.0, most_a: 3.75, is_end_of_curve: false }
+    == Headroom { least_a: 0.0, most_a: 1.25, reaches_last_stretch: false }
+  expect ungapped.headroom(curve, 10, start, 3.0)
+    == Headroom { least_a: 0.0, most_a: 3.75, reaches_last_stretch: false }
   expect ungapped.headroom(curve, 10, start, 1.0)
-    == Headroom { least_a: 0.0, most_a: 16.25, is_end_of_curve: true }
+    == Headroom { least_a: 0.0, most_a: 16.25, reaches_last_stretch: true }
 }
 
 test "exactly the needed inductance counts as headroom" {
@@ -85,7 +108,7 @@ test "exactly the needed inductance counts as headroom" {
 }
 
 test "headroom starts after the nearest stretch below the peak that falls short" {
-  // Ten turns have 40, 240, 8, 160 and 240 µH on these five stretches.
+  // Ten turns have 40, 240, 8, 160, 240 and 240 µH by the slopes of these six stretches.
   uneven: Magnetization = [
     (0.0, 0.0),
     (100.0, 50.0),
@@ -93,20 +116,22 @@ test "headroom starts after the nearest stretch below the peak that falls short"
     (300.0, 360.0),
     (400.0, 560.0),
     (500.0, 860.0),
+    (600.0, 1160.0),
   ]
   start = ungapped.solve(uneven, 10, 6.0) else panic("it's on the curve")
   exact_uh = ungapped.inductance_uh(10, uneven[3], uneven[4])
   (needed_uh, least_a) = each((200.0, 5.0), (exact_uh, 3.75), (30.0, 3.75), (7.0, 0.0))
   expect ungapped.headroom(uneven, 10, start, needed_uh)
-    == Headroom { least_a, most_a: 6.25, is_end_of_curve: true }
+    == Headroom { least_a, most_a: 6.25, reaches_last_stretch: true }
 }
 
-test "a curve has to start at the origin and rise" {
+test "a curve has to have three points, start at the origin and rise" {
   bad: List<Point> = each(
     [],
     [(0.0, 0.0)],
-    [(1.0, 0.0), (2.0, 1.0)],
-    [(0.0, 0.0), (0.0, 1.0)],
+    [(0.0, 0.0), (1.0, 1.0)],
+    [(1.0, 0.0), (2.0, 1.0), (3.0, 2.0)],
+    [(0.0, 0.0), (0.0, 1.0), (3.0, 2.0)],
     [(0.0, 0.0), (1.0, 2.0), (2.0, 1.0)],
   )
   expect Magnetization.of(bad) is none

@@ -53,7 +53,7 @@ pub fn circuit_of(core: Core, gap: Spacing) -> Circuit {
   Circuit(core.area_mm2, core.path_mm, gap, core.window.length_mm)
 }
 
-// Returns none if the peak current is beyond the magnetization curve.
+// Returns none if the peak current is on the magnetization curve's last stretch, or past it.
 pub fn at_peak(need: Requirement, candidate: Candidate, gap: Spacing, turns: Turns) -> Solution? {
   claim if result is some(peak) {
     circuit_of(candidate.core, gap)
@@ -62,8 +62,8 @@ pub fn at_peak(need: Requirement, candidate: Candidate, gap: Spacing, turns: Tur
 
   claim if result is some(peak) { peak.inductance_uh >= 0.0 }
   claim if result is none {
-    candidate.material.magnetization.last() is some(end)
-      and F64(turns) * need.peak_a >= circuit_of(candidate.core, gap).drive_at(end)
+    curve = candidate.material.magnetization
+    F64(turns) * need.peak_a >= circuit_of(candidate.core, gap).drive_at(curve[curve.size - 2])
   }
 
   circuit_of(candidate.core, gap).solve(candidate.material.magnetization, turns, need.peak_a)
@@ -112,8 +112,9 @@ pub fn cooling_w(need: Requirement, core: Core, celsius: F64) -> F64 {
   need.cooling_w_per_m2_k * core.surface_mm2 / 1e6 * (celsius - need.ambient_c)
 }
 
-// Returns true if a design might work, but for a peak that's past the magnetization curve: it fits,
-// its copper alone stays cool, and it still has enough inductance where the curve ends.
+// Returns true if a design might work, but for a peak that's on the magnetization curve's last
+// stretch or past it: it fits, its copper alone stays cool, and that stretch's own slope gives it
+// enough inductance.
 pub fn is_curve_short(need: Requirement, wires: [Wire], candidate: Candidate) -> Bool {
   // The smallest gap leaves the curve first and has the most inductance, and the fewest turns fit
   // best and lose least, so they stand for all the others.

@@ -19,7 +19,7 @@ test "a design agrees with a separate calculation" {
   expect design.coil.winding.layers == 3 and design.coil.winding.last_layer_turns == 7
   expect design.coil.length_m.is_near(2.2864, 1e-4)
   expect design.peak.flux_mt.is_near(276.43, 0.01)
-  expect design.peak.inductance_uh.is_near(231.74, 0.01)
+  expect design.peak.inductance_uh.is_near(212.95, 0.01)
   expect design.amplitude_mt.is_near(32.80, 0.01)
   expect design.core_loss_w.is_near(0.02250, 1e-5)
 }
@@ -63,10 +63,11 @@ test "a part that settles exactly at the limit isn't under it" {
 }
 
 test "a curve is only too short if a design past its end might work" {
-  // By hand, with the smallest gap and this curve, 4 turns are past its end, and 15 give 220 µH.
+  // By hand, with the smallest gap and this curve, 4 turns reach its last stretch, and 15 give 220
+  // µH.
   example = samples.buck()
   var need = copy example.requirement, etd34 = copy example.candidates[0]
-  samples.set_magnetization(edit etd34, [(0.0, 0.0), (50.0, 210.0)])
+  samples.set_magnetization(edit etd34, [(0.0, 0.0), (45.0, 189.0), (50.0, 210.0)])
   (etd34.core.window.length_mm, etd34.core.window.depth_mm) = (10.56, 0.704)
   expect is_curve_short(need, example.wires, etd34)
 
@@ -74,8 +75,16 @@ test "a curve is only too short if a design past its end might work" {
     "window" => etd34.core.window.length_mm = 10.559
     "heat" => need.cooling_w_per_m2_k = 1.0
     "saturated" => samples.set_magnetization(edit etd34, [(0.0, 0.0), (50.0, 210.0), (60.0, 210.0)])
-    else => samples.set_magnetization(edit etd34, [(0.0, 0.0), (500.0, 2100.0)])
+    else => samples.set_magnetization(edit etd34, [(0.0, 0.0), (500.0, 2100.0), (600.0, 2520.0)])
   }
 
   expect not is_curve_short(need, example.wires, etd34)
+}
+
+test "a peak inside the last stretch makes a curve too short, by that stretch's own slope" {
+  // No winding that fits gets past the end, and the first stretch gives no inductance.
+  example = samples.buck()
+  var etd34 = copy example.candidates[0]
+  samples.set_magnetization(edit etd34, [(0.0, 0.0), (1.0, 0.0), (1e5, 4.2e5)])
+  expect is_curve_short(example.requirement, example.wires, etd34)
 }

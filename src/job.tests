@@ -34,7 +34,7 @@ test "a mistake is refused, with its place and its reason" {
   expect refusal(`"ambient_c": 40`, `"ambient_c": 100`)
     == "requirement: max_temperature_c must be above ambient_c"
   expect refusal(`[[0, 0], [25, 110]`, `[[25, 110]`)
-    == "materials[0].magnetization: must start at [0, 0] and have another point"
+    == "materials[0].magnetization: must start at [0, 0]"
   expect refusal(`[50, 210]`, `[25, 210]`)
     == "materials[0].magnetization: must have H rising and B never falling"
   expect refusal(`[50, 3.4]`, `[50, 0.4]`)
@@ -70,6 +70,13 @@ test "a limit is allowed, and anything past it is refused" {
   expect refusal(`"path_mm": 37.6`, `"path_mm": 1.500001`) == "accepted"
   expect refusal(`"path_mm": 37.6`, `"path_mm": 1.5`)
     == "cores[3]: gap.max_mm must be less than both window.length_mm and path_mm"
+}
+
+test "a magnetization curve needs three points" {
+  powder = "[[0, 0], [800, 75], [2000, 175], [4000, 300], [8000, 470], [16000, 660]]"
+  expect refusal(powder, "[[0, 0], [800, 75], [2000, 175]]") == "accepted"
+  expect refusal(powder, each("[]", "[[0, 0]]", "[[0, 0], [1200, 390]]", "[[1, 1], [0, 0]]"))
+    == "materials[1].magnetization: must have at least three points"
 }
 
 test "a blank name is refused" {

@@ -43,31 +43,36 @@ fn air_drive(core: Core, gap: F64) -> F64 {
   gap / mu / (1.0 + gap / (core.area_mm2 * 1e-6).sqrt() * ratio.ln())
 }
 
-// Returns the incremental inductance in henries, on the curve's last stretch.
-fn last_henries(part: Candidate, gap: F64, turns: F64) -> F64 {
-  [.., low, high] = part.material.magnetization[..] else panic("a curve has two points")
+// Returns the incremental inductance in henries, by the slope of the stretch after a point.
+fn stretch_henries(part: Candidate, gap: F64, turns: F64, point: Int) -> F64 {
+  (low, high) = (part.material.magnetization[point], part.material.magnetization[point + 1])
   iron = in_meters(part.core.path_mm) * (high.0 - low.0) / ((high.1 - low.1) * 1e-3)
   turns * turns * part.core.area_mm2 * 1e-6 / (iron + air_drive(part.core, gap))
 }
 
-// Returns the flux density in teslas and the incremental inductance in henries.
+fn last_henries(part: Candidate, gap: F64, turns: F64) -> F64 {
+  stretch_henries(part, gap, turns, part.material.magnetization.size - 2)
+}
+
+// Returns the flux density in teslas and the credited inductance in henries, or none from the
+// curve's last stretch on.
 fn magnetize(part: Candidate, gap: F64, turns: F64, amperes: F64) -> (F64, F64)? {
-  (curve, area, path) =
-    (part.material.magnetization, part.core.area_mm2 * 1e-6, in_meters(part.core.path_mm))
+  (curve, path) = (part.material.magnetization, in_meters(part.core.path_mm))
   air = air_drive(part.core, gap)
 
-  var low = 0.0, high: F64 = curve[curve.size - 1].0, teslas = 0.0, slope = 0.0
-  if high * path + curve[curve.size - 1].1 * 1e-3 * air <= turns * amperes.abs() { return none }
+  var low = 0.0, high: F64 = curve[curve.size - 2].0, teslas = 0.0, i = 0
+  if high * path + curve[curve.size - 2].1 * 1e-3 * air <= turns * amperes.abs() { return none }
   for _ in 0..50 {
     field = (low + high) / 2.0
-    var i = 0
+    i = 0
     while curve[i + 1].0 < field { i += 1 }
     slope = (curve[i + 1].1 - curve[i].1) * 1e-3 / (curve[i + 1].0 - curve[i].0)
     teslas = curve[i].1 * 1e-3 + slope * (field - curve[i].0)
     if field * path + teslas * air < turns * amperes.abs() { low = field } else { high = field }
   }
 
-  (teslas * amperes.sign(), turns * turns * area / (path / slope + air))
+  (own, next) = (stretch_henries(part, gap, turns, i), stretch_henries(part, gap, turns, i + 1))
+  (teslas * amperes.sign(), min(own, next))
 }
 
 // Reads a value off a plot whose axes are logarithmic, except next to a zero.
@@ -231,7 +236,7 @@ fn draw_loss_points(edit rng: Rng) -> List<core_loss.Point> {
 // for a stretch. The loss curves are unrelated, so reading the wrong one gives another loss.
 fn draw_material(edit rng: Rng) -> Material {
   var curve: List<circuit.Point> = [(0.0, 0.0)]
-  for i in 0..4 {
+  for i in 0..5 {
     rise = if rng.below(6) == 0 { 0.0 } else { spread(edit rng, 30.0, 250.0) }
     curve.push((curve[i].0 + spread(edit rng, 20.0, 900.0), curve[i].1 + rise))
   }
@@ -458,7 +463,7 @@ test "the search agrees with the model" (seed: u64) {
 test "the drawn jobs reach every kind of verdict, tie and curve" {
   set_time_limit(120s)
   var counts = Map<Case, Int>()
-  for seed in 0..2000 {
+  for seed in 0..4000 {
     for case in compare_drawn(u64(seed)) { counts.increment(case) }
   }
 

@@ -57,7 +57,12 @@ fn currents_text(headroom: Headroom, peak_a: F64) -> Text {
     ""
   }
 
-  beyond = if headroom.is_end_of_curve { ", where the magnetization curve ends" } else { "" }
+  beyond = if headroom.reaches_last_stretch {
+    ", where the magnetization curve's last stretch begins"
+  } else {
+    ""
+  }
+
   "{start}up to {apart(headroom.most_a, peak_a).0} A{beyond}"
 }
 
@@ -115,7 +120,7 @@ fn rejection(need: Requirement, rejected: Rejected) -> Text {
     :no_wire_fits => ["Every wire is too thick for its window."]
     :frequency_not_measured => ["The material's loss curves don't cover {need.frequency_khz} kHz."]
     :one_turn_leaves_curve => [
-      "Even one turn at {need.peak_a} A takes it past the end of the magnetization curve.",
+      "Even one turn at {need.peak_a} A takes it to the magnetization curve's last stretch, or past it.",
     ]
     :too_little_inductance(strongest, limit) => {
       (most, needed) = apart(strongest.peak.inductance_uh, need.inductance_uh)
@@ -124,7 +129,7 @@ fn rejection(need: Requirement, rejected: Rejected) -> Text {
         "That's with {turns_and_gap(strongest.turns, strongest.gap_mm)}.",
         match limit {
           :window(turns) => "Its window holds at most {turns.with_noun("turn", "turns")}."
-          :curve(turns) => "More than {turns.with_noun("turn", "turns")} would take it past the end of the magnetization curve."
+          :curve(turns) => "More than {turns.with_noun("turn", "turns")} would take it to the magnetization curve's last stretch, or past it."
         },
       ]
     }

@@ -27,15 +27,15 @@ test "a current beyond the magnetization curve" {
   var entered = etd34_job()
   entered.requirement.peak_a = 1000.0
   expect reason_for(entered)
-    == "Even one turn at 1000 A takes it past the end of the magnetization curve."
+    == "Even one turn at 1000 A takes it to the magnetization curve's last stretch, or past it."
 }
 
 test "a core that saturates for want of a gap" {
   var entered = etd34_job()
   entered.candidates[0].core.gap = Gaps { min_mm: 0, max_mm: 0 }
   expect reason_for(entered)
-    == "It gives at most 6.862 µH at 5 A, and 220 µH is needed. That's with 18 turns and no gap. "
-      + "More than 18 turns would take it past the end of the magnetization curve."
+    == "It gives at most 1.73 µH at 5 A, and 220 µH is needed. That's with 1 turn and no gap. "
+      + "More than 7 turns would take it to the magnetization curve's last stretch, or past it."
 }
 
 test "a ripple beyond the loss curves" {
@@ -45,7 +45,7 @@ test "a ripple beyond the loss curves" {
   ])
   expect reason_for(entered)
     == "The material's loss curves don't cover the ripple of any design with enough inductance. "
-      + "With 40 turns and a gap of 0.95 mm, that's ±37.74 mT at 100 kHz."
+      + "With 44 turns and a gap of 1.25 mm, that's ±36.14 mT at 100 kHz."
 }
 
 test "a core that overheats, as far as its loss curves go" {
@@ -60,6 +60,19 @@ test "a core that overheats, as far as its loss curves go" {
 
 const curve_note = "Other designs couldn't be judged, as the magnetization curve ends too soon."
 
+// The ETD34, in a material that doesn't saturate as far as it was measured.
+fn straight_curve_job() -> Job {
+  var entered = etd34_job()
+  samples.set_magnetization(edit entered.candidates[0], [
+    (0.0, 0.0),
+    (50.0, 210.0),
+    (60.0, 252.0),
+    (80.0, 336.0),
+    (100.0, 420.0),
+  ])
+  entered
+}
+
 // Keeps only the first points of the material's curve.
 fn cut_short(take entered: Job, points: Size) -> Job {
   var changed = entered
@@ -69,7 +82,7 @@ fn cut_short(take entered: Job, points: Size) -> Job {
 }
 
 test "a reason doesn't blame the window alone, if the magnetization curve ends too soon" {
-  var entered = etd34_job()
+  var entered = straight_curve_job()
   entered.requirement.inductance_uh = 150.0
   entered.candidates[0].core.window.depth_mm = 4.5
   entered.candidates[0].core.window.length_mm = 16.5
@@ -80,7 +93,7 @@ test "a reason doesn't blame the window alone, if the magnetization curve ends t
 }
 
 test "a reason doesn't blame the heat alone, if the magnetization curve ends too soon" {
-  var entered = etd34_job()
+  var entered = straight_curve_job()
   entered.requirement.max_temperature_c = 54.0
   expect report_on(entered).starts_with("1 of 1 core")
   reason = reason_for(cut_short(entered, 4))
@@ -115,15 +128,18 @@ test "a sheet with one layer and no gap mentions neither tape nor a gap" {
   var entered = etd34_job()
   entered.requirement = Requirement { ..entered.requirement, peak_a: 0.1, ripple_a: 0.0 }
   entered.candidates[0].core.gap = Gaps { min_mm: 0, max_mm: 0 }
-  samples.set_magnetization(edit entered.candidates[0], [(0.0, 0.0), (25.0, 110.0)])
+  samples.set_magnetization(edit entered.candidates[0], [(0.0, 0.0), (25.0, 110.0), (50.0, 220.0)])
   lines = report_on(entered).lines().map(line => line.words().list().join(" "))
   expect lines.has("Layers 1 of 7 turns") and lines.has("Air gap none")
-  expect lines.has("Headroom keeps 220 µH up to 0.2807 A, where the magnetization curve ends")
+  expect lines.has(
+    "Headroom keeps 220 µH up to 0.2807 A, where the magnetization curve's last stretch begins"
+  )
 }
 
 test "the headroom doesn't include smaller currents that have too little inductance" {
   // B was read to the nearest mT, so the saturated end of this curve is a staircase. By hand, 48
-  // turns have 113.9 µH on its one step, from 1.965 A to 2.006 A, and none on either side.
+  // turns have 113.9 µH on the first of its two steps, from 1.965 A to 2.006 A, and are credited
+  // with none on either side.
   var entered = etd34_job()
   entered.requirement = Requirement {
     ..entered.requirement,
@@ -138,7 +154,8 @@ test "the headroom doesn't include smaller currents that have too little inducta
     (100.0, 388.0),
     (1200.0, 388.0),
     (1225.0, 389.0),
-    (1400.0, 389.0),
+    (1250.0, 390.0),
+    (1400.0, 390.0),
   ])
   lines = report_on(entered).lines().map(line => line.words().list().join(" "))
   expect lines.has("Turns 48") and lines.has("Inductance 113.9 µH at 2 A")
@@ -157,6 +174,7 @@ fn full_window_job() -> Job {
     ripple_a: 0.0,
   }
 
+  samples.set_magnetization(edit entered.candidates[0], [(0.0, 0.0), (25.0, 110.0), (50.0, 220.0)])
   edit core = entered.candidates[0].core
   core.gap = Gaps { min_mm: 0, max_mm: 0 }
   (core.window.length_mm, core.window.depth_mm) = (3.52, 1.458)
@@ -216,7 +234,17 @@ test "numbers at the ends of their ranges still give a report" (
     Gaps { min_mm: 0, max_mm: 0 }
   }
 
-  samples.set_magnetization(edit candidate, [(0.0, 0.0), (sizes[6].value, sizes[7].value)])
+  // The third point is on the same line, on whichever side the ranges leave room for it. If they
+  // leave none, one stretch is flat.
+  (field, flux) = (sizes[6].value, sizes[7].value)
+  samples.set_magnetization(
+    edit candidate,
+    if sizes[6] is :most {
+      [(0.0, 0.0), (field / 2.0, max(flux / 2.0, 1e-9)), (field, flux)]
+    } else {
+      [(0.0, 0.0), (field, flux), (field * 2.0, min(flux * 2.0, 1e9))]
+    },
+  )
   samples.set_loss(edit candidate, [
     Curve { frequency_khz: 1e-9, points: [(0.0, 0.0), (1e-9, 1e-9), (1e9, sizes[8].value)] },
     Curve { frequency_khz: 1e9, points: [(0.0, 0.0), (1e9, 1e9)] },

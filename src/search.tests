@@ -65,9 +65,9 @@ test "too little inductance says what stopped the turns" {
   e16 = samples.buck().candidates[3]
   expect judge(need, stock, e16) is :rejected(:too_little_inductance(_, :window(42)))
 
-  // With no gap, 1200 A/m over 78.6 mm is 18.9 turns of 5 A.
+  // With no gap, 500 A/m over 78.6 mm is 7.9 turns of 5 A.
   ungapped = with_core(Core { ..etd34().core, gap: Gaps { min_mm: 0, max_mm: 0 } })
-  expect judge(need, stock, ungapped) is :rejected(:too_little_inductance(_, :curve(18)))
+  expect judge(need, stock, ungapped) is :rejected(:too_little_inductance(_, :curve(7)))
 }
 
 fn with_loss_points(points: core_loss.Points) -> Candidate {
@@ -102,7 +102,14 @@ test "of designs with the same cost and loss, fewer turns count for more than a 
   tiny = Requirement { ..need, peak_a: 1e-9, ripple_a: 1e-9 }
 
   // With no gap, the peak is on the flat stretch from 1 turn to 23. A gap keeps it below there.
-  samples.set_magnetization(edit flat, [(0.0, 0.0), (1e-8, 1e-6), (3e-7, 1e-6), (25.0, 110.0)])
+  samples.set_magnetization(edit flat, [
+    (0.0, 0.0),
+    (5e-9, 5e-7),
+    (1e-8, 1e-6),
+    (3e-7, 1e-6),
+    (25.0, 110.0),
+    (50.0, 220.0),
+  ])
   found = sheet_for(tiny, wires, flat).design
   expect (found.coil.winding.turns, found.gap_mm, found.coil.wire) == (14, 0.1, wires[0])
 

@@ -5,7 +5,8 @@
     "cooling_w_per_m2_k": 1.5557989867535122, "layer_tape_mm": 0.1 },
   "materials": [{
     "name": "material",
-    "magnetization": [[0, 0], [72.00624969757561, 107.24216487327986],
+    "magnetization": [[0, 0], [63.00546848537866, 93.83689426411988],
+      [72.00624969757561, 107.24216487327986],
       [320.57994390740924, 282.167199529365], [382.72143853896046, 366.5595509136253],
       [630.127452807022, 423.0468189903715]],
     "loss": [

@@ -7,8 +7,7 @@ pub spec fn Circuit.never_steepens(self, curve: Magnetization, turns: Turns) -> 
   every high in 0..curve.size {
     every low in 0..high {
       every at in 0..=low {
-        @inductance_uh(turns, curve[low], curve[high])
-          <= @inductance_uh(turns, curve[at], curve[at + 1])
+        @slope_uh(turns, curve[low], curve[high]) <= @slope_uh(turns, curve[at], curve[at + 1])
       }
     }
   }
@@ -28,5 +27,25 @@ pub proof fn fewer_points_give_no_more(
   require every i, at in kept { at < full.size and identical(fewer[i], full[at]) }
   claim if circuit.solve(fewer, turns, amperes) is some(coarse) {
     circuit.solve(full, turns, amperes) is some(fine) and coarse.inductance_uh <= fine.inductance_uh
+  }
+
+  if circuit.solve(fewer, turns, amperes) is some(coarse) {
+    // These are the ends of the coarse curve's next stretch, which begins above the drive.
+    (low, high) = (kept[coarse.span + 1], kept[coarse.span + 2])
+    prove identical(fewer[coarse.span + 1], full[low])
+    prove identical(fewer[coarse.span + 2], full[high])
+    if high <= low { curve_rises(circuit, full, high, low) }
+    prove low < high
+    curve_rises(circuit, full, low, full.size - 2)
+    prove coarse.inductance_uh <= circuit.slope_uh(turns, full[low], full[high])
+
+    // The full curve's next stretch begins no later, so it's at least as steep.
+    if circuit.solve(full, turns, amperes) is some(fine) {
+      if low <= fine.span { curve_rises(circuit, full, low, fine.span) }
+      prove fine.span < low
+      prove coarse.inductance_uh <= circuit.slope_uh(turns, full[fine.span], full[fine.span + 1])
+      prove coarse.inductance_uh
+        <= circuit.slope_uh(turns, full[fine.span + 1], full[fine.span + 2])
+    }
   }
 }
