@@ -44,9 +44,12 @@
 - A reason adds that the magnetization curve ends too soon if some design whose peak is on its last
   stretch, or past it, fits, stays cool on its copper loss alone, and has the inductance by that
   stretch's own slope.
+- A reason for too little inductance or for heat ends with "It might pass with more points on the
+  magnetization curve." if the core would pass with each stretch before the last giving its own
+  slope's inductance.
 - One mistake, such as an unknown field, a repeated name or an empty list of cores, wires or
   materials, refuses the whole job. So does a winding whose wire would cost more than 10^14, even if
-  another wire would do.
+  another wire would do, or if it's only tried to see whether more points might help.
 - Names are compared exactly, so two that differ only in case or by a space are different names.
 - Lengths are 0.001 to 10,000 mm with up to six decimal places, prices are up to 10^9 with four,
   temperatures are -200 to 1,000 °C, and other numbers are 10^-9 to 10^9. Gaps, tape, prices, the

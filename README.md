@@ -55,6 +55,8 @@ of a list has its own `name`. Prices are in any one currency.
   peak there counts as beyond the data. This is safe where the real curve doesn't steepen. Where it
   does, as at the start of steel's, the figure can still be too high. Widely spaced points cost
   turns, or reject cores that would work, so enter plenty around the knee, and two beyond your peak.
+  A core that's rejected for its inductance or its heat, but would pass on each stretch's own slope,
+  is told that it might pass with more points.
 - **Headroom.** The sheet gives the currents around the peak that have the required inductance, by
   that same rule. If it says "only from", there's too little below that current.
 - **Losses.** Core loss is interpolated on logarithmic axes, at the ripple's flux amplitude. Copper
@@ -107,7 +109,8 @@ Only tested:
   tries every design on thousands of random jobs, and a test checks that they reach each kind of
   reason and curve, and ties in cost, gap and wire. A tie between turns has a test of its own.
 - That cores of the same cost, and rejected cores, keep their order.
-- Whether a reason says that the magnetization curve ends too soon, against the same model.
+- Whether a reason says that the magnetization curve ends too soon, or that more points might help,
+  against the same model.
 - The headroom, and that the temperature found is where losses and cooling balance. The model tries
   currents across the headroom that each sheet prints.
 - Decoding the JSON, and writing and printing the report. A script checks the sheets of 1,000 cores.

@@ -21,6 +21,10 @@ pub type Magnetization = List<Point>
     every i in 1..it.size { it[i - 1].0 < it[i].0 and it[i - 1].1 <= it[i].1 },
     "must have H rising and B never falling"
 
+// Which slope gives a stretch its inductance: the lesser of its own and the next one's, or just its
+// own. The second is only for asking whether more points might help, and no core passes on it.
+pub type Slope = lesser | own
+
 // A core with one gap, in SI units.
 pub data Circuit { area: F64, path: F64, gap_reluctance: F64 }
   where 0.0 < area <= 1e9, 0.0 < path <= 1e9, 0.0 <= gap_reluctance <= 1e30
@@ -78,11 +82,18 @@ fn Circuit.inductance_uh(self, turns: Turns, low: Point, high: Point) -> F64 {
 
 // Returns the inductance in µH that a winding is credited with, on the stretch that begins at
 // `span`.
-fn Circuit.credited_uh(self, curve: Magnetization, turns: Turns, span: Size) -> F64 {
-  min(
-    @inductance_uh(turns, curve[span], curve[span + 1]),
-    @inductance_uh(turns, curve[span + 1], curve[span + 2]),
-  )
+fn Circuit.credited_uh(
+  self,
+  curve: Magnetization,
+  turns: Turns,
+  span: Size,
+  slope: Slope = :lesser,
+) -> F64 {
+  own_uh = @inductance_uh(turns, curve[span], curve[span + 1])
+  match slope {
+    :lesser => min(own_uh, @inductance_uh(turns, curve[span + 1], curve[span + 2]))
+    :own => own_uh
+  }
 }
 
 // Returns the inductance in µH that the last stretch's own slope gives.
@@ -110,12 +121,14 @@ spec fn Circuit.slope_uh(self, turns: Turns, low: Point, high: Point) -> F64 {
 }
 
 // Says that the flux density is on the line between the two points around the drive, and between
-// them, and that the inductance is the lesser of what that line and the next one give.
+// them, and that the inductance is the lesser of what that line and the next one give, or for
+// `:own` what that line gives.
 pub spec fn Circuit.is_solution(
   self,
   curve: Magnetization,
   turns: Turns,
   amperes: F64,
+  slope: Slope,
   found: Solution,
 ) -> Bool {
   drive = F64(turns) * amperes
@@ -123,13 +136,11 @@ pub spec fn Circuit.is_solution(
 
   (low, high) = (curve[found.span], curve[found.span + 1])
   (rise_mt, run) = (high.1 - low.1, @drive_at(high) - @drive_at(low))
+  (own_uh, next_uh) = (@slope_uh(turns, low, high), @slope_uh(turns, high, curve[found.span + 2]))
   low.1 <= found.flux_mt <= high.1
     and found.inductance_uh >= 0.0
     and found.flux_mt == min(low.1 + (drive - @drive_at(low)) / run * rise_mt, high.1)
-    and identical(
-      found.inductance_uh,
-      min(@slope_uh(turns, low, high), @slope_uh(turns, high, curve[found.span + 2])),
-    )
+    and identical(found.inductance_uh, if slope is :own { own_uh } else { min(own_uh, next_uh) })
 }
 
 // A later point of the curve has at least the field, the flux and the drive of an earlier one.
@@ -160,8 +171,14 @@ proof fn starts_at_low(low: (F64, F64), high: (F64, F64), x: F64) {
 }
 
 // Returns none if the current takes the core to its curve's last stretch, or past it.
-pub fn Circuit.solve(self, curve: Magnetization, turns: Turns, amperes: F64) -> Solution? {
-  claim if result is some(found) { @is_solution(curve, turns, amperes, found) }
+pub fn Circuit.solve(
+  self,
+  curve: Magnetization,
+  turns: Turns,
+  amperes: F64,
+  slope: Slope = :lesser,
+) -> Solution? {
+  claim if result is some(found) { @is_solution(curve, turns, amperes, slope, found) }
   claim (result is not none) == (0.0 <= F64(turns) * amperes < @drive_at(curve[curve.size - 2]))
 
   // No flux density is above the last one measured, and a core that's fully saturated gives no
@@ -184,7 +201,7 @@ pub fn Circuit.solve(self, curve: Magnetization, turns: Turns, amperes: F64) -> 
   Solution {
     span: above - 1,
     flux_mt: min(low.1 + share * (high.1 - low.1), high.1),  // Rounding could take it past `high`.
-    inductance_uh: @credited_uh(curve, turns, above - 1),
+    inductance_uh: @credited_uh(curve, turns, above - 1, slope),
   }
 }
 

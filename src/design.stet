@@ -57,7 +57,7 @@ pub fn circuit_of(core: Core, gap: Spacing) -> Circuit {
 pub fn at_peak(need: Requirement, candidate: Candidate, gap: Spacing, turns: Turns) -> Solution? {
   claim if result is some(peak) {
     circuit_of(candidate.core, gap)
-      .is_solution(candidate.material.magnetization, turns, need.peak_a, peak)
+      .is_solution(candidate.material.magnetization, turns, need.peak_a, candidate.slope, peak)
   }
 
   claim if result is some(peak) { peak.inductance_uh >= 0.0 }
@@ -66,7 +66,8 @@ pub fn at_peak(need: Requirement, candidate: Candidate, gap: Spacing, turns: Tur
     F64(turns) * need.peak_a >= circuit_of(candidate.core, gap).drive_at(curve[curve.size - 2])
   }
 
-  circuit_of(candidate.core, gap).solve(candidate.material.magnetization, turns, need.peak_a)
+  circuit_of(candidate.core, gap)
+    .solve(candidate.material.magnetization, turns, need.peak_a, candidate.slope)
 }
 
 pub proof fn fewer_turns_stay_on_curve(

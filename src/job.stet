@@ -1,6 +1,6 @@
 // What the user enters. All of it is checked here, as it's read.
 import json { Json }
-import ./circuit { Magnetization }
+import ./circuit { Magnetization, Slope }
 import ./core_loss
 import ./units { Amount, Celsius, Length, Millimeters, Positive, Price, Spacing }
 import ./winding { Window }
@@ -72,7 +72,7 @@ data File is Json {
 }
 
 // Cores share their material, since its curves may have thousands of points.
-pub data Candidate { core: Core, material: Frozen<Material> }
+pub data Candidate { core: Core, material: Frozen<Material>, slope: Slope = :lesser }
 
 pub data Job { requirement: Requirement, wires: List<Wire>, candidates: List<Candidate> }
 
@@ -96,6 +96,7 @@ spec fn File.is_consistent(self) -> Bool {
 
 spec fn Candidate.is_from(self, core: Core, materials: [Frozen<Material>]) -> Bool {
   identical(@core, core)
+    and @slope is :lesser
     and @material.name == core.material
     and any material in materials { identical(material, @material) }
 }

@@ -72,7 +72,7 @@ fn magnetize(part: Candidate, gap: F64, turns: F64, amperes: F64) -> (F64, F64)?
   }
 
   (own, next) = (stretch_henries(part, gap, turns, i), stretch_henries(part, gap, turns, i + 1))
-  (teslas * amperes.sign(), min(own, next))
+  (teslas * amperes.sign(), if part.slope is :own { own } else { min(own, next) })
 }
 
 // Reads a value off a plot whose axes are logarithmic, except next to a zero.
@@ -334,6 +334,8 @@ type Case =
   | amplitude_not_measured
   | too_hot
   | too_hot_with_data_short
+  | inductance_with_few_points
+  | heat_with_few_points
 
 // Returns the least and the most current at which the printed sheet promises the inductance.
 fn promised_amperes(sheet: Sheet, need: Requirement, part: Candidate) -> (F64, F64) {
@@ -439,13 +441,31 @@ fn compare_reason(reason: Reason, model: Outcome, need: Requirement, part: Candi
   }
 }
 
+// Checks whether a rejected core's printed reason suggests more points.
+fn compare_hint(case: Case, need: Requirement, wires: [Wire], part: Candidate) -> List<Case> {
+  might_pass = case is :window_too_small | :curve_too_short | :too_hot | :too_hot_with_data_short
+    and not try_everything(need, wires, Candidate { ..part, slope: :own }).working.is_empty()
+  text = report.write(need, ranking.rank(Job { requirement: need, wires, candidates: [part] }))
+  expect text.ends_with("It might pass with more points on the magnetization curve.\n")
+    == might_pass
+  if not might_pass { return [] }
+  if case is :window_too_small | :curve_too_short {
+    [:inductance_with_few_points]
+  } else {
+    [:heat_with_few_points]
+  }
+}
+
 // Returns the cases that the job reached.
 fn compare(need: Requirement, wires: [Wire], part: Candidate) -> List<Case> {
   model = try_everything(need, wires, part)
   expect design.is_curve_short(need, wires, part) == model.is_curve_short
   match search.judge(need, wires, part) {
     :usable(sheet) => compare_sheet(sheet, model, need, wires, part)
-    :rejected(reason) => [compare_reason(reason, model, need, part)]
+    :rejected(reason) => {
+      case = compare_reason(reason, model, need, part)
+      compare_hint(case, need, wires, part) + [case]
+    }
   }
 }
 

@@ -5,11 +5,26 @@ import ./job { Candidate, Job }
 import ./search { Reason, Sheet }
 
 pub data Passed { candidate: Candidate, sheet: Sheet }
-pub data Rejected { candidate: Candidate, reason: Reason, is_curve_short: Bool }
+
+pub data Rejected {
+  candidate: Candidate,
+  reason: Reason,
+  is_curve_short: Bool,
+  is_curve_sparse: Bool,
+}
+
 pub data Ranking { passed: List<Passed>, rejected: List<Rejected> }
 
 spec fn is_entered(candidate: Candidate, job: Job) -> Bool {
   any entered in job.candidates { identical(entered, candidate) }
+}
+
+// Returns true if a core that was rejected for its inductance or its heat would pass, were each
+// stretch of the magnetization curve credited with its own slope.
+fn might_pass_with_more_points(job: Job, candidate: Candidate, reason: Reason) -> Bool {
+  reason is :too_little_inductance(_, _) | :too_hot(_, _)
+    and search.judge(job.requirement, job.wires, Candidate { ..candidate, slope: :own })
+      is :usable(_)
 }
 
 // Cores that cost the same, and those that are rejected, stay in the job's order.
@@ -69,7 +84,8 @@ pub fn rank(job: Job) -> Ranking {
       :usable(sheet) => passed.push(Passed { candidate, sheet })
       :rejected(reason) => {
         is_curve_short = design.is_curve_short(job.requirement, job.wires, candidate)
-        rejected.push(Rejected { candidate, reason, is_curve_short })
+        is_curve_sparse = might_pass_with_more_points(job, candidate, reason)
+        rejected.push(Rejected { candidate, reason, is_curve_short, is_curve_sparse })
       }
     }
   }

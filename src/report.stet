@@ -161,5 +161,9 @@ fn rejection(need: Requirement, rejected: Rejected) -> Text {
     lines.push("Other designs couldn't be judged, as the magnetization curve ends too soon.")
   }
 
+  if rejected.is_curve_sparse {
+    lines.push("It might pass with more points on the magnetization curve.")
+  }
+
   "Rejected: {core.name} ({material.name})\n  {lines.join("\n  ")}\n"
 }

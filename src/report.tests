@@ -1,7 +1,8 @@
 import ./core_loss { Curve }
-import ./job { Gaps, Job }
+import ./job { Candidate, Gaps, Job }
 import ./units { Positive }
 import ./samples
+import ./search
 
 // The example, with only the ETD34.
 fn etd34_job() -> Job {
@@ -122,6 +123,62 @@ fn sparse_etd29_job() -> Job {
 
 test "a core doesn't pass on the slope of a long stretch across the knee" {
   expect report_on(sparse_etd29_job()).starts_with("0 of 1 core")
+}
+
+const points_hint = "It might pass with more points on the magnetization curve."
+
+test "a core that's short of inductance might pass with more points" {
+  expect reason_for(sparse_etd29_job())
+    == "It gives at most 153.1 µH at 5 A, and 220 µH is needed. "
+      + "That's with 84 turns and a gap of 2.5 mm. "
+      + "More than 84 turns would take it to the magnetization curve's last stretch, or past it. "
+      + points_hint
+}
+
+test "a core that overheats might pass with more points, and then does" {
+  var entered = samples.buck()
+  entered.candidates = copy entered.candidates[4..]
+  entered.requirement = Requirement {
+    ..entered.requirement,
+    inductance_uh: 140.0,
+    frequency_khz: 50.0,
+  }
+
+  expect reason_for(entered)
+    == "It overheats. At 100 °C its coolest design makes 3.53 W, and it can shed 3.24 W. "
+      + "That's with 52 turns and no gap, in the wire 1.00 mm. "
+      + "The copper makes 1.968 W of it, and the core 1.562 W. {points_hint}"
+
+  more: List<circuit.Point> = [(3000.0, 243.0), (3500.0, 273.0), (4500.0, 326.0), (5000.0, 350.0)]
+  denser = (more + entered.candidates[0].material.magnetization).sorted_by(point => point.0)
+  samples.set_magnetization(edit entered.candidates[0], denser)
+  expect report_on(entered).lines()[3]
+    == "   1  E35 powder  1.1734     44  1.00 mm  none  142.4  91.83"
+}
+
+test "more points aren't suggested for a core that only the last stretch's own slope would pass" {
+  expect reason_for(cut_short(etd34_job(), 4))
+    == "It gives at most 195.8 µH at 5 A, and 220 µH is needed. "
+      + "That's with 49 turns and a gap of 2.5 mm. "
+      + "More than 49 turns would take it to the magnetization curve's last stretch, or past it. "
+      + curve_note
+}
+
+test "the line about more points comes last" {
+  var entered = etd34_job()
+  entered.requirement.inductance_uh = 197.0
+  expect reason_for(cut_short(entered, 4)).ends_with("{curve_note} {points_hint}")
+}
+
+test "more points aren't suggested for a core that's rejected for its loss curves" {
+  var entered = etd34_job()
+  entered.candidates[0].core.gap.max_mm = 1.25
+  samples.set_loss(edit entered.candidates[0], [
+    Curve { frequency_khz: 100.0, points: [(37.5, 5.0), (38.0, 6.0)] },
+  ])
+  hopeful = Candidate { ..entered.candidates[0], slope: :own }
+  expect search.judge(entered.requirement, entered.wires, hopeful) is not :rejected(_)
+  expect reason_for(entered).ends_with("that's ±36.14 mT at 100 kHz.")
 }
 
 test "a sheet with one layer and no gap mentions neither tape nor a gap" {
