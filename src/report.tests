@@ -181,6 +181,31 @@ test "more points aren't suggested for a core that's rejected for its loss curve
   expect reason_for(entered).ends_with("that's ±36.14 mT at 100 kHz.")
 }
 
+const cheaper_note =
+  "  Note          A cheaper design couldn't be judged, as the loss curves don't cover its ripple."
+
+test "a sheet that has extra turns just to reach the loss curves says so" {
+  var entered = etd34_job()
+  entered.requirement = Requirement {
+    ..entered.requirement,
+    inductance_uh: 100.0,
+    peak_a: 1.0,
+    ripple_a: 0.2,
+  }
+
+  expect not report_on(entered).contains("Note")
+
+  curves = entered.candidates[0].material.loss.map(curve => Curve {
+    ..curve,
+    points: copy curve.points[1..],
+  })
+
+  samples.set_loss(edit entered.candidates[0], curves)
+  text = report_on(entered)
+  expect text.lines()[3] == "   1  ETD34  1.6539     27  0.63 mm  0.1 mm  343.6  41.18"
+  expect text.ends_with("1.6539 = core 1.4500 + gap 0.1500 + wire 0.0539\n{cheaper_note}\n")
+}
+
 test "a sheet with one layer and no gap mentions neither tape nor a gap" {
   var entered = etd34_job()
   entered.requirement = Requirement { ..entered.requirement, peak_a: 0.1, ripple_a: 0.0 }
