@@ -130,13 +130,16 @@ data Working {
   celsius: F64,
 }
 
+// A design that would work on its copper loss alone, but whose core loss isn't known.
+data Unjudged { turns: Int, cost: Money, amplitude_mt: F64 }
+
 data Outcome {
   working: List<Working> = [],
   most_turns_in_window: Int = 0,
   most_turns_on_curve: Int = 0,
   most_uh: F64? = none,
   unmeasured: List<(Int, Millimeters)> = [],  // turns and gaps whose core loss isn't known
-  is_data_short: Bool = false,
+  unjudged: List<Unjudged> = [],
   is_curve_short: Bool = false,
   least_watts: F64? = none,
 }
@@ -174,10 +177,18 @@ fn try_everything(need: Requirement, wires: [Wire], part: Candidate) -> Outcome 
         (layers, length) = lay(turns, core.window, wire.outer_mm, need.layer_tape_mm) else continue
         outcome.most_uh = max(outcome.most_uh else 0.0, henries * 1e6)
         if henries * 1e6 < need.inductance_uh { continue }
+        millimeters = (length * 1e3).ceil().to_int() else panic("the wire is short")
+        var cost: Money =
+          core.price + Money.units((wire.price_per_m.units * millimeters).ceil_div(1000))
+        if gap > 0 { cost += core.gap.price }
+        amplitude_mt = (top - bottom) * 500.0
         in_copper = copper_watts(need, wire, layers, length, need.max_temperature_c)
-        in_core = core_watts(need, part, (top - bottom) * 500.0) else {
+        in_core = core_watts(need, part, amplitude_mt) else {
           outcome.unmeasured.push((turns, gap))
-          if in_copper < watts_shed { outcome.is_data_short = true }
+          if in_copper < watts_shed {
+            outcome.unjudged.push(Unjudged { turns, cost, amplitude_mt })
+          }
+
           continue
         }
 
@@ -194,10 +205,6 @@ fn try_everything(need: Requirement, wires: [Wire], part: Candidate) -> Outcome 
         }
 
         if celsius >= need.max_temperature_c { continue }
-        millimeters = (length * 1e3).ceil().to_int() else panic("the wire is short")
-        var cost: Money =
-          core.price + Money.units((wire.price_per_m.units * millimeters).ceil_div(1000))
-        if gap > 0 { cost += core.gap.price }
         outcome.working.push(Working { turns, gap, wire: at, cost, watts: at_limit, celsius })
       }
     }
@@ -326,6 +333,9 @@ type Case =
   | between_inner_curves
   | past_flat_stretch
   | short_below_peak
+  | cheaper_below_loss_curves
+  | cheaper_above_loss_curves
+  | unjudged_at_same_cost
   | no_wire_fits
   | one_turn_leaves_curve
   | frequency_not_measured
@@ -435,17 +445,41 @@ fn compare_reason(reason: Reason, model: Outcome, need: Requirement, part: Candi
     :too_hot(coolest, is_data_short) => {
       expect model.least_watts is some(least)
         and least.is_near(coolest.loss_w(need, need.max_temperature_c), 1e-6)
-      expect is_data_short == model.is_data_short
+      expect is_data_short == not model.unjudged.is_empty()
       if is_data_short { :too_hot_with_data_short } else { :too_hot }
     }
   }
+}
+
+fn report_on(need: Requirement, wires: [Wire], part: Candidate) -> Text {
+  report.write(need, ranking.rank(Job { requirement: need, wires, candidates: [part] }))
+}
+
+// Checks whether a printed sheet owns up to a cheaper design that couldn't be judged.
+fn compare_note(sheet: Sheet, model: Outcome, text: Str) -> List<Case> {
+  cheaper = model.unjudged.filter(each => each.cost < sheet.bill.total())
+  expect text.contains("A cheaper design couldn't be judged") == not cheaper.is_empty()
+
+  var cases = List<Case>()
+  for each in cheaper {
+    is_below = each.amplitude_mt < sheet.design.amplitude_mt
+    cases.push_unique(
+      if is_below { :cheaper_below_loss_curves } else { :cheaper_above_loss_curves }
+    )
+  }
+
+  if cheaper.is_empty() and model.unjudged.any(each => each.cost == sheet.bill.total()) {
+    cases.push(:unjudged_at_same_cost)
+  }
+
+  cases
 }
 
 // Checks whether a rejected core's printed reason suggests more points.
 fn compare_hint(case: Case, need: Requirement, wires: [Wire], part: Candidate) -> List<Case> {
   might_pass = case is :window_too_small | :curve_too_short | :too_hot | :too_hot_with_data_short
     and not try_everything(need, wires, Candidate { ..part, slope: :own }).working.is_empty()
-  text = report.write(need, ranking.rank(Job { requirement: need, wires, candidates: [part] }))
+  text = report_on(need, wires, part)
   expect text.ends_with("It might pass with more points on the magnetization curve.\n")
     == might_pass
   if not might_pass { return [] }
@@ -462,6 +496,7 @@ fn compare(need: Requirement, wires: [Wire], part: Candidate) -> List<Case> {
   expect design.is_curve_short(need, wires, part) == model.is_curve_short
   match search.judge(need, wires, part) {
     :usable(sheet) => compare_sheet(sheet, model, need, wires, part)
+      + compare_note(sheet, model, report_on(need, wires, part))
     :rejected(reason) => {
       case = compare_reason(reason, model, need, part)
       compare_hint(case, need, wires, part) + [case]
@@ -496,6 +531,21 @@ const near_limit: [u8] = embed "../test/near_limit.json"
 test "a part whose loss falls as it warms can settle just under the limit" {
   entered = job.read(near_limit)
   expect compare(entered.requirement, entered.wires, entered.candidates[0]).has(:usable)
+}
+
+// Drawn jobs seldom reach this. The search only meets the cheaper design after it has found the
+// best.
+test "a cheaper design that couldn't be judged may have more turns than the sheet" {
+  // With this gap, only 44 and 49 turns have the inductance, at ±36.14 and ±38.25 mT. The core's
+  // loss rules out the cheapest wire for 44.
+  example = samples.buck()
+  var etd34 = copy example.candidates[0]
+  etd34.core.gap = Gaps { min_mm: 1.25, max_mm: 1.25 }
+  samples.set_loss(edit etd34, [
+    Curve { frequency_khz: 100.0, points: [(36.0, 150.0), (37.0, 160.0)] },
+  ])
+  expect report_on(example.requirement, example.wires, etd34).contains("44  0.80 mm")
+  expect compare(example.requirement, example.wires, etd34).has(:cheaper_above_loss_curves)
 }
 
 // Returns the part with a magnetization curve that goes on along its last stretch.
