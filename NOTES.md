@@ -1,12 +1,5 @@
 # Notes
 
-## Open questions about the spec
-- **What about a ripple too small for the loss curve?** Curves are never extended, even downward, so
-  such a design can't pass. The user can add the point `[0, 0]` to cover it. Otherwise the core is
-  rejected after a slow search, or its sheet has extra turns just to reach the curve, and doesn't say
-  so: 540 µH for a requirement of 100, in one trial. The alternative is to charge a smaller ripple the
-  loss at the curve's first point, which can only be too much.
-
 ## Rules that must always hold
 1. The winding on my sheet fits the core's window, in whole turns and whole layers.
 2. A core that passes has the inductance that I asked for at my peak current.
@@ -35,6 +28,9 @@
   on the last point but one counts as beyond the data.
 - A loss curve's end points count as data. Between two frequencies, both curves have to cover the
   amplitude. From a point `[0, 0]` to the next, loss is a straight line on plain axes.
+- Loss curves aren't extended even downward. A sheet gets a Note after its Cost if a strictly cheaper
+  design fits, has the inductance and stays cool on its copper loss alone, but has a ripple that's too
+  small or too large for them. That changes no design, rank or exit code.
 - A steady current has no core loss, and needs no loss curves.
 - The ripple may reverse the current, but can't be more than twice the peak.
 - A gap has to be shorter than both the window's length and the magnetic path. `max_mm` is only tried

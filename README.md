@@ -60,7 +60,9 @@ of a list has its own `name`. Prices are in any one currency.
 - **Headroom.** The sheet gives the currents around the peak that have the required inductance, by
   that same rule. If it says "only from", there's too little below that current.
 - **Losses.** Core loss is interpolated on logarithmic axes, at the ripple's flux amplitude. Copper
-  loss is for the mean current, and for the ripple at its fundamental by Dowell's formula.
+  loss is for the mean current, and for the ripple at its fundamental by Dowell's formula. A design
+  whose ripple is off the loss curves can't pass, even if it's too small for them. If such a design
+  would be cheaper and might work, the sheet has a note. The point `[0, 0]` covers small ripples.
 - **Heat.** The whole part has one temperature, at which its losses equal its cooling.
 - **Left out:** tolerances, ripple harmonics, eddy loss from the gap's fringing field, the effect of
   bias on core loss, and hot spots. Curves don't vary with temperature, so enter those for the worst
@@ -111,6 +113,7 @@ Only tested:
 - That cores of the same cost, and rejected cores, keep their order.
 - Whether a reason says that the magnetization curve ends too soon, or that more points might help,
   against the same model.
+- Whether a sheet notes a cheaper design that couldn't be judged, against the same model.
 - The headroom, and that the temperature found is where losses and cooling balance. The model tries
   currents across the headroom that each sheet prints.
 - Decoding the JSON, and writing and printing the report. A script checks the sheets of 1,000 cores.

@@ -6,7 +6,7 @@ import ./circuit
 import ./core_loss { Curve }
 import ./design
 import ./job { Candidate, Core, Gaps, Job, Material, Requirement, Wire }
-import ./ranking { Passed, Ranking }
+import ./ranking
 import ./report
 import ./samples
 import ./search { Reason, Sheet }
@@ -348,9 +348,7 @@ type Case =
   | heat_with_few_points
 
 // Returns the least and the most current at which the printed sheet promises the inductance.
-fn promised_amperes(sheet: Sheet, need: Requirement, part: Candidate) -> (F64, F64) {
-  ranked = Ranking { passed: [Passed { candidate: part, sheet }], rejected: [] }
-  text = report.write(need, ranked)
+fn promised_amperes(text: Str) -> (F64, F64) {
   line = text.lines().first_where(each => each.contains("Headroom")) else panic("a sheet has one")
   match line.words().filter_map(word => word.to_float()) {
     [_, most] => (0.0, most)
@@ -384,7 +382,7 @@ fn compare_sheet(
   }
 
   // The part has the inductance at every current that its sheet promises, but for their rounding.
-  (least, most) = promised_amperes(sheet, need, part)
+  (least, most) = promised_amperes(report_on(need, wires, part))
   expect least * 0.9995 <= need.peak_a <= most * 1.0005
   for step in 1..40 {
     amperes = most * F64(step) / 40.0
@@ -495,7 +493,7 @@ fn compare(need: Requirement, wires: [Wire], part: Candidate) -> List<Case> {
   model = try_everything(need, wires, part)
   expect design.is_curve_short(need, wires, part) == model.is_curve_short
   match search.judge(need, wires, part) {
-    :usable(sheet) => compare_sheet(sheet, model, need, wires, part)
+    :usable(sheet, _) => compare_sheet(sheet, model, need, wires, part)
       + compare_note(sheet, model, report_on(need, wires, part))
     :rejected(reason) => {
       case = compare_reason(reason, model, need, part)
@@ -564,7 +562,7 @@ test "if a core would pass with more of its magnetization curve, its reason says
   for seed in 0..10_000 {
     var rng = random.new(u64(seed))
     (need, wires, part) = draw_job(edit rng)
-    if search.judge(need, wires, with_longer_curve(part)) is not :usable(_) { continue }
+    if search.judge(need, wires, with_longer_curve(part)) is not :usable(_, _) { continue }
     ranked = ranking.rank(Job { requirement: need, wires, candidates: [part] })
     if ranked.rejected.is_empty() { continue }
     expect report.write(need, ranked).contains("magnetization curve")

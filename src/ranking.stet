@@ -4,7 +4,7 @@ import ./design
 import ./job { Candidate, Job }
 import ./search { Reason, Sheet }
 
-pub data Passed { candidate: Candidate, sheet: Sheet }
+pub data Passed { candidate: Candidate, sheet: Sheet, is_data_short: Bool }
 
 pub data Rejected {
   candidate: Candidate,
@@ -24,7 +24,7 @@ spec fn is_entered(candidate: Candidate, job: Job) -> Bool {
 fn might_pass_with_more_points(job: Job, candidate: Candidate, reason: Reason) -> Bool {
   reason is :too_little_inductance(_, _) | :too_hot(_, _)
     and search.judge(job.requirement, job.wires, Candidate { ..candidate, slope: :own })
-      is :usable(_)
+      is :usable(_, _)
 }
 
 // Cores that cost the same, and those that are rejected, stay in the job's order.
@@ -81,7 +81,7 @@ pub fn rank(job: Job) -> Ranking {
   var passed = List<Passed>(), rejected = List<Rejected>()
   for candidate in job.candidates {
     match search.judge(job.requirement, job.wires, candidate) {
-      :usable(sheet) => passed.push(Passed { candidate, sheet })
+      :usable(sheet, is_data_short) => passed.push(Passed { candidate, sheet, is_data_short })
       :rejected(reason) => {
         is_curve_short = design.is_curve_short(job.requirement, job.wires, candidate)
         is_curve_sparse = might_pass_with_more_points(job, candidate, reason)

@@ -83,7 +83,7 @@ fn winding_sheet(need: Requirement, rank: Int, passed: Passed) -> Text {
 
   cold_milliohms = coil.conductor(need, 20.0).dc_ohms(coil.length_m) * 1e3
 
-  rows: List<List<Text>> = [
+  var rows: List<List<Text>> = [
     ["Turns", "{packed.turns}"],
     ["Wire", "{coil.wire.name}, {figure(coil.length_m)} m plus leads"],
     ["Layers", "{layers_text(packed)}{tape}"],
@@ -103,6 +103,13 @@ fn winding_sheet(need: Requirement, rank: Int, passed: Passed) -> Text {
     ["Temperature", "{temperature} °C, under the limit of {limit} °C"],
     ["Cost", "{bill.total()} = core {bill.core} + gap {bill.gap} + wire {bill.wire}"],
   ]
+
+  if passed.is_data_short {
+    rows.push([
+      "Note",
+      "A cheaper design couldn't be judged, as the loss curves don't cover its ripple.",
+    ])
+  }
 
   var sheet = "Winding sheet {rank}: {core.name} ({material.name})\n"
   for line in unicode.format_table(rows, []).lines() { sheet.add("  {line}\n") }

@@ -13,7 +13,12 @@ import ./units { Money, Spacing }
 import ./winding { Turns }
 
 pub data Sheet { design: Design, bill: Bill }
-pub type Verdict = usable(Sheet) | rejected(Reason)
+
+pub type Verdict =
+  // `is_data_short` says that a cheaper design might have worked, if the loss curves had covered
+  // it.
+  | usable(sheet: Sheet, is_data_short: Bool)
+  | rejected(Reason)
 
 // A reason is about the design that came closest to working.
 pub type Reason =
@@ -88,7 +93,8 @@ data Coolest { design: Design, loss_w: F64 }
 data Findings {
   strongest: Flux? = none,
   unmeasured: Flux? = none,
-  is_data_short: Bool = false,
+  // The least cost of a design that stays cool on its copper loss, but whose core loss isn't known.
+  unjudged_cost: Money? = none,
   coolest: Coolest? = none,
   best: Best? = none,
 }
@@ -258,7 +264,13 @@ fn Findings.try_coils(
   amplitude_mt = design.flux_amplitude_mt(need, candidate, flux.gap_mm, flux.turns)
   core_loss_w = design.core_loss_w(need, candidate, amplitude_mt) else {
     if @unmeasured is none { @unmeasured = flux }
-    if coils.any(rated => rated.loss_w < cooling_w) { @is_data_short = true }
+    for rated in coils {
+      if rated.loss_w < cooling_w {
+        total = Bill(candidate.core, flux.gap_mm, rated.cost).total()
+        @unjudged_cost = min(@unjudged_cost else total, total)
+      }
+    }
+
     return
   }
 
@@ -302,21 +314,27 @@ fn Findings.try_coils(
 }
 
 fn Findings.verdict(self, limit: TurnLimit) -> Verdict {
-  if @best is some(best) { return :usable(best.sheet) }
-  if @coolest is some(coolest) { return :rejected(:too_hot(coolest.design, @is_data_short)) }
+  if @best is some(best) {
+    return :usable(best.sheet, @unjudged_cost is some(least) and least < best.sheet.bill.total())
+  }
+
+  if @coolest is some(coolest) {
+    return :rejected(:too_hot(coolest.design, @unjudged_cost is not none))
+  }
+
   if @unmeasured is some(flux) { return :rejected(:amplitude_not_measured(flux)) }
   if @strongest is some(flux) { return :rejected(:too_little_inductance(flux, limit)) }
   :rejected(if limit is :window(_) { :no_wire_fits } else { :one_turn_leaves_curve })
 }
 
 pub fn judge(need: Requirement, wires: [Wire], candidate: Candidate) -> Verdict {
-  claim if succeeds and result is :usable(sheet) { sheet.is_valid(need, wires, candidate) }
+  claim if succeeds and result is :usable(sheet, _) { sheet.is_valid(need, wires, candidate) }
 
   // If any turns, wire and gap would work, the core passes, and its sheet costs no more.
   claim if succeeds {
     every rival: Sheet {
       if rival.is_valid(need, wires, candidate) {
-        result is :usable(sheet) and sheet.bill.total() <= rival.bill.total()
+        result is :usable(sheet, _) and sheet.bill.total() <= rival.bill.total()
       }
     }
   }

@@ -7,7 +7,7 @@ const stock = samples.buck().wires
 fn etd34() -> Candidate { samples.buck().candidates[0] }
 
 fn sheet_for(changed: Requirement, wires: [Wire], candidate: Candidate) -> Sheet {
-  :usable(sheet) = judge(changed, wires, candidate) else panic("the core should pass")
+  :usable(sheet, _) = judge(changed, wires, candidate) else panic("the core should pass")
   sheet
 }
 
