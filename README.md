@@ -22,7 +22,10 @@ does, 2 if the job can't be read or is invalid, and 3 if output was lost. If a p
 leaves early, as `head` may, it ends quietly with 141.
 
 The time grows with the turns and gaps to try. A thousand power cores with 37 wires take a second or
-two. But if no design has both the inductance and a ripple that's on the loss curves, every winding
+two, and a core that's rejected for its inductance or its heat is searched twice, to see whether more
+points might help.
+
+If no design has both the inductance and a ripple that's on the loss curves, every winding
 that fits is tried, which at 10 mA with fine wire takes about two seconds for each core. A larger
 `step_mm` shortens that, and for a small ripple so does starting the loss curves at `[0, 0]`.
 

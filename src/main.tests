@@ -41,6 +41,11 @@ test "a job that can't be used prints no report, and exits with 2" with scenario
       stderr: "corecheck: cores[0].price: must be 0 to 1000000000\n",
     }
 
+    expect run_changed("[800, 75], [2000, 175], [4000, 300], [8000, 470], ", "") == CommandResult {
+      exit_code: 2,
+      stderr: "corecheck: materials[1].magnetization: must have at least three points\n",
+    }
+
     expect run_command("").exit_code == 2
   })
 }
@@ -49,8 +54,10 @@ test "a job that can't be used prints no report, and exits with 2" with scenario
 const priceless: [u8] = embed "../test/priceless.json"
 
 test "a cost that's too large to count stops the run" with scenarios {
+  // With a flat last stretch, the winding is only tried to see whether more points might help.
+  input = text_of(priceless).replace("[2000, 2000]", each("[2000, 2000]", "[2000, 1000]"))
   with_tool(() => {
-    expect run_command("-", input: text_of(priceless)) == CommandResult {
+    expect run_command("-", input: input) == CommandResult {
       exit_code: 2,
       stderr: "corecheck: a winding's wire costs too much to count\n",
     }

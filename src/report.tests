@@ -164,6 +164,23 @@ test "more points aren't suggested for a core that only the last stretch's own s
       + curve_note
 }
 
+test "a short curve isn't blamed, and more points aren't suggested, if neither would help" {
+  var entered = samples.buck()
+  entered.candidates = copy entered.candidates[3..4]
+  entered.candidates[0].core.gap.max_mm = 0.5
+  expect reason_for(cut_short(entered, 4))
+    == "It gives at most 9.766 µH at 5 A, and 220 µH is needed. "
+      + "That's with 12 turns and a gap of 0.5 mm. "
+      + "More than 12 turns would take it to the magnetization curve's last stretch, or past it."
+}
+
+test "one turn that reaches the last stretch is the whole reason" {
+  var entered = etd34_job()
+  entered.candidates[0].core.gap = Gaps { min_mm: 0, max_mm: 0 }
+  expect reason_for(cut_short(entered, 4))
+    == "Even one turn at 5 A takes it to the magnetization curve's last stretch, or past it."
+}
+
 test "the line about more points comes last" {
   var entered = etd34_job()
   entered.requirement.inductance_uh = 197.0
@@ -243,6 +260,31 @@ test "the headroom doesn't include smaller currents that have too little inducta
   expect lines.has("Turns 48") and lines.has("Inductance 113.9 µH at 2 A")
   expect lines.first_where(line => line.starts_with("Headroom"))
     == "Headroom keeps 110 µH only from 1.965 A up to 2.006 A"
+}
+
+test "on steel's curve, the headroom starts by a stretch's own slope and ends by the next one's" {
+  var entered = samples.buck()
+  entered.candidates = copy entered.candidates[4..]
+  entered.requirement = Requirement {
+    ..entered.requirement,
+    inductance_uh: 1000.0,
+    peak_a: 1.0,
+    ripple_a: 0.0,
+  }
+
+  samples.set_magnetization(edit entered.candidates[0], [
+    (0.0, 0.0),
+    (40.0, 40.0),
+    (80.0, 200.0),
+    (140.0, 700.0),
+    (200.0, 1300.0),
+    (400.0, 1500.0),
+    (2000.0, 1700.0),
+  ])
+  lines = report_on(entered).lines().map(line => line.words().list().join(" "))
+  expect lines[3] == "1 E35 powder 0.9218 10 0.63 mm none 1021 40.53"
+  expect lines.has("Headroom keeps 1000 µH only from 0.592 A up to 1.036 A")
+  expect lines.has("Flux density 659.5 mT at the peak, with a ripple of ±0 mT")
 }
 
 // The ETD34 with a steady current and no gap, in a window that 10 turns of its thinnest wire fill.

@@ -386,6 +386,12 @@ pub fn judge(need: Requirement, wires: [Wire], candidate: Candidate) -> Verdict 
       }
     }
 
+    prove every rival: Sheet {
+      if rival.is_valid(need, wires, candidate) and rival.turns() == turns {
+        findings.matches(rival)
+      }
+    }
+
     turns += 1
   }
 
