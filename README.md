@@ -25,9 +25,9 @@ The time grows with the turns and gaps to try. A thousand power cores with 37 wi
 two, and a core that's rejected for its inductance or its heat is searched twice, to see whether more
 points might help.
 
-If no design has both the inductance and a ripple that's on the loss curves, every winding
-that fits is tried, which at 10 mA with fine wire takes about two seconds for each core. A larger
-`step_mm` shortens that, and for a small ripple so does starting the loss curves at `[0, 0]`.
+If no design has both the inductance and a ripple that's on the loss curves, every winding that fits
+is tried, which at 10 mA with fine wire takes about two seconds for each core. A larger `step_mm`
+shortens that, and for a small ripple so does starting the loss curves at `[0, 0]`.
 
 ## The job
 A job is a JSON object with `requirement`, and the lists `materials`, `wires` and `cores`. Each item

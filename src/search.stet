@@ -276,7 +276,10 @@ fn Findings.try_coils(
 
   for at, rated in coils {
     invariant @is_sound(need, wires, candidate)
+
+    // The best design is only ever replaced by one that costs no more.
     invariant @is_no_worse_than(old self)
+
     invariant every rival: Sheet {
       if rival.is_valid(need, wires, candidate) and rival.is_among(flux, coils[..at]) {
         @matches(rival)

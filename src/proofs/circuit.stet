@@ -32,12 +32,9 @@ pub proof fn fewer_points_give_no_more(
   if circuit.solve(fewer, turns, amperes) is some(coarse) {
     // These are the ends of the coarse curve's next stretch, which begins above the drive.
     (low, high) = (kept[coarse.span + 1], kept[coarse.span + 2])
-    prove identical(fewer[coarse.span + 1], full[low])
-    prove identical(fewer[coarse.span + 2], full[high])
     if high <= low { curve_rises(circuit, full, high, low) }
     prove low < high
     curve_rises(circuit, full, low, full.size - 2)
-    prove coarse.inductance_uh <= circuit.slope_uh(turns, full[low], full[high])
 
     // The full curve's next stretch begins no later, so it's at least as steep.
     if circuit.solve(full, turns, amperes) is some(fine) {
