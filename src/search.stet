@@ -361,6 +361,16 @@ pub fn judge(need: Requirement, wires: [Wire], candidate: Candidate) -> Verdict 
 
     proof rivals_are_on_curve(need, wires, candidate, turns)
     fluxes = solve_gaps(need, candidate, gaps, turns)
+
+    // A rival with these turns has one of these fluxes, so it's tried below.
+    prove every rival: Sheet {
+      if rival.is_valid(need, wires, candidate) and rival.turns() == turns {
+        any flux in fluxes {
+          flux.gap_mm == rival.design.gap_mm and flux.peak.inductance_uh >= need.inductance_uh
+        }
+      }
+    }
+
     strongest =
       fluxes.max_by(flux => flux.peak.inductance_uh) else return findings.verdict(:curve(turns - 1))
     if findings.strongest is not some(earlier)
@@ -386,12 +396,6 @@ pub fn judge(need: Requirement, wires: [Wire], candidate: Candidate) -> Verdict 
         if flux.peak.inductance_uh >= need.inductance_uh {
           findings.try_coils(need, proof_only(wires), candidate, flux, coils)
         }
-      }
-    }
-
-    prove every rival: Sheet {
-      if rival.is_valid(need, wires, candidate) and rival.turns() == turns {
-        findings.matches(rival)
       }
     }
 
