@@ -2,14 +2,17 @@
 
 ## Rules that must always hold
 1. The winding on my sheet fits the core's window, in whole turns and whole layers.
-2. A core that passes has the inductance that I asked for at my peak current.
-3. A core that passes stays under my temperature limit.
+2. A core that passes has the inductance that I asked for at my peak current. Every part within its
+   tolerances has at least the sheet's, within its curve's data and apart from rounding.
+3. A core that passes stays under my temperature limit, as a nominal, a low and a high part.
 4. No core passes on a value from beyond the ends of a material's curves.
-5. No core is rejected if some turns, wire and gap would pass, with the inductance that README.md's
-   rule credits them with, and its sheet is the cheapest.
+5. No core is rejected if some turns, wire and gap would pass with its tolerances, and with the
+   inductance that README.md's rule credits them with. Its sheet is the cheapest.
 6. Every core that I entered gets a sheet or a reason, and those that pass are listed cheapest first.
 7. On a magnetization curve that never steepens, leaving points out never raises the inductance
    that's credited to a winding, apart from rounding.
+8. Tolerances never turn a rejection into a pass or make a sheet cheaper, and tolerances of 0 change
+   nothing in the report.
 
 ## Other rules
 - Inductance is incremental: the slope of flux against current, as an LCR meter reads it under bias.
@@ -18,7 +21,7 @@
 - The search has no time limit, though a window of meters with wire of a micrometer would in effect
   never finish.
 - A window is a rectangle, and a wire is one solid round copper strand.
-- No margin is added for tolerances or for the ripple's harmonics.
+- No margin is added for the ripple's harmonics, or for any tolerance but the two that I can enter.
 - Each layer lies squarely on the one below, and is filled before the next. Wires never nest.
 - Of designs that cost the same, the sheet has the one with the least loss at the temperature limit.
   After that it has the fewest turns, the smallest gap, and the wire that was entered first.
@@ -31,23 +34,31 @@
 - Loss curves aren't extended even downward. A sheet gets a Note after its Cost if a strictly cheaper
   design fits, has the inductance and stays cool on its copper loss alone, but has a ripple that's too
   small or too large for them. That changes no design, rank or exit code.
+- A reason about the loss curves quotes the first ripple that they don't cover, of the nominal, low and
+  high parts in that order.
 - A steady current has no core loss, and needs no loss curves.
 - The ripple may reverse the current, but can't be more than twice the peak.
-- A gap has to be shorter than both the window's length and the magnetic path. `max_mm` is only tried
-  if it falls on a step.
+- `max_mm` plus its tolerance has to be shorter than both the window's length and the magnetic path,
+  even if `max_mm` is 0 or is never tried. It's only tried if it falls on a step.
+- A real gap may be outside `min_mm` to `max_mm`, which only limit the nominal one. The nominal gap
+  sets the price, even if the narrowest is 0.
+- A sheet with no gap, in a material with no tolerance, has no rows about tolerances. A sheet gives
+  the permeability's tolerance as it was entered, without rounding.
 - A core whose loss curves miss the frequency is rejected for that alone. Any other reason is about
   the design that got furthest, through fit, inductance, loss data and heat in that order.
-- A reason adds that the magnetization curve ends too soon if some design whose peak is on its last
-  stretch, or past it, fits, stays cool on its copper loss alone, and has the inductance by that
-  stretch's own slope.
-- A reason for too little inductance or for heat ends with "It might pass with more points on the
-  magnetization curve." if the core would pass with each stretch before the last giving its own
-  slope's inductance.
+- A reason adds that the magnetization curve ends too soon if some design whose high part peaks on its
+  last stretch, or past it, fits, stays cool on its copper loss alone, and has the inductance as a low
+  part by that stretch's own slope.
+- A reason for too little inductance or for heat adds "It might pass with more points on the
+  magnetization curve." if the core would pass, tolerances included, with each stretch before the last
+  giving its own slope's inductance.
+- Any reason ends with "It would pass without its tolerances." if the core would pass with both at 0.
 - One mistake, such as an unknown field, a repeated name or an empty list of cores, wires or
   materials, refuses the whole job. So does a winding whose wire would cost more than 10^14, even if
-  another wire would do, or if it's only tried to see whether more points might help.
+  another wire would do, or if it's only tried to see whether more points or no tolerances would help.
 - Names are compared exactly, so two that differ only in case or by a space are different names.
 - Lengths are 0.001 to 10,000 mm with up to six decimal places, prices are up to 10^9 with four,
   temperatures are -200 to 1,000 °C, and other numbers are 10^-9 to 10^9. Gaps, tape, prices, the
-  ripple and points of curves can be 0.
+  ripple and points of curves can be 0. A gap's tolerance has a gap's range, and a permeability's is
+  any number from 0 to 90.
 - Figures have four significant digits, or more where they'd otherwise look equal to their limit.
