@@ -30,12 +30,14 @@ pub data Circuit { area: F64, path: F64, gap_reluctance: F64 }
   where 0.0 < area <= 1e9, 0.0 < path <= 1e9, 0.0 <= gap_reluctance <= 1e30
 
 // Flux bulges out around a gap, which widens it by McLyman's fringing factor. That depends on the
-// length of the winding.
+// length of the winding. `permeability` is a factor that divides every H of the curve. H only
+// counts by its product with the path, so it's the path that's divided here.
 pub fn Circuit.new(
   area_mm2: Positive,
   path: Length,
   gap: Spacing,
   winding_length: Length,
+  permeability: F64 = 1.0,
 ) -> Circuit {
   require gap < winding_length
 
@@ -47,7 +49,19 @@ pub fn Circuit.new(
     1.0 + gap_length / area.sqrt() * (2.0 * meters(winding_length) / gap_length).ln()
   }
 
-  Circuit { area, path: meters(path), gap_reluctance: gap_length / (mu_0 * area * fringing) }
+  Circuit {
+    area,
+    path: meters(path) / permeability,
+    gap_reluctance: gap_length / (mu_0 * area * fringing),
+  }
+}
+
+// Returns true if this is the same core as the other two, with a permeability and a gap between
+// theirs.
+pub fn Circuit.is_between(self, low: Circuit, high: Circuit) -> Bool {
+  high.area == @area == low.area
+    and high.path <= @path <= low.path
+    and high.gap_reluctance <= @gap_reluctance <= low.gap_reluctance
 }
 
 fn Circuit.webers(self, flux_mt: F64) -> F64 { flux_mt / 1e3 * @area }
@@ -82,7 +96,7 @@ fn Circuit.inductance_uh(self, turns: Turns, low: Point, high: Point) -> F64 {
 
 // Returns the inductance in µH that a winding is credited with, on the stretch that begins at
 // `span`.
-fn Circuit.credited_uh(
+pub fn Circuit.credited_uh(
   self,
   curve: Magnetization,
   turns: Turns,

@@ -1,0 +1,117 @@
+import random { Rng }
+import ./circuit { Point }
+import ./units { Millimeters }
+
+// With no gap, ten turns have 240, 40, 4 and 2 µH by the slopes of these four stretches, which end
+// at 1.25, 3.75, 16.25 and 41.25 A.
+const curve: Magnetization = [
+  (0.0, 0.0),
+  (100.0, 300.0),
+  (300.0, 400.0),
+  (1300.0, 450.0),
+  (3300.0, 500.0),
+]
+
+// These six give 40, 240, 8, 160, 240 and 240 µH, and each takes 1.25 A.
+const uneven: Magnetization = [
+  (0.0, 0.0),
+  (100.0, 50.0),
+  (200.0, 350.0),
+  (300.0, 360.0),
+  (400.0, 560.0),
+  (500.0, 860.0),
+  (600.0, 1160.0),
+]
+
+fn part_with(gap: Millimeters, permeability: F64) -> Circuit {
+  Circuit.new(100.0, 125, gap, 20, permeability)
+}
+
+fn ungapped(tolerance: F64) -> Batch {
+  Batch {
+    nominal: part_with(0, 1.0),
+    low: part_with(0, 1.0 - tolerance),
+    high: part_with(0, 1.0 + tolerance),
+  }
+}
+
+fn solved(batch: Batch, amperes: F64, points: Magnetization = curve) -> Solution {
+  batch.solve(points, 10, amperes) else panic("the test stays on the curve")
+}
+
+test "with no tolerances, a batch is its nominal part" {
+  (part, amperes, slope) = (part_with(each(0, 1), 1.0), each(1.0, 2.5, 50.0), each(Slope.all))
+  expect Batch.exact(part).solve(curve, 10, amperes, slope) == part.solve(curve, 10, amperes, slope)
+}
+
+test "a batch has the low part's inductance on the high part's stretch, and the high part's flux" {
+  // The high part leaves the first stretch at 1 A, and the low part only at 1.667 A.
+  (amperes, inductance_uh, flux_mt) = each((0.999, 30.0, 299.7), (1.0, 3.0, 300.0))
+  found = solved(ungapped(0.25), amperes)
+  expect found.inductance_uh.is_near(inductance_uh, 1e-9) and found.flux_mt.is_near(flux_mt, 1e-9)
+}
+
+test "the worst stretch may be the low part's own, or one that none of the three parts is on" {
+  // At 1.25 A, the low part is on the first stretch, and the others on the second.
+  expect ungapped(0.5).solve(uneven, 10, 1.25, :own) is some(early)
+    and early.inductance_uh.is_near(20.0, 1e-9)
+
+  // At 3.8 A, the low part is on the second, the nominal on the fourth and the high on the fifth.
+  expect ungapped(0.5).solve(uneven, 10, 3.8, :own) is some(late)
+    and late.inductance_uh.is_near(4.0, 1e-9)
+}
+
+test "a current is beyond the data once it takes the high part to the last stretch" {
+  expect ungapped(0.25).solve(curve, 10, 12.999) is not none
+  expect ungapped(0.25).solve(curve, 10, each(13.0, 16.0, 1e9)) is none
+}
+
+test "a tolerance that's lost in rounding never raises the inductance" {
+  nominal_uh = solved(ungapped(0.0), 2.5).inductance_uh
+  for step in 1..200 {
+    expect solved(ungapped(F64(step) * 1e-16), 2.5).inductance_uh <= nominal_uh
+  }
+}
+
+// The curve may steepen, flatten or stop rising anywhere.
+fn draw_curve(edit rng: Rng) -> Magnetization {
+  var points: List<Point> = [(0.0, 0.0)]
+  for i in 0..2 + rng.below(20) {
+    rise = if rng.below(20) == 0 { 0.0 } else { 100.0.pow(rng.float()) }
+    points.push((points[i].0 + 300.0.pow(rng.float()), points[i].1 + rise))
+  }
+
+  points
+}
+
+test "every part within the tolerances is on its curve, and has at least the batch's inductance" {
+  var rng = random.new(1), count = 0, worse_than_both_extremes = 0
+  for _ in 0..5000 {
+    (points, turns, tolerance) = (draw_curve(edit rng), 1 + rng.below(100), 0.9 * rng.float())
+    (narrowest, play) = (rng.below(3) * 200_000, rng.below(3) * 50_000)
+    batch = Batch {
+      nominal: part_with(Millimeters.units(narrowest + play / 2), 1.0),
+      low: part_with(Millimeters.units(narrowest + play), 1.0 - tolerance),
+      high: part_with(Millimeters.units(narrowest), 1.0 + tolerance),
+    }
+
+    amperes = batch.nominal.drive_at(points[points.size - 1]) * rng.float() / F64(turns)
+    promised = batch.solve(points, turns, amperes) else continue
+    extremes = [batch.low, batch.high].filter_map(part => part.solve(points, turns, amperes))
+    for _ in 0..20 {
+      // The part is built as the user would enter it, with every H divided by its factor.
+      factor = 1.0 + tolerance * (2.0 * rng.float() - 1.0)
+      scaled: Magnetization = points.map(point => (point.0 / factor, point.1))
+      part = part_with(Millimeters.units(narrowest + rng.below(play + 1)), 1.0)
+      real = part.solve(scaled, turns, amperes) else panic("a part is beyond its curve")
+      expect promised.inductance_uh <= real.inductance_uh * (1.0 + 1e-9)
+      expect real.flux_mt <= promised.flux_mt * (1.0 + 1e-9)
+      count += 1
+      if extremes.all(end => real.inductance_uh < end.inductance_uh * 0.9) {
+        worse_than_both_extremes += 1
+      }
+    }
+  }
+
+  expect count >= 30_000 and worse_than_both_extremes >= 1000
+}
