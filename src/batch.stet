@@ -36,3 +36,29 @@ pub fn Batch.solve(
 
   Solution { ..high, inductance_uh: least_uh }
 }
+
+// The currents around a solution that have enough inductance. Above them it's too low, or is no
+// longer known. It can be too low below them as well, since a curve may steepen as it rises.
+pub data Headroom { least_a: F64, most_a: F64, reaches_last_stretch: Bool }
+
+// At each of these currents, all the stretches from the low part's to the high part's have enough.
+// So they start when the low part reaches a run of such stretches, and end when the high part
+// leaves it.
+pub fn Batch.headroom(
+  self,
+  curve: Magnetization,
+  turns: Turns,
+  from: Solution,
+  needed_uh: F64,
+) -> Headroom {
+  last = curve.size - 2
+  var start = from.span, end = from.span
+  while start > 0 and @low.credited_uh(curve, turns, start - 1) >= needed_uh { start -= 1 }
+  while end < last and @low.credited_uh(curve, turns, end) >= needed_uh { end += 1 }
+
+  Headroom {
+    least_a: @low.drive_at(curve[start]) / F64(turns),
+    most_a: @high.drive_at(curve[end]) / F64(turns),
+    reaches_last_stretch: end == last,
+  }
+}

@@ -73,6 +73,38 @@ test "a tolerance that's lost in rounding never raises the inductance" {
   }
 }
 
+test "headroom ends where the inductance falls short, or where the last stretch begins" {
+  exact = ungapped(0.0)
+  start = solved(exact, 1.0)
+  expect exact.headroom(curve, 10, start, 30.0)
+    == Headroom { least_a: 0.0, most_a: 1.25, reaches_last_stretch: false }
+  expect exact.headroom(curve, 10, start, 3.0)
+    == Headroom { least_a: 0.0, most_a: 3.75, reaches_last_stretch: false }
+  expect exact.headroom(curve, 10, start, 1.0)
+    == Headroom { least_a: 0.0, most_a: 16.25, reaches_last_stretch: true }
+}
+
+test "exactly the needed inductance counts as headroom" {
+  start = solved(ungapped(0.0), 2.5)
+  expect ungapped(0.0).headroom(curve, 10, start, start.inductance_uh).most_a == 3.75
+}
+
+test "headroom starts after the nearest stretch below the peak that falls short" {
+  exact = ungapped(0.0)
+  exact_uh = exact.nominal.credited_uh(uneven, 10, 3, :own)
+  (needed_uh, least_a) = each((200.0, 5.0), (exact_uh, 3.75), (30.0, 3.75), (7.0, 0.0))
+  expect exact.headroom(uneven, 10, solved(exact, 6.0, uneven), needed_uh)
+    == Headroom { least_a, most_a: 6.25, reaches_last_stretch: true }
+}
+
+test "headroom starts by the low part and ends by the high one, on the low part's inductance" {
+  // The low part has 7.2 µH on the third stretch, where the nominal one has enough.
+  loose = ungapped(0.1)
+  found = loose.headroom(uneven, 10, solved(loose, 5.0, uneven), 7.5)
+  expect found.least_a.is_near(3.75 / 0.9, 1e-9) and found.most_a.is_near(6.25 / 1.1, 1e-9)
+  expect found.reaches_last_stretch
+}
+
 // The curve may steepen, flatten or stop rising anywhere.
 fn draw_curve(edit rng: Rng) -> Magnetization {
   var points: List<Point> = [(0.0, 0.0)]

@@ -238,26 +238,3 @@ pub fn Circuit.flux_amplitude_mt(
   bottom = try @solve(curve, turns, valley.abs())
   (top.flux_mt - bottom.flux_mt.copysign(valley)) / 2.0
 }
-
-// The currents around a solution that have enough inductance. Above them it's too low, or is no
-// longer known. It can be too low below them as well, since a curve may steepen as it rises.
-pub data Headroom { least_a: F64, most_a: F64, reaches_last_stretch: Bool }
-
-pub fn Circuit.headroom(
-  self,
-  curve: Magnetization,
-  turns: Turns,
-  from: Solution,
-  needed_uh: F64,
-) -> Headroom {
-  last = curve.size - 2
-  var low = from.span, high = from.span
-  while low > 0 and @credited_uh(curve, turns, low - 1) >= needed_uh { low -= 1 }
-  while high < last and @credited_uh(curve, turns, high) >= needed_uh { high += 1 }
-
-  Headroom {
-    least_a: @drive_at(curve[low]) / F64(turns),
-    most_a: @drive_at(curve[high]) / F64(turns),
-    reaches_last_stretch: high == last,
-  }
-}

@@ -92,39 +92,6 @@ test "the flux swings between the peak and the valley, which may be negative" {
     and found.is_near(expected, 1e-9)
 }
 
-test "headroom ends where the inductance falls short, or where the last stretch begins" {
-  start = solved(ungapped, 10, 1.0)
-  expect ungapped.headroom(curve, 10, start, 30.0)
-    == Headroom { least_a: 0.0, most_a: 1.25, reaches_last_stretch: false }
-  expect ungapped.headroom(curve, 10, start, 3.0)
-    == Headroom { least_a: 0.0, most_a: 3.75, reaches_last_stretch: false }
-  expect ungapped.headroom(curve, 10, start, 1.0)
-    == Headroom { least_a: 0.0, most_a: 16.25, reaches_last_stretch: true }
-}
-
-test "exactly the needed inductance counts as headroom" {
-  start = solved(ungapped, 10, 2.5)
-  expect ungapped.headroom(curve, 10, start, start.inductance_uh).most_a == 3.75
-}
-
-test "headroom starts after the nearest stretch below the peak that falls short" {
-  // Ten turns have 40, 240, 8, 160, 240 and 240 µH by the slopes of these six stretches.
-  uneven: Magnetization = [
-    (0.0, 0.0),
-    (100.0, 50.0),
-    (200.0, 350.0),
-    (300.0, 360.0),
-    (400.0, 560.0),
-    (500.0, 860.0),
-    (600.0, 1160.0),
-  ]
-  start = ungapped.solve(uneven, 10, 6.0) else panic("it's on the curve")
-  exact_uh = ungapped.inductance_uh(10, uneven[3], uneven[4])
-  (needed_uh, least_a) = each((200.0, 5.0), (exact_uh, 3.75), (30.0, 3.75), (7.0, 0.0))
-  expect ungapped.headroom(uneven, 10, start, needed_uh)
-    == Headroom { least_a, most_a: 6.25, reaches_last_stretch: true }
-}
-
 test "a curve has to have three points, start at the origin and rise" {
   bad: List<Point> = each(
     [],

@@ -3,6 +3,7 @@ import ./job { Candidate, Gaps, Job }
 import ./units { Positive }
 import ./samples
 import ./search
+import ./circuit
 
 // The example, with only the ETD34.
 fn etd34_job() -> Job {
