@@ -12,9 +12,31 @@ pub data Batch { nominal: Circuit, low: Circuit, high: Circuit } where nominal.i
 // Returns a batch with no tolerances.
 pub fn Batch.exact(nominal: Circuit) -> Batch { Batch { nominal, low: nominal, high: nominal } }
 
-// Returns the high part's stretch and flux density, with the least inductance that the low part is
-// credited with on any stretch from its own to that one. Returns none if the current takes the high
-// part to the curve's last stretch, or past it.
+// Says that the stretch and the flux density are the high part's, and that the inductance is the
+// least that the low part is credited with on any stretch from its own to that one.
+pub spec fn Batch.is_solution(
+  self,
+  curve: Magnetization,
+  turns: Turns,
+  amperes: F64,
+  slope: Slope,
+  found: Solution,
+) -> Bool {
+  high = @high.solve(curve, turns, amperes, slope) else return false
+  low = @low.solve(curve, turns, amperes, slope) else return false
+  nominal = @nominal.solve(curve, turns, amperes, slope) else return false
+  found.span == high.span
+    and identical(found.flux_mt, high.flux_mt)
+    and 0.0 <= found.inductance_uh <= nominal.inductance_uh
+    and every span in low.span..high.span + 1 {
+      found.inductance_uh <= @low.credited_uh(curve, turns, span, slope)
+    }
+    and (found.inductance_uh == nominal.inductance_uh or any span in low.span..high.span + 1 {
+      found.inductance_uh == @low.credited_uh(curve, turns, span, slope)
+    })
+}
+
+// Returns none if the current takes the high part to the curve's last stretch, or past it.
 pub fn Batch.solve(
   self,
   curve: Magnetization,
@@ -22,6 +44,10 @@ pub fn Batch.solve(
   amperes: F64,
   slope: Slope = :lesser,
 ) -> Solution? {
+  claim if result is some(found) { @is_solution(curve, turns, amperes, slope, found) }
+  claim (result is not none)
+    == (0.0 <= F64(turns) * amperes < @high.drive_at(curve[curve.size - 2]))
+
   high = try @high.solve(curve, turns, amperes, slope)
   if @low == @high { return high }
 

@@ -2,6 +2,7 @@
 //
 // A design has two halves, which share only the turns. The coil depends on the wire, and the flux
 // depends on the gap, so a search can work out each once and try them in pairs.
+import ./batch { Batch }
 import ./circuit { Circuit, Solution }
 import ./copper { Conductor }
 import ./core_loss
@@ -49,24 +50,39 @@ pub proof fn coil_grows(need: Requirement, core: Core, few: Coil, many: Coil) {
   )
 }
 
-pub fn circuit_of(core: Core, gap: Spacing) -> Circuit {
-  Circuit(core.area_mm2, core.path_mm, gap, core.window.length_mm)
+pub fn circuit_of(core: Core, gap: Spacing, permeability: F64 = 1.0) -> Circuit {
+  Circuit(core.area_mm2, core.path_mm, gap, core.window.length_mm, permeability)
 }
 
-// Returns none if the peak current is on the magnetization curve's last stretch, or past it.
+// Returns the parts that may arrive, if this gap is ordered.
+pub fn batch_of(candidate: Candidate, gap: Spacing) -> Batch {
+  nominal = circuit_of(candidate.core, gap)
+  if not candidate.has_tolerance(gap) { return Batch.exact(nominal) }
+
+  (narrowest, widest) = candidate.core.gap.extremes(gap)
+  share = candidate.material.tolerance_percent / 100.0
+  Batch {
+    nominal,
+    low: circuit_of(candidate.core, widest, 1.0 - share),
+    high: circuit_of(candidate.core, narrowest, 1.0 + share),
+  }
+}
+
+// Returns none if the peak current takes the high part to the magnetization curve's last stretch,
+// or past it.
 pub fn at_peak(need: Requirement, candidate: Candidate, gap: Spacing, turns: Turns) -> Solution? {
   claim if result is some(peak) {
-    circuit_of(candidate.core, gap)
+    batch_of(candidate, gap)
       .is_solution(candidate.material.magnetization, turns, need.peak_a, candidate.slope, peak)
   }
 
   claim if result is some(peak) { peak.inductance_uh >= 0.0 }
   claim if result is none {
     curve = candidate.material.magnetization
-    F64(turns) * need.peak_a >= circuit_of(candidate.core, gap).drive_at(curve[curve.size - 2])
+    F64(turns) * need.peak_a >= batch_of(candidate, gap).high.drive_at(curve[curve.size - 2])
   }
 
-  circuit_of(candidate.core, gap)
+  batch_of(candidate, gap)
     .solve(candidate.material.magnetization, turns, need.peak_a, candidate.slope)
 }
 
@@ -113,17 +129,17 @@ pub fn cooling_w(need: Requirement, core: Core, celsius: F64) -> F64 {
   need.cooling_w_per_m2_k * core.surface_mm2 / 1e6 * (celsius - need.ambient_c)
 }
 
-// Returns true if a design might work, but for a peak that's on the magnetization curve's last
-// stretch or past it: it fits, its copper alone stays cool, and that stretch's own slope gives it
-// enough inductance.
+// Returns true if a design might work, but for a peak that takes its high part to the magnetization
+// curve's last stretch or past it: it fits, its copper alone stays cool, and that stretch's own
+// slope gives its low part enough inductance.
 pub fn is_curve_short(need: Requirement, wires: [Wire], candidate: Candidate) -> Bool {
   // The smallest gap leaves the curve first and has the most inductance, and the fewest turns fit
   // best and lose least, so they stand for all the others.
   (core, curve) = (candidate.core, candidate.material.magnetization)
-  tightest = circuit_of(core, core.gap.min_mm)
+  tightest = batch_of(candidate, core.gap.min_mm)
   too_few = winding.max_turns.partition_point(
-    fewer => tightest.solve(curve, fewer + 1, need.peak_a) is not none
-      or tightest.last_inductance_uh(curve, fewer + 1) < need.inductance_uh
+    fewer => tightest.high.solve(curve, fewer + 1, need.peak_a) is not none
+      or tightest.low.last_inductance_uh(curve, fewer + 1) < need.inductance_uh
   )
   turns = Turns.of(too_few + 1) else return false
   limit = need.max_temperature_c

@@ -81,6 +81,24 @@ test "a curve is only too short if a design past its end might work" {
   expect not is_curve_short(need, example.wires, etd34)
 }
 
+test "a curve ends by the high part, and might be enough by the low one" {
+  // By hand, with the smallest gap, 15 turns drive 75 A, and give 232 µH on this straight line. A
+  // nominal part reaches its last stretch at 83 A, and one with 0.02 mm less at 70 A. One with 0.02
+  // mm more needs 16 turns.
+  example = samples.buck()
+  var need = copy example.requirement, etd34 = copy example.candidates[0]
+  samples.set_magnetization(edit etd34, [(0.0, 0.0), (210.0, 882.0), (250.0, 1050.0)])
+  (etd34.core.window.length_mm, etd34.core.window.depth_mm) = (10.56, 0.704)
+  need.inductance_uh = 190.0
+  expect not is_curve_short(need, example.wires, etd34)
+
+  samples.set_tolerances(edit etd34, 0.02, 0.0)
+  expect is_curve_short(need, example.wires, etd34)
+
+  need.inductance_uh = 220.0
+  expect not is_curve_short(need, example.wires, etd34)
+}
+
 test "a peak inside the last stretch makes a curve too short, by that stretch's own slope" {
   // No winding that fits gets past the end, and the first stretch gives no inductance.
   example = samples.buck()

@@ -2,7 +2,7 @@
 import json { Json }
 import ./circuit { Magnetization, Slope }
 import ./core_loss
-import ./units { Amount, Celsius, Length, Millimeters, Positive, Price, Spacing }
+import ./units { Amount, Celsius, Length, Millimeters, Percent, Positive, Price, Spacing }
 import ./winding { Window }
 
 pub type Name = Text
@@ -22,14 +22,29 @@ pub data Requirement is Json {
   where ripple_a <= 2.0 * peak_a, "ripple_a can't be more than twice peak_a",
     ambient_c < max_temperature_c, "max_temperature_c must be above ambient_c"
 
-pub data Material is Json { name: Name, magnetization: Magnetization, loss: core_loss.Curves }
+pub data Material is Json {
+  name: Name,
+  magnetization: Magnetization,
+  loss: core_loss.Curves,
+  tolerance_percent: Percent = 0.0,  // of its permeability
+}
 
 pub data Wire is Json { name: Name, copper_mm: Length, outer_mm: Length, price_per_m: Price }
   where copper_mm <= outer_mm, "outer_mm can't be less than copper_mm"
 
 // The air gaps that a core can be had with. `price` is charged for any gap but 0.
-pub data Gaps is Json { min_mm: Spacing, max_mm: Spacing, step_mm: Length = 0.01, price: Price = 0 }
-  where min_mm <= max_mm, "max_mm can't be less than min_mm"
+pub data Gaps is Json {
+  min_mm: Spacing,
+  max_mm: Spacing,
+  step_mm: Length = 0.01,
+  price: Price = 0,
+  tolerance_mm: Spacing = 0,
+} where min_mm <= max_mm, "max_mm can't be less than min_mm"
+
+// Returns the narrowest and the widest that a nominal gap may really be.
+pub fn Gaps.extremes(self, gap: Spacing) -> (Spacing, Spacing) {
+  if gap == 0 { (0, 0) } else { (max(gap - @tolerance_mm, 0), gap + @tolerance_mm) }
+}
 
 pub spec fn Gaps.offers(self, gap: Spacing) -> Bool {
   @min_mm <= gap <= @max_mm and (gap.units - @min_mm.units) % @step_mm.units == 0
@@ -59,7 +74,9 @@ pub data Core is Json {
   window: Window,
   gap: Gaps = Gaps { min_mm: 0, max_mm: 0 },
 }
-  where gap.max_mm < window.length_mm and gap.max_mm < path_mm,
+  where gap.tolerance_mm == 0 or gap.max_mm + gap.tolerance_mm < min(window.length_mm, path_mm),
+    "gap.max_mm plus gap.tolerance_mm must be less than both window.length_mm and path_mm",
+    gap.max_mm < window.length_mm and gap.max_mm < path_mm,
     "gap.max_mm must be less than both window.length_mm and path_mm"
 
 type Listed<T> = List<T> where not it.is_empty(), "can't be empty"
@@ -73,6 +90,11 @@ data File is Json {
 
 // Cores share their material, since its curves may have thousands of points.
 pub data Candidate { core: Core, material: Frozen<Material>, slope: Slope = :lesser }
+
+// Returns true if the parts that are ordered with this gap may differ from the nominal one.
+pub fn Candidate.has_tolerance(self, gap: Spacing) -> Bool {
+  @material.tolerance_percent > 0.0 or (gap > 0 and @core.gap.tolerance_mm > 0)
+}
 
 pub data Job { requirement: Requirement, wires: List<Wire>, candidates: List<Candidate> }
 

@@ -15,6 +15,13 @@ test "gaps go up in exact steps, and never past the largest" {
   expect Gaps { min_mm: 0, max_mm: 0.025 }.list() == [0, 0.01, 0.02]
 }
 
+test "a real gap is never below 0, and a gap of 0 stays exactly that" {
+  gaps = Gaps { min_mm: 0, max_mm: 2, tolerance_mm: 0.05 }
+  expect gaps.extremes(2) == (1.95, 2.05)
+  expect gaps.extremes(0.03) == (0, 0.08)
+  expect gaps.extremes(0) == (0, 0)
+}
+
 // Returns the message for the example with one mistake in it.
 fn refusal(right: Str, wrong: Str) -> Text {
   _ = read(samples.buck_json.replace(right, wrong)) catch e { return e.message }
@@ -70,6 +77,34 @@ test "a limit is allowed, and anything past it is refused" {
   expect refusal(`"path_mm": 37.6`, `"path_mm": 1.500001`) == "accepted"
   expect refusal(`"path_mm": 37.6`, `"path_mm": 1.5`)
     == "cores[3]: gap.max_mm must be less than both window.length_mm and path_mm"
+}
+
+test "a permeability's tolerance is from 0 to 90" {
+  (percent, expected) = each(
+    ("0", "accepted"),
+    ("1e-12", "accepted"),
+    ("90", "accepted"),
+    ("90.001", "materials[1].tolerance_percent: must be from 0 to 90"),
+    ("-0.001", "materials[1].tolerance_percent: must be from 0 to 90"),
+  )
+  name = `"name": "iron powder"`
+  expect refusal(name, "{name}, \"tolerance_percent\": {percent}") == expected
+}
+
+test "the widest gap has to be shorter than the window and the path" {
+  too_wide =
+    "cores[3]: gap.max_mm plus gap.tolerance_mm must be less than both window.length_mm and path_mm"
+  expect refusal(`"max_mm": 1.5`, `"max_mm": 1.5, "tolerance_mm": 8.499999`) == "accepted"
+  expect refusal(`"max_mm": 1.5`, `"max_mm": 1.5, "tolerance_mm": 8.5`) == too_wide
+  expect refusal(`"max_mm": 1.5`, `"max_mm": 10, "tolerance_mm": 0.05`) == too_wide
+  expect refusal(`"max_mm": 1.5`, `"max_mm": 1.5, "tolerance_mm": -0.05`)
+    == "cores[3].gap.tolerance_mm: must be 0 to 10000"
+
+  loose = samples.buck_json.replace(`"max_mm": 1.5`, `"max_mm": 1.5, "tolerance_mm": 0.1`)
+  expect read(loose.replace(`"path_mm": 37.6`, `"path_mm": 1.600001`)).candidates.size == 5
+  expect read(loose.replace(`"path_mm": 37.6`, `"path_mm": 1.6`)) fails Invalid {
+    message: too_wide,
+  }
 }
 
 test "a magnetization curve needs three points" {

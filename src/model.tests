@@ -54,9 +54,9 @@ fn last_henries(part: Candidate, gap: F64, turns: F64) -> F64 {
   stretch_henries(part, gap, turns, part.material.magnetization.size - 2)
 }
 
-// Returns the flux density in teslas and the credited inductance in henries, or none from the
-// curve's last stretch on.
-fn magnetize(part: Candidate, gap: F64, turns: F64, amperes: F64) -> (F64, F64)? {
+// Returns the flux density in teslas and the stretch that it's on, or none from the curve's last
+// stretch on.
+fn magnetize(part: Candidate, gap: F64, turns: F64, amperes: F64) -> (F64, Int)? {
   (curve, path) = (part.material.magnetization, in_meters(part.core.path_mm))
   air = air_drive(part.core, gap)
 
@@ -71,8 +71,58 @@ fn magnetize(part: Candidate, gap: F64, turns: F64, amperes: F64) -> (F64, F64)?
     if field * path + teslas * air < turns * amperes.abs() { low = field } else { high = field }
   }
 
-  (own, next) = (stretch_henries(part, gap, turns, i), stretch_henries(part, gap, turns, i + 1))
-  (teslas * amperes.sign(), if part.slope is :own { own } else { min(own, next) })
+  (teslas * amperes.sign(), i)
+}
+
+// One part of a batch, with its own magnetization curve, and its own gap in meters.
+data Real { part: Candidate, gap: F64 }
+
+// Each of `wider` and `softer` goes from -1 to 1 across its tolerance, toward the low part.
+fn real_part(part: Candidate, gap: Millimeters, wider: F64, softer: F64) -> Real {
+  var changed = part
+  factor = 1.0 - softer * part.material.tolerance_percent / 100.0
+  samples.set_magnetization(
+    edit changed,
+    part.material.magnetization.map(point => (point.0 / factor, point.1)),
+  )
+  off = if gap == 0 { 0.0 } else { wider * in_meters(part.core.gap.tolerance_mm) }
+  Real { part: changed, gap: max(in_meters(gap) + off, 0.0) }
+}
+
+data Parts { nominal: Real, low: Real, high: Real }
+
+fn parts_with(part: Candidate, gap: Millimeters) -> Parts {
+  Parts {
+    nominal: real_part(part, gap, 0.0, 0.0),
+    low: real_part(part, gap, 1.0, 1.0),
+    high: real_part(part, gap, -1.0, -1.0),
+  }
+}
+
+// Returns the inductance in henries that the part is credited with on a stretch.
+fn Real.henries(self, turns: F64, stretch: Int) -> F64 {
+  own = stretch_henries(@part, @gap, turns, stretch)
+  if @part.slope is :own { own } else { min(own, stretch_henries(@part, @gap, turns, stretch + 1)) }
+}
+
+fn Real.magnetized(self, turns: F64, amperes: F64) -> (F64, Int) {
+  magnetize(@part, @gap, turns, amperes) else panic("a part is past the high part's peak")
+}
+
+fn Real.amplitude_mt(self, need: Requirement, turns: F64) -> F64 {
+  (top, _) = @magnetized(turns, need.peak_a)
+  (bottom, _) = @magnetized(turns, need.peak_a - need.ripple_a)
+  (top - bottom) * 500.0
+}
+
+// Returns the inductance in henries that a design is credited with, or none if it's beyond the
+// data.
+fn Parts.henries(self, turns: F64, amperes: F64) -> F64? {
+  (_, last) = try magnetize(@high.part, @high.gap, turns, amperes)
+  (_, first) = @low.magnetized(turns, amperes)
+  var least = F64.infinity()
+  for stretch in first..=last { least = min(least, @low.henries(turns, stretch)) }
+  least
 }
 
 // Reads a value off a plot whose axes are logarithmic, except next to a zero.
@@ -149,16 +199,21 @@ fn try_everything(need: Requirement, wires: [Wire], part: Candidate) -> Outcome 
   core = part.core
   watts_per_kelvin = need.cooling_w_per_m2_k * core.surface_mm2 * 1e-6
   watts_shed = watts_per_kelvin * (need.max_temperature_c - need.ambient_c)
+  var gaps = List<(Millimeters, Parts)>(), next: Millimeters = core.gap.min_mm
+  while next <= core.gap.max_mm {
+    gaps.push((next, parts_with(part, next)))
+    next += core.gap.step_mm
+  }
+
   for turns in 1..=max_turns {
     if wires.any(wire => lay(turns, core.window, wire.outer_mm, need.layer_tape_mm) is not none) {
       outcome.most_turns_in_window = turns
     }
 
-    var gap: Millimeters = core.gap.min_mm - core.gap.step_mm
-    while gap + core.gap.step_mm <= core.gap.max_mm {
-      gap += core.gap.step_mm
-      (top, henries) = magnetize(part, in_meters(gap), F64(turns), need.peak_a) else {
-        if last_henries(part, in_meters(gap), F64(turns)) * 1e6 < need.inductance_uh { continue }
+    for (gap, parts) in gaps {
+      henries = parts.henries(F64(turns), need.peak_a) else {
+        last_uh = last_henries(parts.low.part, parts.low.gap, F64(turns)) * 1e6
+        if last_uh < need.inductance_uh { continue }
         for wire in wires {
           (layers, length) =
             lay(turns, core.window, wire.outer_mm, need.layer_tape_mm) else continue
@@ -170,8 +225,6 @@ fn try_everything(need: Requirement, wires: [Wire], part: Candidate) -> Outcome 
         continue
       }
 
-      (bottom, _) = magnetize(part, in_meters(gap), F64(turns), need.peak_a - need.ripple_a)
-        else panic("the valley is inside the peak")
       outcome.most_turns_on_curve = turns
       for at, wire in wires {
         (layers, length) = lay(turns, core.window, wire.outer_mm, need.layer_tape_mm) else continue
@@ -181,7 +234,7 @@ fn try_everything(need: Requirement, wires: [Wire], part: Candidate) -> Outcome 
         var cost: Money =
           core.price + Money.units((wire.price_per_m.units * millimeters).ceil_div(1000))
         if gap > 0 { cost += core.gap.price }
-        amplitude_mt = (top - bottom) * 500.0
+        amplitude_mt = parts.nominal.amplitude_mt(need, F64(turns))
         in_copper = copper_watts(need, wire, layers, length, need.max_temperature_c)
         in_core = core_watts(need, part, amplitude_mt) else {
           outcome.unmeasured.push((turns, gap))
@@ -322,6 +375,20 @@ fn draw_job(edit rng: Rng) -> (Requirement, List<Wire>, Candidate) {
   (need, wires, Candidate { core, material: Frozen.of(draw_material(edit rng)) })
 }
 
+// Draws the same job, with either tolerance or both. The gap's is often more than its smallest gap.
+fn draw_loose_job(edit rng: Rng) -> (Requirement, List<Wire>, Candidate) {
+  (need, wires, exact) = draw_job(edit rng)
+  var part = exact
+  (gap_mm, percent) = (Millimeters.units((1 + rng.below(12)) * 10_000), spread(edit rng, 2.0, 90.0))
+  match rng.below(4) {
+    0 => samples.set_tolerances(edit part, gap_mm, 0.0)
+    1 => samples.set_tolerances(edit part, 0, percent)
+    else => samples.set_tolerances(edit part, gap_mm, percent)
+  }
+
+  (need, wires, part)
+}
+
 // What the drawn jobs have to reach, for the comparison to mean something.
 type Case =
   | usable
@@ -382,15 +449,35 @@ fn compare_sheet(
   }
 
   // The part has the inductance at every current that its sheet promises, but for their rounding.
+  (parts, turns) = (parts_with(part, best.gap), F64(best.turns))
   (least, most) = promised_amperes(report_on(need, wires, part))
   expect least * 0.9995 <= need.peak_a <= most * 1.0005
   for step in 1..40 {
     amperes = most * F64(step) / 40.0
-    (_, henries) = magnetize(part, in_meters(best.gap), F64(best.turns), amperes)
-      else panic("the sheet promises a current beyond the curve")
+    henries =
+      parts.henries(turns, amperes) else panic("the sheet promises a current beyond the curve")
     if henries * 1e6 < need.inductance_uh {
       expect amperes < least * 1.0005
       cases.push_unique(:short_below_peak)
+    }
+  }
+
+  // The headroom is no narrower than it has to be.
+  expect (parts.henries(turns, most * 1.001) else 0.0) * 1e6 < need.inductance_uh
+  if least > 0.0 {
+    expect parts.henries(turns, least * 0.999) is some(below) and below * 1e6 < need.inductance_uh
+  }
+
+  expect parts.henries(turns, need.peak_a) is some(at_peak)
+    and found.peak.inductance_uh.is_near(at_peak * 1e6, 1e-6)
+  expect found.peak.flux_mt.is_near(parts.high.magnetized(turns, need.peak_a).0 * 1e3, 1e-6)
+
+  // Parts all across the tolerances have the sheet's inductance.
+  for wider in -3..=3 {
+    for softer in -3..=3 {
+      real = real_part(part, best.gap, F64(wider) / 3.0, F64(softer) / 3.0)
+      (_, stretch) = real.magnetized(turns, need.peak_a)
+      expect real.henries(turns, stretch) * 1e6 >= found.peak.inductance_uh * (1.0 - 1e-9)
     }
   }
 
@@ -502,25 +589,35 @@ fn compare(need: Requirement, wires: [Wire], part: Candidate) -> List<Case> {
   }
 }
 
-fn compare_drawn(seed: u64) -> List<Case> {
+fn compare_drawn(seed: u64, is_loose: Bool) -> List<Case> {
   var rng = random.new(seed)
-  (need, wires, part) = draw_job(edit rng)
+  (need, wires, part) = if is_loose { draw_loose_job(edit rng) } else { draw_job(edit rng) }
   compare(need, wires, part)
 }
 
 test "the search agrees with the model" (seed: u64) {
   set_time_limit(120s)
-  _ = compare_drawn(seed)
+  for is_loose in [false, true] { _ = compare_drawn(seed, is_loose) }
+}
+
+// Compares that many jobs, and returns the cases that fewer than 20 of them reach.
+fn rare_cases(jobs: Int, is_loose: Bool) -> List<Case> {
+  var counts = Map<Case, Int>()
+  for seed in 0..jobs {
+    for case in compare_drawn(u64(seed), is_loose) { counts.increment(case) }
+  }
+
+  Case.all.filter(case => (counts.get(case) else 0) < 20)
 }
 
 test "the drawn jobs reach every kind of verdict, tie and curve" {
   set_time_limit(120s)
-  var counts = Map<Case, Int>()
-  for seed in 0..4000 {
-    for case in compare_drawn(u64(seed)) { counts.increment(case) }
-  }
+  expect rare_cases(4000, false) == []
+}
 
-  expect Case.all.filter(case => (counts.get(case) else 0) < 20) == []
+test "so do the drawn jobs with tolerances" {
+  set_time_limit(120s)
+  expect rare_cases(6000, true) == []
 }
 
 // A random run once drew this job, and the model's warm-up overshot on it.

@@ -1,6 +1,6 @@
 // Writes the ranking, a winding sheet for each core that passes, and a reason for each of the rest.
 import unicode
-import ./batch { Batch, Headroom }
+import ./batch { Headroom }
 import ./design
 import ./figures { apart, figure, mm }
 import ./job { Requirement }
@@ -73,7 +73,7 @@ fn winding_sheet(need: Requirement, rank: Int, passed: Passed) -> Text {
   celsius = found.temperature_c(need, core)
   (inductance, needed) = apart(found.peak.inductance_uh, need.inductance_uh)
   (temperature, limit) = apart(celsius, need.max_temperature_c)
-  headroom = Batch.exact(design.circuit_of(core, found.gap_mm))
+  headroom = design.batch_of(passed.candidate, found.gap_mm)
     .headroom(material.magnetization, packed.turns, found.peak, need.inductance_uh)
   tape = if packed.layers > 1 and need.layer_tape_mm > 0 {
     ", with {mm(need.layer_tape_mm)} of tape between layers"

@@ -14,6 +14,11 @@ fn etd34_job() -> Job {
 
 fn report_on(entered: Job) -> Text { write(entered.requirement, ranking.rank(entered)) }
 
+// Returns the lines of the report, with single spaces between their words.
+fn lines_of(entered: Job) -> List<Text> {
+  report_on(entered).lines().map(line => line.words().list().join(" "))
+}
+
 // Returns the lines under the heading of a rejection.
 fn reason_for(entered: Job) -> Text {
   report_on(entered).lines()[3..].map(line => line.trim()).join(" ")
@@ -229,7 +234,7 @@ test "a sheet with one layer and no gap mentions neither tape nor a gap" {
   entered.requirement = Requirement { ..entered.requirement, peak_a: 0.1, ripple_a: 0.0 }
   entered.candidates[0].core.gap = Gaps { min_mm: 0, max_mm: 0 }
   samples.set_magnetization(edit entered.candidates[0], [(0.0, 0.0), (25.0, 110.0), (50.0, 220.0)])
-  lines = report_on(entered).lines().map(line => line.words().list().join(" "))
+  lines = lines_of(entered)
   expect lines.has("Layers 1 of 7 turns") and lines.has("Air gap none")
   expect lines.has(
     "Headroom keeps 220 µH up to 0.2807 A, where the magnetization curve's last stretch begins"
@@ -257,7 +262,7 @@ test "the headroom doesn't include smaller currents that have too little inducta
     (1250.0, 390.0),
     (1400.0, 390.0),
   ])
-  lines = report_on(entered).lines().map(line => line.words().list().join(" "))
+  lines = lines_of(entered)
   expect lines.has("Turns 48") and lines.has("Inductance 113.9 µH at 2 A")
   expect lines.first_where(line => line.starts_with("Headroom"))
     == "Headroom keeps 110 µH only from 1.965 A up to 2.006 A"
@@ -282,7 +287,7 @@ test "on steel's curve, the headroom starts by a stretch's own slope and ends by
     (400.0, 1500.0),
     (2000.0, 1700.0),
   ])
-  lines = report_on(entered).lines().map(line => line.words().list().join(" "))
+  lines = lines_of(entered)
   expect lines[3] == "1 E35 powder 0.9218 10 0.63 mm none 1021 40.53"
   expect lines.has("Headroom keeps 1000 µH only from 0.592 A up to 1.036 A")
   expect lines.has("Flux density 659.5 mT at the peak, with a ripple of ±0 mT")
@@ -309,7 +314,7 @@ fn full_window_job() -> Job {
 test "a sheet that only just passes has the digits to show it" {
   var entered = full_window_job()
   entered.requirement.max_temperature_c = 40.0049
-  lines = report_on(entered).lines().map(line => line.words().list().join(" "))
+  lines = lines_of(entered)
   expect lines[3] == "1 ETD34 1.4711 10 0.63 mm none 543.562 40.0047"
   expect lines.has("Layers 2 of 5 turns, with 0.05 mm of tape between layers")
   expect lines.has("Depth 1.458 mm of the window's 1.458 mm")
@@ -327,6 +332,49 @@ test "a core that only just fails has the digits to show it" {
   entered.requirement.inductance_uh = 543.57
   expect reason_for(entered)
     .starts_with("It gives at most 543.56 µH at 0.1 A, and 543.57 µH is needed.")
+}
+
+// The example with one of its ferrite cores, whose gap is within 0.05 mm and permeability 25%.
+fn loose_job(core: Size) -> Job {
+  var entered = samples.buck()
+  entered.candidates = [entered.candidates[core]]
+  samples.set_tolerances(edit entered.candidates[0], 0.05, 25.0)
+  entered
+}
+
+test "a reason gives the inductance and the turns that hold across the tolerances" {
+  expect reason_for(loose_job(2)).starts_with(
+    "It gives at most 190.7 µH at 5 A, and 220 µH is needed. "
+      + "That's with 72 turns and a gap of 2.5 mm. "
+      + "More than 83 turns would take it to the magnetization curve's last stretch, or past it."
+  )
+}
+
+test "on steel's curve, a sheet's headroom starts by the low part and ends by the high one" {
+  var entered = etd34_job()
+  entered.requirement = Requirement {
+    ..entered.requirement,
+    inductance_uh: 3000.0,
+    peak_a: 1.0,
+    ripple_a: 0.0,
+  }
+
+  entered.candidates[0].core.gap = Gaps { min_mm: 0.05, max_mm: 0.3, step_mm: 0.05, price: 0.15 }
+  samples.set_tolerances(edit entered.candidates[0], 0.02, 12.5)
+  samples.set_magnetization(edit entered.candidates[0], [
+    (0.0, 0.0),
+    (40.0, 40.0),
+    (80.0, 240.0),
+    (120.0, 560.0),
+    (180.0, 900.0),
+    (300.0, 1180.0),
+    (600.0, 1380.0),
+    (2000.0, 1550.0),
+  ])
+  lines = lines_of(entered)
+  expect lines[3] == "1 ETD34 1.7340 63 0.63 mm 0.1 mm 3019 43.05"
+  expect lines.has("Headroom keeps 3000 µH only from 0.1136 A up to 1.065 A")
+  expect lines.has("Flux density 843.8 mT at the peak, with a ripple of ±0 mT")
 }
 
 table Extreme | value: Positive {

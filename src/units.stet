@@ -5,6 +5,9 @@ import math { pi }
 pub type Positive = F64 where 1e-9 <= it <= 1e9, "must be from 1e-9 to 1e9"
 pub type Amount = F64 where it == 0.0 or 1e-9 <= it <= 1e9, "must be 0, or from 1e-9 to 1e9"
 
+// At the upper limit, a part has a tenth of its material's permeability.
+pub type Percent = F64 where 0.0 <= it <= 90.0, "must be from 0 to 90"
+
 // Copper's resistance is only linear in the temperature down to about this lower limit.
 pub type Celsius = F64 where -200.0 <= it <= 1000.0, "must be from -200 to 1000"
 
