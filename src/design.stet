@@ -99,16 +99,30 @@ pub proof fn fewer_turns_stay_on_curve(
   prove 0.0 <= F64(few) * need.peak_a <= F64(many) * need.peak_a
 }
 
+// The amplitude of the flux density in each of the three parts that heat is judged on. Any of them
+// may have the largest, since a part that's further along its curve swings less.
+pub data Ripples { nominal_mt: F64, low_mt: F64, high_mt: F64 }
+
+pub fn Ripples.largest_mt(self) -> F64 { max(@nominal_mt, max(@low_mt, @high_mt)) }
+
 // The peak current has to be on the magnetization curve.
-pub fn flux_amplitude_mt(
-  need: Requirement,
-  candidate: Candidate,
-  gap: Spacing,
-  turns: Turns,
-) -> F64 {
-  circuit_of(candidate.core, gap)
-      .flux_amplitude_mt(candidate.material.magnetization, turns, need.peak_a, need.ripple_a)
+fn amplitude_mt(need: Requirement, candidate: Candidate, part: Circuit, turns: Turns) -> F64 {
+  part.flux_amplitude_mt(candidate.material.magnetization, turns, need.peak_a, need.ripple_a)
     else panic("the peak is on the curve, and the valley is no further from zero")
+}
+
+pub fn ripples_of(need: Requirement, candidate: Candidate, gap: Spacing, turns: Turns) -> Ripples {
+  parts = batch_of(candidate, gap)
+  nominal_mt = amplitude_mt(need, candidate, parts.nominal, turns)
+  if parts.low == parts.high {
+    return Ripples { nominal_mt, low_mt: nominal_mt, high_mt: nominal_mt }
+  }
+
+  Ripples {
+    nominal_mt,
+    low_mt: amplitude_mt(need, candidate, parts.low, turns),
+    high_mt: amplitude_mt(need, candidate, parts.high, turns),
+  }
 }
 
 // Returns none if the loss curves don't cover the ripple. A steady current needs no curve.
@@ -122,6 +136,35 @@ pub fn core_loss_w(need: Requirement, candidate: Candidate, amplitude_mt: F64) -
   kw_per_m3 = try core_loss.density(candidate.material.loss, need.frequency_khz, amplitude_mt)
   volume_m3 = candidate.core.area_mm2 / 1e6 * meters(candidate.core.path_mm)
   kw_per_m3 * 1e3 * volume_m3
+}
+
+// Returns none unless the loss curves cover all three ripples. Loss never falls as the ripple
+// grows, so this is the largest ripple's. It compares the losses, so that rounding can't put it
+// below the nominal part's.
+pub fn worst_core_loss_w(need: Requirement, candidate: Candidate, ripples: Ripples) -> F64? {
+  spec amplitudes = [ripples.nominal_mt, ripples.low_mt, ripples.high_mt]
+  claim (result is not none)
+    == every each_mt in amplitudes { core_loss_w(need, candidate, each_mt) is not none }
+  claim if result is some(worst) {
+    every each_mt in amplitudes {
+      core_loss_w(need, candidate, each_mt) is some(watts) and watts <= worst
+    } and any each_mt in amplitudes { core_loss_w(need, candidate, each_mt) == worst }
+  }
+
+  claim if result is some(worst) { worst >= 0.0 }
+
+  nominal_w = try core_loss_w(need, candidate, ripples.nominal_mt)
+  if ripples.low_mt == ripples.nominal_mt == ripples.high_mt { return nominal_w }
+  low_w = try core_loss_w(need, candidate, ripples.low_mt)
+  high_w = try core_loss_w(need, candidate, ripples.high_mt)
+  max(nominal_w, max(low_w, high_w))
+}
+
+// Returns the first ripple that the loss curves don't cover, of the nominal, low and high parts.
+pub fn uncovered_mt(need: Requirement, candidate: Candidate, ripples: Ripples) -> F64? {
+  [ripples.nominal_mt, ripples.low_mt, ripples.high_mt].first_where(
+    each_mt => core_loss_w(need, candidate, each_mt) is none
+  )
 }
 
 // Returns the heat that the part gives off at a temperature.
@@ -149,7 +192,7 @@ pub fn is_curve_short(need: Requirement, wires: [Wire], candidate: Candidate) ->
   )
 }
 
-pub data Design { coil: Coil, gap_mm: Spacing, peak: Solution, amplitude_mt: F64, core_loss_w: F64 }
+pub data Design { coil: Coil, gap_mm: Spacing, peak: Solution, ripples: Ripples, core_loss_w: F64 }
 
 pub fn Design.loss_w(self, need: Requirement, celsius: F64) -> F64 {
   @core_loss_w + @coil.loss_w(need, celsius)

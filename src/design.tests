@@ -4,13 +4,13 @@ import ./samples
 fn example_design(need: Requirement) -> Design {
   example = samples.buck()
   etd34 = example.candidates[0]
-  amplitude_mt = flux_amplitude_mt(need, etd34, 1.5, 45)
+  ripples = ripples_of(need, etd34, 1.5, 45)
   Design {
     coil: wind(need, etd34.core, example.wires[2], 45) else panic("it fits"),
     gap_mm: 1.5,
     peak: at_peak(need, etd34, 1.5, 45) else panic("it's on the curve"),
-    amplitude_mt,
-    core_loss_w: core_loss_w(need, etd34, amplitude_mt) else panic("it's on the curves"),
+    ripples,
+    core_loss_w: worst_core_loss_w(need, etd34, ripples) else panic("it's on the curves"),
   }
 }
 
@@ -20,7 +20,7 @@ test "a design agrees with a separate calculation" {
   expect design.coil.length_m.is_near(2.2864, 1e-4)
   expect design.peak.flux_mt.is_near(276.43, 0.01)
   expect design.peak.inductance_uh.is_near(212.95, 0.01)
-  expect design.amplitude_mt.is_near(32.80, 0.01)
+  expect design.ripples.largest_mt().is_near(32.80, 0.01)
   expect design.core_loss_w.is_near(0.02250, 1e-5)
 }
 
@@ -60,6 +60,40 @@ test "a part that settles exactly at the limit isn't under it" {
   design.coil.length_m = 0.0
   design.core_loss_w = cooling_w(need, core, 100.0)
   expect not design.stays_under(need, core, 100.0) and design.stays_under(need, core, 100.001)
+}
+
+// The ETD34, with a loss curve from 10 to 20 mT.
+fn narrowly_measured() -> Candidate {
+  var etd34 = copy samples.buck().candidates[0]
+  samples.set_loss(edit etd34, [
+    core_loss.Curve { frequency_khz: 100.0, points: [(10.0, 1.0), (20.0, 8.0)] },
+  ])
+  etd34
+}
+
+test "the largest ripple gives the core loss, whichever part has it" {
+  (need, etd34) = (samples.buck().requirement, narrowly_measured())
+  (nominal_mt, low_mt, high_mt) = each((18.0, 10.0, 15.0), (15.0, 18.0, 15.0), (15.0, 15.0, 18.0))
+  ripples = Ripples { nominal_mt, low_mt, high_mt }
+  expect ripples.largest_mt() == 18.0 and uncovered_mt(need, etd34, ripples) is none
+
+  // The curve is the cube of a tenth of the amplitude, and the core has 7,632.06 mm³.
+  expect worst_core_loss_w(need, etd34, ripples) is some(watts)
+    and watts.is_near(5.832 * 7.63206e-3, 1e-9)
+}
+
+test "the loss curves have to cover all three ripples, and the first that they miss is quoted" {
+  (need, etd34) = (samples.buck().requirement, narrowly_measured())
+  (nominal_mt, low_mt, high_mt, expected) = each(
+    (21.0, 9.0, 22.0, 21.0),
+    (21.0, 15.0, 15.0, 21.0),
+    (15.0, 9.0, 22.0, 9.0),
+    (15.0, 9.0, 15.0, 9.0),
+    (15.0, 15.0, 22.0, 22.0),
+  )
+  ripples = Ripples { nominal_mt, low_mt, high_mt }
+  expect worst_core_loss_w(need, etd34, ripples) is none
+  expect uncovered_mt(need, etd34, ripples) == expected
 }
 
 test "a curve is only too short if a design past its end might work" {

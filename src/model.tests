@@ -125,6 +125,10 @@ fn Parts.henries(self, turns: F64, amperes: F64) -> F64? {
   least
 }
 
+fn Parts.amplitudes_mt(self, need: Requirement, turns: F64) -> List<F64> {
+  [@nominal, @low, @high].map(real => real.amplitude_mt(need, turns))
+}
+
 // Reads a value off a plot whose axes are logarithmic, except next to a zero.
 fn read_plot(points: [(F64, F64)], x: F64) -> F64? {
   if points.first_where(point => point.0 == x) is some(point) { return point.1 }
@@ -226,6 +230,9 @@ fn try_everything(need: Requirement, wires: [Wire], part: Candidate) -> Outcome 
       }
 
       outcome.most_turns_on_curve = turns
+      amplitudes = parts.amplitudes_mt(need, F64(turns))
+      largest_mt = max(amplitudes[0], max(amplitudes[1], amplitudes[2]))
+      uncovered = amplitudes.first_where(each => core_watts(need, part, each) is none)
       for at, wire in wires {
         (layers, length) = lay(turns, core.window, wire.outer_mm, need.layer_tape_mm) else continue
         outcome.most_uh = max(outcome.most_uh else 0.0, henries * 1e6)
@@ -234,9 +241,8 @@ fn try_everything(need: Requirement, wires: [Wire], part: Candidate) -> Outcome 
         var cost: Money =
           core.price + Money.units((wire.price_per_m.units * millimeters).ceil_div(1000))
         if gap > 0 { cost += core.gap.price }
-        amplitude_mt = parts.nominal.amplitude_mt(need, F64(turns))
         in_copper = copper_watts(need, wire, layers, length, need.max_temperature_c)
-        in_core = core_watts(need, part, amplitude_mt) else {
+        if uncovered is some(amplitude_mt) {
           outcome.unmeasured.push((turns, gap))
           if in_copper < watts_shed {
             outcome.unjudged.push(Unjudged { turns, cost, amplitude_mt })
@@ -245,6 +251,7 @@ fn try_everything(need: Requirement, wires: [Wire], part: Candidate) -> Outcome 
           continue
         }
 
+        in_core = core_watts(need, part, largest_mt) else panic("all three are covered")
         at_limit = in_core + in_copper
         outcome.least_watts = min(outcome.least_watts else at_limit, at_limit)
 
@@ -472,6 +479,9 @@ fn compare_sheet(
     and found.peak.inductance_uh.is_near(at_peak * 1e6, 1e-6)
   expect found.peak.flux_mt.is_near(parts.high.magnetized(turns, need.peak_a).0 * 1e3, 1e-6)
 
+  expect parts.amplitudes_mt(need, turns).max() is some(largest_mt)
+    and found.ripples.largest_mt().is_near(largest_mt, 1e-6)
+
   // Parts all across the tolerances have the sheet's inductance.
   for wider in -3..=3 {
     for softer in -3..=3 {
@@ -487,7 +497,7 @@ fn compare_sheet(
   }
 
   if need.ripple_a > 0.0 and nearest_curves(need, part) is some([below, above]) {
-    if below.points[0].0 == 0.0 and found.amplitude_mt < below.points[1].0 {
+    if below.points[0].0 == 0.0 and found.ripples.largest_mt() < below.points[1].0 {
       cases.push(:loss_from_origin)
     }
 
@@ -547,7 +557,7 @@ fn compare_note(sheet: Sheet, model: Outcome, text: Str) -> List<Case> {
 
   var cases = List<Case>()
   for each in cheaper {
-    is_below = each.amplitude_mt < sheet.design.amplitude_mt
+    is_below = each.amplitude_mt < sheet.design.ripples.largest_mt()
     cases.push_unique(
       if is_below { :cheaper_below_loss_curves } else { :cheaper_above_loss_curves }
     )
@@ -617,7 +627,7 @@ test "the drawn jobs reach every kind of verdict, tie and curve" {
 
 test "so do the drawn jobs with tolerances" {
   set_time_limit(120s)
-  expect rare_cases(6000, true) == []
+  expect rare_cases(10_000, true) == []
 }
 
 // A random run once drew this job, and the model's warm-up overshot on it.

@@ -93,7 +93,7 @@ fn winding_sheet(need: Requirement, rank: Int, passed: Passed) -> Text {
     ["Headroom", "keeps {needed} µH {currents_text(headroom, need.peak_a)}"],
     [
       "Flux density",
-      "{figure(found.peak.flux_mt)} mT at the peak, with a ripple of ±{figure(found.amplitude_mt)} mT",
+      "{figure(found.peak.flux_mt)} mT at the peak, with a ripple of ±{figure(found.ripples.largest_mt())} mT",
     ],
     ["Resistance", "{figure(cold_milliohms)} mΩ at 20 °C"],
     [
@@ -141,7 +141,9 @@ fn rejection(need: Requirement, rejected: Rejected) -> Text {
       ]
     }
     :amplitude_not_measured(example) => {
-      amplitude = design.flux_amplitude_mt(need, rejected.candidate, example.gap_mm, example.turns)
+      ripples = design.ripples_of(need, rejected.candidate, example.gap_mm, example.turns)
+      amplitude = design.uncovered_mt(need, rejected.candidate, ripples)
+        else panic("the search couldn't judge this design")
       [
         "The material's loss curves don't cover the ripple of any design with enough inductance.",
         "With {turns_and_gap(example.turns, example.gap_mm)}, that's ±{figure(amplitude)} mT at {need.frequency_khz} kHz.",

@@ -350,6 +350,38 @@ test "a reason gives the inductance and the turns that hold across the tolerance
   )
 }
 
+test "a sheet has the high part's peak, and the largest ripple with its loss" {
+  lines = lines_of(loose_job(0))
+  expect lines[3] == "1 ETD34 1.6976 47 0.63 mm 1.7 mm 222.2 92.94"
+  expect lines.has("Flux density 270.4 mT at the peak, with a ripple of ±32.21 mT")
+  expect lines.has("Losses 3.091 W in the copper, 0.02141 W in the core")
+}
+
+// The ETD29 with one gap and one wire, and a loss curve that ends at 50 mT.
+fn large_ripple_job() -> Job {
+  var entered = loose_job(1)
+  entered.requirement = Requirement {
+    ..entered.requirement,
+    inductance_uh: 100.0,
+    peak_a: 2.0,
+    ripple_a: 1.45,
+  }
+
+  entered.wires = [entered.wires[1]]
+  (entered.candidates[0].core.gap.min_mm, entered.candidates[0].core.gap.max_mm) = (0.5, 0.5)
+  samples.set_loss(edit entered.candidates[0], [
+    Curve { frequency_khz: 100.0, points: [(0.0, 0.0), (25.0, 1.4), (50.0, 9.2)] },
+  ])
+  entered
+}
+
+test "a design isn't judged if only its high part's ripple is off the loss curves" {
+  expect reason_for(large_ripple_job()).starts_with(
+    "The material's loss curves don't cover the ripple of any design with enough inductance. "
+      + "With 23 turns and a gap of 0.5 mm, that's ±54.78 mT at 100 kHz. {curve_note}"
+  )
+}
+
 test "on steel's curve, a sheet's headroom starts by the low part and ends by the high one" {
   var entered = etd34_job()
   entered.requirement = Requirement {

@@ -48,11 +48,8 @@ pub spec fn works(found: Design, need: Requirement, candidate: Candidate) -> Boo
   is_wound(found.coil, need, candidate.core, turns)
     and identical(design.at_peak(need, candidate, found.gap_mm, turns), some(found.peak))
     and found.peak.inductance_uh >= need.inductance_uh
-    and identical(
-      found.amplitude_mt,
-      design.flux_amplitude_mt(need, candidate, found.gap_mm, turns),
-    )
-    and identical(design.core_loss_w(need, candidate, found.amplitude_mt), some(found.core_loss_w))
+    and identical(found.ripples, design.ripples_of(need, candidate, found.gap_mm, turns))
+    and identical(design.worst_core_loss_w(need, candidate, found.ripples), some(found.core_loss_w))
     and found.stays_under(need, candidate.core, need.max_temperature_c) returns _
     and found.stays_under(need, candidate.core, need.max_temperature_c)
 }
@@ -261,8 +258,8 @@ fn Findings.try_coils(
   }
 
   cooling_w = design.cooling_w(need, candidate.core, need.max_temperature_c)
-  amplitude_mt = design.flux_amplitude_mt(need, candidate, flux.gap_mm, flux.turns)
-  core_loss_w = design.core_loss_w(need, candidate, amplitude_mt) else {
+  ripples = design.ripples_of(need, candidate, flux.gap_mm, flux.turns)
+  core_loss_w = design.worst_core_loss_w(need, candidate, ripples) else {
     if @unmeasured is none { @unmeasured = flux }
     for rated in coils {
       if rated.loss_w < cooling_w {
@@ -300,13 +297,7 @@ fn Findings.try_coils(
 
     if not is_better { continue }
 
-    found = Design {
-      coil: rated.coil,
-      gap_mm: flux.gap_mm,
-      peak: flux.peak,
-      amplitude_mt,
-      core_loss_w,
-    }
+    found = Design { coil: rated.coil, gap_mm: flux.gap_mm, peak: flux.peak, ripples, core_loss_w }
 
     if is_cool {
       @best = Best { sheet: Sheet { design: found, bill }, score }

@@ -84,10 +84,10 @@ proof fn same_parts_same_figures(
 ) {
   require rated.is_right(need, wires, candidate.core, flux.turns)
   require identical(
-    design.core_loss_w(
+    design.worst_core_loss_w(
       need,
       candidate,
-      design.flux_amplitude_mt(need, candidate, flux.gap_mm, flux.turns),
+      design.ripples_of(need, candidate, flux.gap_mm, flux.turns),
     ),
     some(core_loss_w),
   )
