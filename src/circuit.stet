@@ -110,6 +110,11 @@ pub fn Circuit.credited_uh(
   }
 }
 
+// Returns the inductance in µH that the first stretch's own slope gives.
+pub fn Circuit.unbiased_uh(self, curve: Magnetization, turns: Turns) -> F64 {
+  @inductance_uh(turns, curve[0], curve[1])
+}
+
 // Returns the inductance in µH that the last stretch's own slope gives.
 pub fn Circuit.last_inductance_uh(self, curve: Magnetization, turns: Turns) -> F64 {
   @inductance_uh(turns, curve[curve.size - 2], curve[curve.size - 1])

@@ -1,12 +1,13 @@
 // Writes the ranking, a winding sheet for each core that passes, and a reason for each of the rest.
+import arrays
 import unicode
 import ./batch { Headroom }
 import ./design
 import ./figures { apart, figure, mm }
-import ./job { Requirement }
+import ./job { Candidate, Requirement }
 import ./ranking { Passed, Ranking, Rejected }
 import ./units { Spacing }
-import ./winding { Winding }
+import ./winding { Turns, Winding }
 
 pub fn write(need: Requirement, ranked: Ranking) -> Text {
   var sections: List<Text> = [summary(need, ranked)]
@@ -66,6 +67,40 @@ fn currents_text(headroom: Headroom, peak_a: F64) -> Text {
   "{start}up to {apart(headroom.most_a, peak_a).0} A{beyond}"
 }
 
+fn tolerances_text(candidate: Candidate, gap: Spacing) -> Text {
+  (narrowest, widest) = candidate.core.gap.extremes(gap)
+  percent = candidate.material.tolerance_percent
+  var named = List<Text>()
+  if narrowest < widest {
+    named.push("gap {narrowest.text().without_trailing_zeros()} to {mm(widest)}")
+  }
+
+  if percent > 0.0 { named.push("permeability ±{percent}%") }
+  named.join(", ")
+}
+
+fn spread_text(values: [F64; 3], unit: Str) -> Text {
+  [nominal, low, high] = values
+  "{figure(nominal)} {unit}, from {figure(low)} to {figure(high)}"
+}
+
+// Returns the rows to order and inspect the parts by, if they may differ from the nominal one.
+fn tolerance_rows(candidate: Candidate, gap: Spacing, turns: Turns) -> List<List<Text>> {
+  if not candidate.has_tolerance(gap) { return [] }
+
+  parts = design.batch_of(candidate, gap)
+  unbiased_uh = arrays.map(
+    [parts.nominal, parts.low, parts.high],
+    part => part.unbiased_uh(candidate.material.magnetization, turns),
+  )
+  al_nh = arrays.map(unbiased_uh, each_uh => each_uh * 1e3 / F64(turns).powi(2))
+  [
+    ["Tolerances", tolerances_text(candidate, gap)],
+    ["Unbiased", spread_text(unbiased_uh, "µH")],
+    ["AL", spread_text(al_nh, "nH")],
+  ]
+}
+
 fn winding_sheet(need: Requirement, rank: Int, passed: Passed) -> Text {
   (core, material) = (passed.candidate.core, passed.candidate.material)
   (found, bill) = (passed.sheet.design, passed.sheet.bill)
@@ -89,6 +124,10 @@ fn winding_sheet(need: Requirement, rank: Int, passed: Passed) -> Text {
     ["Layers", "{layers_text(packed)}{tape}"],
     ["Depth", "{mm(packed.depth_mm)} of the window's {mm(core.window.depth_mm)}"],
     ["Air gap", gap_text(found.gap_mm)],
+  ]
+
+  rows += tolerance_rows(passed.candidate, found.gap_mm, packed.turns)
+  rows += [
     ["Inductance", "{inductance} µH at {need.peak_a} A"],
     ["Headroom", "keeps {needed} µH {currents_text(headroom, need.peak_a)}"],
     [

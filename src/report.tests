@@ -1,6 +1,6 @@
 import ./core_loss { Curve }
 import ./job { Candidate, Gaps, Job }
-import ./units { Positive }
+import ./units { Positive, Spacing }
 import ./samples
 import ./search
 import ./circuit
@@ -357,6 +357,102 @@ test "a sheet has the high part's peak, and the largest ripple with its loss" {
   expect lines.has("Losses 3.091 W in the copper, 0.02141 W in the core")
 }
 
+// Returns the sheet's rows between its gap and its inductance.
+fn rows_after_gap(entered: Job) -> List<Text> {
+  lines = lines_of(entered)
+  gap = lines.find_where(line => line.starts_with("Air gap")) else panic("the core should pass")
+  end = lines.find_where(line => line.starts_with("Inductance")) else panic("a sheet has one")
+  copy lines[gap + 1..end]
+}
+
+test "a sheet with tolerances has three rows to order and inspect by" {
+  var entered = loose_job(1)
+  entered.requirement.inductance_uh = 100.0
+  edit gaps = entered.candidates[0].core.gap
+  (gaps.max_mm, gaps.step_mm) = (1.5, 0.1)
+  expect lines_of(entered)[3] == "1 ETD29 1.3038 30 0.63 mm 1 mm 105.3 75.75"
+  expect rows_after_gap(entered) == [
+    "Tolerances gap 0.95 to 1.05 mm, permeability ±25%",
+    "Unbiased 118.6 µH, from 113.3 to 124.1",
+    "AL 131.8 nH, from 125.9 to 137.9",
+  ]
+}
+
+// A choke for a small current, in a core whose gap is within 0.05 mm.
+fn choke_job(core: Size, min_mm: Spacing, max_mm: Spacing) -> Job {
+  var entered = loose_job(core)
+  entered.requirement = Requirement {
+    ..entered.requirement,
+    inductance_uh: 400.0,
+    peak_a: 0.1,
+    ripple_a: 0.02,
+  }
+
+  (entered.candidates[0].core.gap.min_mm, entered.candidates[0].core.gap.max_mm) = (min_mm, max_mm)
+  samples.set_tolerances(edit entered.candidates[0], 0.05, 0.0)
+  entered
+}
+
+test "a gap that's smaller than its tolerance may close" {
+  entered = choke_job(0, 0.03, 0.03)
+  expect lines_of(entered)[3] == "1 ETD34 1.6379 19 0.63 mm 0.03 mm 436.9 40.09"
+  expect lines_of(entered).has("Headroom keeps 400 µH up to 0.1034 A")
+  expect rows_after_gap(entered) == [
+    "Tolerances gap 0 to 0.08 mm",
+    "Unbiased 850.3 µH, from 446.8 to 1962",
+    "AL 2356 nH, from 1238 to 5436",
+  ]
+}
+
+test "a sheet with no gap never names the gap's tolerance" {
+  var entered = choke_job(1, 0, 0.5)
+  expect lines_of(entered)[3] == "1 ETD29 1.1178 10 0.63 mm none 431.8 40.05"
+  expect rows_after_gap(entered) == []
+
+  samples.set_tolerances(edit entered.candidates[0], 0.05, 12.345)
+  expect rows_after_gap(entered)[0] == "Tolerances permeability ±12.345%"
+}
+
+test "a sheet names only the permeability, if its gap is exact" {
+  var entered = loose_job(0)
+  samples.set_tolerances(edit entered.candidates[0], 0, 25.0)
+  expect rows_after_gap(entered)[0] == "Tolerances permeability ±25%"
+}
+
+test "a powder core's whole inductance follows its permeability" {
+  var entered = samples.buck()
+  entered.candidates = copy entered.candidates[4..]
+  entered.requirement = Requirement {
+    ..entered.requirement,
+    inductance_uh: 120.0,
+    ripple_a: 0.8,
+    frequency_khz: 50.0,
+  }
+
+  samples.set_tolerances(edit entered.candidates[0], 0, 8.0)
+  samples.set_magnetization(edit entered.candidates[0], [
+    (0.0, 0.0),
+    (500.0, 50.0),
+    (1000.0, 95.0),
+    (2000.0, 171.0),
+    (3000.0, 235.0),
+    (4000.0, 288.0),
+    (5000.0, 333.0),
+    (6500.0, 390.0),
+    (8000.0, 436.0),
+    (12000.0, 527.0),
+  ])
+  lines = lines_of(entered)
+  expect lines[3] == "1 E35 powder 1.0842 49 0.80 mm none 121.8 96.68"
+  expect lines.has("Headroom keeps 120 µH up to 5.593 A")
+  expect lines.has("Flux density 265.5 mT at the peak, with a ripple of ±15.34 mT")
+  expect rows_after_gap(entered) == [
+    "Tolerances permeability ±8%",
+    "Unbiased 294.3 µH, from 270.7 to 317.8",
+    "AL 122.6 nH, from 112.8 to 132.4",
+  ]
+}
+
 // The ETD29 with one gap and one wire, and a loss curve that ends at 50 mT.
 fn large_ripple_job() -> Job {
   var entered = loose_job(1)
@@ -405,6 +501,11 @@ test "on steel's curve, a sheet's headroom starts by the low part and ends by th
   ])
   lines = lines_of(entered)
   expect lines[3] == "1 ETD34 1.7340 63 0.63 mm 0.1 mm 3019 43.05"
+  expect rows_after_gap(entered) == [
+    "Tolerances gap 0.08 to 0.12 mm, permeability ±12.5%",
+    "Unbiased 2509 µH, from 2153 to 2954",
+    "AL 632.2 nH, from 542.6 to 744.3",
+  ]
   expect lines.has("Headroom keeps 3000 µH only from 0.1136 A up to 1.065 A")
   expect lines.has("Flux density 843.8 mT at the peak, with a ripple of ±0 mT")
 }
@@ -419,6 +520,7 @@ test "numbers at the ends of their ranges still give a report" (
   sizes: [Extreme; 9],
   is_gapped: Bool,
   has_ripple: Bool,
+  is_loose: Bool,
 ) {
   var entered = etd34_job()
   entered.requirement = Requirement {
@@ -437,6 +539,10 @@ test "numbers at the ends of their ranges still give a report" (
     Gaps { min_mm: 20, max_mm: 20 }
   } else {
     Gaps { min_mm: 0, max_mm: 0 }
+  }
+
+  if is_loose {
+    samples.set_tolerances(edit candidate, each(0.000001, 0.899999), each(0.0, 1e-300, 90.0))
   }
 
   // The third point is on the same line, on whichever side the ranges leave room for it. If they
