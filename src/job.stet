@@ -96,6 +96,14 @@ pub fn Candidate.has_tolerance(self, gap: Spacing) -> Bool {
   @material.tolerance_percent > 0.0 or (gap > 0 and @core.gap.tolerance_mm > 0)
 }
 
+pub fn Candidate.without_tolerances(self) -> Candidate {
+  Candidate {
+    ..self,
+    core: Core { ..@core, gap: Gaps { ..@core.gap, tolerance_mm: 0 } },
+    material: Frozen.of(Material { ..@material.value, tolerance_percent: 0.0 }),
+  }
+}
+
 pub data Job { requirement: Requirement, wires: List<Wire>, candidates: List<Candidate> }
 
 pub data Invalid { message: Text }

@@ -9,7 +9,7 @@ import ./job { Candidate, Core, Gaps, Job, Material, Requirement, Wire }
 import ./ranking
 import ./report
 import ./samples
-import ./search { Reason, Sheet }
+import ./search { Reason, Sheet, Verdict }
 import ./units { Millimeters, Money }
 import ./winding { Window }
 
@@ -420,6 +420,8 @@ type Case =
   | too_hot_with_data_short
   | inductance_with_few_points
   | heat_with_few_points
+  | rejected_for_tolerances
+  | dearer_for_tolerances
 
 // Returns the least and the most current at which the printed sheet promises the inductance.
 fn promised_amperes(text: Str) -> (F64, F64) {
@@ -570,12 +572,32 @@ fn compare_note(sheet: Sheet, model: Outcome, text: Str) -> List<Case> {
   cases
 }
 
+const tolerance_line = "  It would pass without its tolerances.\n"
+
+// Checks that tolerances don't help a core, and whether its printed reason blames them.
+fn compare_tolerances(
+  verdict: Verdict,
+  need: Requirement,
+  wires: [Wire],
+  part: Candidate,
+) -> List<Case> {
+  var exact = part
+  samples.set_tolerances(edit exact, 0, 0.0)
+  exact_cost = try_everything(need, wires, exact).working.map(each => each.cost).min()
+  is_blamed = verdict is :rejected(_) and exact_cost is not none
+  expect report_on(need, wires, part).ends_with(tolerance_line) == is_blamed
+  :usable(sheet, _) = verdict else return if is_blamed { [:rejected_for_tolerances] } else { [] }
+  expect exact_cost is some(least) and least <= sheet.bill.total()
+  if exact_cost == sheet.bill.total() { [] } else { [:dearer_for_tolerances] }
+}
+
 // Checks whether a rejected core's printed reason suggests more points.
 fn compare_hint(case: Case, need: Requirement, wires: [Wire], part: Candidate) -> List<Case> {
   might_pass = case is :window_too_small | :curve_too_short | :too_hot | :too_hot_with_data_short
     and not try_everything(need, wires, Candidate { ..part, slope: :own }).working.is_empty()
   text = report_on(need, wires, part)
-  expect text.ends_with("It might pass with more points on the magnetization curve.\n")
+  expect text.trim_suffix(tolerance_line)
+      .ends_with("It might pass with more points on the magnetization curve.\n")
     == might_pass
   if not might_pass { return [] }
   if case is :window_too_small | :curve_too_short {
@@ -589,7 +611,8 @@ fn compare_hint(case: Case, need: Requirement, wires: [Wire], part: Candidate) -
 fn compare(need: Requirement, wires: [Wire], part: Candidate) -> List<Case> {
   model = try_everything(need, wires, part)
   expect design.is_curve_short(need, wires, part) == model.is_curve_short
-  match search.judge(need, wires, part) {
+  verdict = search.judge(need, wires, part)
+  compare_tolerances(verdict, need, wires, part) + match verdict {
     :usable(sheet, _) => compare_sheet(sheet, model, need, wires, part)
       + compare_note(sheet, model, report_on(need, wires, part))
     :rejected(reason) => {
@@ -622,7 +645,7 @@ fn rare_cases(jobs: Int, is_loose: Bool) -> List<Case> {
 
 test "the drawn jobs reach every kind of verdict, tie and curve" {
   set_time_limit(120s)
-  expect rare_cases(4000, false) == []
+  expect rare_cases(4000, false) == [:rejected_for_tolerances, :dearer_for_tolerances]
 }
 
 test "so do the drawn jobs with tolerances" {

@@ -11,6 +11,7 @@ pub data Rejected {
   reason: Reason,
   is_curve_short: Bool,
   is_curve_sparse: Bool,
+  passes_if_exact: Bool,
 }
 
 pub data Ranking { passed: List<Passed>, rejected: List<Rejected> }
@@ -25,6 +26,12 @@ fn might_pass_with_more_points(job: Job, candidate: Candidate, reason: Reason) -
   reason is :too_little_inductance(_, _) | :too_hot(_, _)
     and search.judge(job.requirement, job.wires, Candidate { ..candidate, slope: :own })
       is :usable(_, _)
+}
+
+// Returns true if a core that was rejected would pass with both tolerances at 0.
+fn passes_without_tolerances(job: Job, candidate: Candidate) -> Bool {
+  candidate.has_tolerance(candidate.core.gap.max_mm)
+    and search.judge(job.requirement, job.wires, candidate.without_tolerances()) is :usable(_, _)
 }
 
 // Cores that cost the same, and those that are rejected, stay in the job's order.
@@ -85,7 +92,14 @@ pub fn rank(job: Job) -> Ranking {
       :rejected(reason) => {
         is_curve_short = design.is_curve_short(job.requirement, job.wires, candidate)
         is_curve_sparse = might_pass_with_more_points(job, candidate, reason)
-        rejected.push(Rejected { candidate, reason, is_curve_short, is_curve_sparse })
+        passes_if_exact = passes_without_tolerances(job, candidate)
+        rejected.push(Rejected {
+          candidate,
+          reason,
+          is_curve_short,
+          is_curve_sparse,
+          passes_if_exact,
+        })
       }
     }
   }

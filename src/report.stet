@@ -213,5 +213,7 @@ fn rejection(need: Requirement, rejected: Rejected) -> Text {
     lines.push("It might pass with more points on the magnetization curve.")
   }
 
+  if rejected.passes_if_exact { lines.push("It would pass without its tolerances.") }
+
   "Rejected: {core.name} ({material.name})\n  {lines.join("\n  ")}\n"
 }

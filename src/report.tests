@@ -343,11 +343,10 @@ fn loose_job(core: Size) -> Job {
 }
 
 test "a reason gives the inductance and the turns that hold across the tolerances" {
-  expect reason_for(loose_job(2)).starts_with(
-    "It gives at most 190.7 µH at 5 A, and 220 µH is needed. "
+  expect reason_for(loose_job(2))
+    == "It gives at most 190.7 µH at 5 A, and 220 µH is needed. "
       + "That's with 72 turns and a gap of 2.5 mm. "
       + "More than 83 turns would take it to the magnetization curve's last stretch, or past it."
-  )
 }
 
 test "a sheet has the high part's peak, and the largest ripple with its loss" {
@@ -471,11 +470,43 @@ fn large_ripple_job() -> Job {
   entered
 }
 
+const tolerance_hint = "It would pass without its tolerances."
+
+test "the line about tolerances comes after the one about more points" {
+  var entered = loose_job(1)
+  entered.requirement = Requirement {
+    ..entered.requirement,
+    inductance_uh: 230.0,
+    max_temperature_c: 80.0,
+  }
+
+  expect reason_for(entered)
+    == "It overheats. At 80 °C its coolest design makes 1.948 W, and it can shed 1.824 W. "
+      + "That's with 59 turns and a gap of 2.05 mm, in the wire 1.00 mm. "
+      + "The copper makes 1.927 W of it, and the core 0.02066 W. {points_hint} {tolerance_hint}"
+}
+
+test "a tolerance can be all that takes one turn to the last stretch" {
+  // One turn of 30 A is 382 A/m, and the high part's last stretch begins at 500 / 1.5.
+  var entered = choke_job(0, 0, 0)
+  entered.requirement = Requirement {
+    ..entered.requirement,
+    inductance_uh: 0.01,
+    peak_a: 30.0,
+    ripple_a: 0.0,
+  }
+
+  samples.set_tolerances(edit entered.candidates[0], 0, 50.0)
+  expect reason_for(entered)
+    == "Even one turn at 30 A takes it to the magnetization curve's last stretch, or past it. "
+      + tolerance_hint
+}
+
 test "a design isn't judged if only its high part's ripple is off the loss curves" {
-  expect reason_for(large_ripple_job()).starts_with(
-    "The material's loss curves don't cover the ripple of any design with enough inductance. "
-      + "With 23 turns and a gap of 0.5 mm, that's ±54.78 mT at 100 kHz. {curve_note}"
-  )
+  expect reason_for(large_ripple_job())
+    == "The material's loss curves don't cover the ripple of any design with enough inductance. "
+      + "With 23 turns and a gap of 0.5 mm, that's ±54.78 mT at 100 kHz. {curve_note} "
+      + tolerance_hint
 }
 
 test "on steel's curve, a sheet's headroom starts by the low part and ends by the high one" {
