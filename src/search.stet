@@ -4,6 +4,7 @@
 // is tried in order, with every gap and wire, until no higher count can do better.
 part proofs/search
 
+import ./batch { Batch }
 import ./circuit { Solution }
 import ./core_loss
 import ./cost { Bill, WireCost }
@@ -217,24 +218,48 @@ spec fn Flux.is_right(self, need: Requirement, candidate: Candidate) -> Bool {
     and identical(design.at_peak(need, candidate, @gap_mm, @turns), some(@peak))
 }
 
-// Solves the circuit with each gap, and leaves out those that put the peak beyond the curve.
-fn solve_gaps(
-  need: Requirement,
-  candidate: Candidate,
-  gaps: [Spacing],
-  turns: Turns,
-) -> List<Flux> {
-  proved require every gap in gaps { candidate.core.gap.offers(gap) }
-  claim every flux in result { flux.turns == turns and flux.is_right(need, candidate) }
-  claim every gap in gaps {
-    if design.at_peak(need, candidate, gap, turns) is not none {
-      any flux in result { flux.gap_mm == gap }
+// A gap with its batch, which is the same for any turns, and so is only worked out once.
+data Gapped { gap_mm: Spacing, parts: Batch }
+
+spec fn Gapped.is_right(self, candidate: Candidate) -> Bool {
+  candidate.core.gap.offers(@gap_mm) and identical(@parts, design.batch_of(candidate, @gap_mm))
+}
+
+fn gaps_to_try(candidate: Candidate) -> List<Gapped> {
+  claim every gapped in result { gapped.is_right(candidate) }
+  claim every gap: Spacing {
+    if candidate.core.gap.offers(gap) {
+      any gapped in result { gapped.gap_mm == gap }
     }
   }
 
-  gaps.filter_map(gap_mm => {
-    peak = try design.at_peak(need, candidate, gap_mm, turns)
-    Flux { turns, gap_mm, peak }
+  candidate.core.gap.list()
+    .map(gap_mm => Gapped { gap_mm, parts: design.batch_of(candidate, gap_mm) })
+}
+
+// Solves the circuit with each gap, and leaves out those that put the peak beyond the curve.
+fn solve_gaps(need: Requirement, candidate: Candidate, gaps: [Gapped], turns: Turns) -> List<Flux> {
+  proved require every gapped in gaps { gapped.is_right(candidate) }
+  claim every flux in result { flux.turns == turns and flux.is_right(need, candidate) }
+  claim every gapped in gaps {
+    if design.at_peak(need, candidate, gapped.gap_mm, turns) is not none {
+      any flux in result { flux.gap_mm == gapped.gap_mm }
+    }
+  }
+
+  curve = candidate.material.magnetization
+
+  // The second loop gives the same answers, but only this one is simple enough to be vectorized.
+  if not candidate.has_tolerance(candidate.core.gap.max_mm) {
+    return gaps.filter_map(gapped => {
+      peak = try gapped.parts.high.solve(curve, turns, need.peak_a, candidate.slope)
+      Flux { turns, gap_mm: gapped.gap_mm, peak }
+    })
+  }
+
+  gaps.filter_map(gapped => {
+    peak = try gapped.parts.solve(curve, turns, need.peak_a, candidate.slope)
+    Flux { turns, gap_mm: gapped.gap_mm, peak }
   })
 }
 
@@ -340,7 +365,7 @@ pub fn judge(need: Requirement, wires: [Wire], candidate: Candidate) -> Verdict 
 
   core = candidate.core
   thinnest = wires.min_by(wire => wire.outer_mm) else return :rejected(:no_wire_fits)
-  gaps = core.gap.list()
+  gaps = gaps_to_try(candidate)
   var findings = Findings {}, turns: Turns = 1
   while design.wind(need, core, thinnest, turns) is not none {
     invariant findings.is_sound(need, wires, candidate)
