@@ -23,7 +23,8 @@ leaves early, as `head` may, it ends quietly with 141.
 
 The time grows with the turns and gaps to try. A thousand power cores with 37 wires take a second or
 two, and a core that's rejected for its inductance or its heat is searched twice, to see whether more
-points might help.
+points might help. Tolerances take about four times as long, and one more search for a rejected core.
+With them, a magnetization curve of 3,000 points takes those thousand cores about 12 seconds.
 
 If no design has both the inductance and a ripple that's on the loss curves, every winding that fits
 is tried, which at 10 mA with fine wire takes about two seconds for each core. A larger `step_mm`
@@ -42,13 +43,14 @@ of a list has its own `name`. Prices are in any one currency.
 | | `layer_tape_mm` | Optional: insulation between layers |
 | material | `magnetization` | At least three points `[H in A/m, B in mT]`, rising from `[0, 0]` |
 | | `loss` | Curves by rising `frequency_khz`, with `points` of `[B in mT, kW/m³]`. B is half the swing |
+| | `tolerance_percent` | Optional: how far the permeability may be off, from 0 (the default) to 90 |
 | wire | `copper_mm`, `outer_mm` | The diameter, bare and insulated |
 | | `price_per_m` | The price of a meter |
 | core | `material`, `price` | A material's name, and the price of the set with its bobbin |
 | | `area_mm2`, `path_mm` | The effective area and magnetic path length |
 | | `surface_mm2` | The wound part's cooling surface |
 | | `window` | The bobbin's free `length_mm` along a layer and `depth_mm` across layers, and the `perimeter_mm` around it when bare |
-| | `gap` | Optional: the total gap, from `min_mm` to `max_mm` by `step_mm` (0.01), and a `price` (0) for any gap but 0 |
+| | `gap` | Optional: the total gap, from `min_mm` to `max_mm` by `step_mm` (0.01), a `price` (0) for any gap but 0, and a `tolerance_mm` (0) |
 
 ## The physics
 - **Flux.** The core is in series with one gap, with McLyman's fringing factor. The magnetization
@@ -67,9 +69,41 @@ of a list has its own `name`. Prices are in any one currency.
   whose ripple is off the loss curves can't pass, even if it's too small for them. If such a design
   would be cheaper and might work, the sheet has a note. The point `[0, 0]` covers small ripples.
 - **Heat.** The whole part has one temperature, at which its losses equal its cooling.
-- **Left out:** tolerances, ripple harmonics, eddy loss from the gap's fringing field, the effect of
-  bias on core loss, and hot spots. Curves don't vary with temperature, so enter those for the worst
-  one. Leave a margin, and measure a sample before you order.
+- **Left out:** tolerances other than the two below, ripple harmonics, eddy loss from the gap's
+  fringing field, the effect of bias on core loss, and hot spots. Curves don't vary with temperature,
+  so enter those for the worst one. Leave a margin, and measure a sample before you order.
+
+## Tolerances
+No real core is nominal, so a sheet can be made to hold for every part that you might be sent.
+[This job](examples/tolerances.json) has three of the cores above, with gaps within 0.05 mm and
+permeability within 25%. In [its report](examples/tolerances.txt) the ETD29 needs 57 turns, up from 53.
+
+- **The gap** is anywhere within `tolerance_mm` of the nominal one, but never below 0. A nominal gap of
+  0 stays exactly 0. `max_mm` plus the tolerance has to be less than the window's length and the path.
+- **The permeability** of a batch has every H of the magnetization curve divided by one factor, from
+  0.75 to 1.25 for a `tolerance_percent` of 25. B and the loss curves stay as you entered them.
+
+The *low* part has the widest gap and the lowest permeability. The *high* part has the narrowest gap
+and the highest permeability, so it saturates first.
+
+- **Inductance** at a current is the least that the low part is credited with on any stretch, from
+  its own to the high part's. Every part within the tolerances has at least that. A current is beyond
+  the data if it takes the high part to the last stretch.
+- **Heat is judged on three parts only:** the nominal, the low and the high. The loss curves have to
+  cover all three ripples, and the largest gives the core loss and the temperature. Another part, such
+  as one with a narrow gap and a low permeability, can have a larger ripple and run hotter.
+- **The sheet** has the high part's peak flux density, and the largest of the three ripples.
+- **A rejected core** that would pass with both tolerances at 0 is told so.
+
+If a sheet's gap or material has a tolerance, it gets three rows to order and inspect by:
+
+    Air gap       2 mm
+    Tolerances    gap 1.95 to 2.05 mm, permeability ±25%
+    Unbiased      256.4 µH, from 250.5 to 262
+    AL            78.9 nH, from 77.1 to 80.63
+
+Unbiased is the inductance by the first stretch's own slope, for the nominal, low and high parts. AL is
+the same per turn squared. Any other gap in the report is the nominal one.
 
 ## How sure it is
 The proofs are about the program's computed figures, rounding included, for every run that finishes.

@@ -21,6 +21,25 @@ test "the example gives its report" with scenarios {
   })
 }
 
+const loose_json: [u8] = embed "../examples/tolerances.json"
+const loose_report: [u8] = embed "../examples/tolerances.txt"
+
+test "the example with tolerances gives its report" with scenarios {
+  with_tool(() => {
+    expect run_command("-", input: text_of(loose_json))
+      == CommandResult { stdout: text_of(loose_report) }
+  })
+}
+
+test "tolerances of 0 change nothing in the report" with scenarios {
+  input = text_of(samples.buck_json)
+    .replace(`"step_mm"`, `"tolerance_mm": 0, "step_mm"`)
+    .replace(`"loss"`, `"tolerance_percent": 0, "loss"`)
+  with_tool(() => {
+    expect run_command("-", input: input) == CommandResult { stdout: text_of(buck_report) }
+  })
+}
+
 test "if no core passes, there's no table, and it exits with 1" with scenarios {
   with_tool(() => {
     outcome = run_changed(`"frequency_khz": 100`, `"frequency_khz": 500`)
@@ -44,6 +63,11 @@ test "a job that can't be used prints no report, and exits with 2" with scenario
     expect run_changed("[800, 75], [2000, 175], [4000, 300], [8000, 470], ", "") == CommandResult {
       exit_code: 2,
       stderr: "corecheck: materials[1].magnetization: must have at least three points\n",
+    }
+
+    expect run_changed(`"max_mm": 2.5`, `"max_mm": 19, "tolerance_mm": 0.4`) == CommandResult {
+      exit_code: 2,
+      stderr: "corecheck: cores[1]: gap.max_mm plus gap.tolerance_mm must be less than both window.length_mm and path_mm\n",
     }
 
     expect run_command("").exit_code == 2

@@ -1,6 +1,7 @@
 #!/usr/bin/env python3
 # Runs a catalog of 1,000 cores and 37 wires through the built program, $PROGRAM, and checks the
 # rules against what it prints.
+import copy
 import json
 import os
 import re
@@ -47,37 +48,52 @@ def run(job):
     ).stdout
 
 
-report = run(job)
-
-
 def numbers(text):
     return [Decimal(number) for number in re.findall(r"\d+(?:\.\d+)?", text)]
 
 
-passed, costs = [], []
-for name, body in re.findall(r"^Winding sheet \d+: (\w+).*\n((?:  .*\n)+)", report, re.M):
-    sheet = dict(re.split(r"  +", line.strip()) for line in body.splitlines())
-    window = {side: Decimal(str(size)) for side, size in cores[name]["window"].items()}
-    outer = Decimal(str(wires[sheet["Wire"].split(",")[0]]["outer_mm"]))
-    groups = [(int(count), int(turns)) for count, turns in re.findall(r"(\d+) of (\d+)", sheet["Layers"])]
-    layers = sum(count for count, _ in groups)
+# Returns the cost of each core that passes.
+def check(report):
+    passed, costs = [], []
+    for name, body in re.findall(r"^Winding sheet \d+: (\w+).*\n((?:  .*\n)+)", report, re.M):
+        sheet = dict(re.split(r"  +", line.strip()) for line in body.splitlines())
+        window = {side: Decimal(str(size)) for side, size in cores[name]["window"].items()}
+        outer = Decimal(str(wires[sheet["Wire"].split(",")[0]]["outer_mm"]))
+        groups = [(int(count), int(turns)) for count, turns in re.findall(r"(\d+) of (\d+)", sheet["Layers"])]
+        layers = sum(count for count, _ in groups)
 
-    assert sum(count * turns for count, turns in groups) == int(sheet["Turns"]), body
-    assert all(turns * outer <= window["length_mm"] for _, turns in groups), body
-    assert layers * outer + (layers - 1) * Decimal("0.05") <= window["depth_mm"], body
-    assert numbers(sheet["Inductance"])[0] >= 220, body
-    assert numbers(sheet["Temperature"])[0] < 100, body
-    assert numbers(sheet["Flux density"])[0] <= 390, body
-    total, *parts = numbers(sheet["Cost"])
-    assert total == sum(parts), body
-    passed.append(name)
-    costs.append(total)
+        assert sum(count * turns for count, turns in groups) == int(sheet["Turns"]), body
+        assert all(turns * outer <= window["length_mm"] for _, turns in groups), body
+        assert layers * outer + (layers - 1) * Decimal("0.05") <= window["depth_mm"], body
+        assert numbers(sheet["Inductance"])[0] >= 220, body
+        assert numbers(sheet["Temperature"])[0] < 100, body
+        assert numbers(sheet["Flux density"])[0] <= 390, body
+        total, *parts = numbers(sheet["Cost"])
+        assert total == sum(parts), body
+        passed.append(name)
+        costs.append(total)
 
-rejected = re.findall(r"^Rejected: (\w+)", report, re.M)
-assert sorted(passed + rejected) == sorted(cores)
-assert costs == sorted(costs)
-assert re.findall(r"^ *\d+  (core\d+)", report, re.M) == passed
-assert len(passed) > 500 and len(rejected) > 100
+    rejected = re.findall(r"^Rejected: (\w+)", report, re.M)
+    assert sorted(passed + rejected) == sorted(cores)
+    assert costs == sorted(costs)
+    assert re.findall(r"^ *\d+  (core\d+)", report, re.M) == passed
+    assert len(passed) > 500 and len(rejected) > 100
+    return dict(zip(passed, costs))
+
+
+exact_costs = check(run(job))
+
+# Tolerances never pass a core or make it cheaper, and each core that they rule out is told so.
+loose = copy.deepcopy(job)
+loose["materials"][0]["tolerance_percent"] = 25
+for core in loose["cores"]:
+    core["gap"]["tolerance_mm"] = 0.05
+
+report = run(loose)
+loose_costs = check(report)
+assert all(cost >= exact_costs[name] for name, cost in loose_costs.items())
+blamed = re.findall(r"^Rejected: (\w+).*\n(?:  .*\n)*  It would pass without its", report, re.M)
+assert blamed and set(blamed) == exact_costs.keys() - loose_costs.keys()
 
 # A choke for a small current can take fine wire, of which a gap's price would buy thousands of
 # turns. The search has no need to try those, whether or not a core can be had without a gap.
