@@ -4,6 +4,8 @@
 // any one stretch of the curve. The high part has the narrowest gap and the highest permeability,
 // so it's furthest along the curve. A part between them may be on any stretch between theirs, and
 // do worse than both.
+part proofs/batch
+
 import ./circuit { Circuit, Magnetization, Slope, Solution }
 import ./winding { Turns }
 
@@ -11,6 +13,12 @@ pub data Batch { nominal: Circuit, low: Circuit, high: Circuit } where nominal.i
 
 // Returns a batch with no tolerances.
 pub fn Batch.exact(nominal: Circuit) -> Batch { Batch { nominal, low: nominal, high: nominal } }
+
+pub fn Batch.is_exact(self) -> Bool {
+  claim if result { identical(@low, @nominal) and identical(@high, @nominal) }
+
+  @low == @high
+}
 
 // Says that the stretch and the flux density are the high part's, and that the inductance is the
 // least that the low part is credited with on any stretch from its own to that one.
@@ -47,16 +55,28 @@ pub fn Batch.solve(
   claim if result is some(found) { @is_solution(curve, turns, amperes, slope, found) }
   claim (result is not none)
     == (0.0 <= F64(turns) * amperes < @high.drive_at(curve[curve.size - 2]))
+  claim if @is_exact() { identical(result, @high.solve(curve, turns, amperes, slope)) }
+  claim never panics
 
   high = try @high.solve(curve, turns, amperes, slope)
-  if @low == @high { return high }
+  if @is_exact() { return high }
 
+  proof high_saturates_first(@low, @low, @high, curve[curve.size - 2])
+  proof high_saturates_first(@nominal, @low, @high, curve[curve.size - 2])
   low = @low.solve(curve, turns, amperes, slope) else panic("the high part saturates first")
   nominal = @nominal.solve(curve, turns, amperes, slope) else panic("the high part saturates first")
 
   // Only rounding can make the nominal part the least, and it mustn't let a tolerance help a core.
   var least_uh = nominal.inductance_uh
   for span in low.span..high.span + 1 {
+    invariant 0.0 <= least_uh <= nominal.inductance_uh
+    invariant every done in low.span..span {
+      least_uh <= @low.credited_uh(curve, turns, done, slope)
+    }
+
+    invariant least_uh == nominal.inductance_uh
+      or any done in low.span..span { least_uh == @low.credited_uh(curve, turns, done, slope) }
+
     least_uh = min(least_uh, @low.credited_uh(curve, turns, span, slope))
   }
 

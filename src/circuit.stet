@@ -27,7 +27,10 @@ pub type Slope = lesser | own
 
 // A core with one gap, in SI units.
 pub data Circuit { area: F64, path: F64, gap_reluctance: F64 }
-  where 0.0 < area <= 1e9, 0.0 < path <= 1e9, 0.0 <= gap_reluctance <= 1e30
+  where 0.0 < area <= 1e9,
+    0.0 < path <= 1e9,
+    0.0 <= gap_reluctance <= 1e30,
+    gap_reluctance.bits() != (-0.0).bits()  // With no -0, equal circuits are identical.
 
 // Flux bulges out around a gap, which widens it by McLyman's fringing factor. That depends on the
 // length of the winding. `permeability` is a factor that divides every H of the curve. H only
@@ -103,6 +106,8 @@ pub fn Circuit.credited_uh(
   span: Size,
   slope: Slope = :lesser,
 ) -> F64 {
+  claim result >= 0.0
+
   own_uh = @inductance_uh(turns, curve[span], curve[span + 1])
   match slope {
     :lesser => min(own_uh, @inductance_uh(turns, curve[span + 1], curve[span + 2]))
@@ -198,6 +203,10 @@ pub fn Circuit.solve(
   slope: Slope = :lesser,
 ) -> Solution? {
   claim if result is some(found) { @is_solution(curve, turns, amperes, slope, found) }
+  claim if result is some(found) {
+    found.inductance_uh == @credited_uh(curve, turns, found.span, slope)
+  }
+
   claim (result is not none) == (0.0 <= F64(turns) * amperes < @drive_at(curve[curve.size - 2]))
 
   // No flux density is above the last one measured, and a core that's fully saturated gives no

@@ -56,6 +56,9 @@ pub fn circuit_of(core: Core, gap: Spacing, permeability: F64 = 1.0) -> Circuit 
 
 // Returns the parts that may arrive, if this gap is ordered.
 pub fn batch_of(candidate: Candidate, gap: Spacing) -> Batch {
+  claim identical(result.nominal, circuit_of(candidate.core, gap))
+  claim if not candidate.has_tolerance(gap) { result.is_exact() }
+
   nominal = circuit_of(candidate.core, gap)
   if not candidate.has_tolerance(gap) { return Batch.exact(nominal) }
 
@@ -114,7 +117,7 @@ fn amplitude_mt(need: Requirement, candidate: Candidate, part: Circuit, turns: T
 pub fn ripples_of(need: Requirement, candidate: Candidate, gap: Spacing, turns: Turns) -> Ripples {
   parts = batch_of(candidate, gap)
   nominal_mt = amplitude_mt(need, candidate, parts.nominal, turns)
-  if parts.low == parts.high {
+  if parts.is_exact() {
     return Ripples { nominal_mt, low_mt: nominal_mt, high_mt: nominal_mt }
   }
 

@@ -222,7 +222,9 @@ spec fn Flux.is_right(self, need: Requirement, candidate: Candidate) -> Bool {
 data Gapped { gap_mm: Spacing, parts: Batch }
 
 spec fn Gapped.is_right(self, candidate: Candidate) -> Bool {
-  candidate.core.gap.offers(@gap_mm) and identical(@parts, design.batch_of(candidate, @gap_mm))
+  candidate.core.gap.offers(@gap_mm)
+    and design.batch_of(candidate, @gap_mm) returns _
+    and identical(@parts, design.batch_of(candidate, @gap_mm))
 }
 
 fn gaps_to_try(candidate: Candidate) -> List<Gapped> {
@@ -251,6 +253,7 @@ fn solve_gaps(need: Requirement, candidate: Candidate, gaps: [Gapped], turns: Tu
 
   // The second loop gives the same answers, but only this one is simple enough to be vectorized.
   if not candidate.has_tolerance(candidate.core.gap.max_mm) {
+    prove every gapped in gaps { gapped.parts.is_exact() }
     return gaps.filter_map(gapped => {
       peak = try gapped.parts.high.solve(curve, turns, need.peak_a, candidate.slope)
       Flux { turns, gap_mm: gapped.gap_mm, peak }
