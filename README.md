@@ -115,16 +115,22 @@ Proved:
   exist. After that, ranking only fails if a winding's wire costs too much to count.
 - **Fit.** A passing design's layers hold exactly its turns and lie inside the window. A winding is
   only ruled out for its size if no such layers exist.
-- **Inductance.** At peak current it's at least the required one. The peak is on a stretch before the
-  last, the flux density comes from that stretch's line, and the inductance is the lesser of what
+- **Inductance.** At peak current it's at least the required one. A part's peak is on a stretch before
+  the last, its flux density comes from that stretch's line, and it's credited with the lesser of what
   that line and the next one give. The code holds the flux density to the stretch's upper end,
-  against rounding. A peak only counts as beyond the data if it reaches the last stretch.
+  against rounding. A peak only counts as beyond the data if the high part reaches the last stretch.
+- **Tolerances.** A design has the high part's flux density, and the least inductance that the low part
+  is credited with from its own stretch to the high part's. The code holds that to the nominal part's,
+  against rounding. Any part whose permeability and gap reluctance are between those two parts' is
+  within its curve's data, on one of those stretches.
+- **Tolerances never help.** A core that passes with them also passes without, and costs no more.
 - **Fewer points.** On a curve that never steepens, leaving points out never raises the inductance
-  that's credited to a winding. That's for curves whose computed slopes never steepen, from a stretch
-  to any line between two points that begins there or later. Rounding can make points on one straight
-  line miss that.
+  that's credited to a winding, with or without tolerances. That's for curves whose computed slopes
+  never steepen, from a stretch to any line between two points that begins there or later. Rounding
+  can make points on one straight line miss that.
 - **Heat.** At the temperature limit, the losses are less than the cooling. The same holds at the
-  temperature that's found for the design, which isn't above the limit.
+  temperature that's found for the design, which isn't above the limit. The nominal, low and high
+  parts' ripples each have a core loss, and the design has the greatest of the three.
 - **Loss data.** A ripple gets a core loss exactly if its amplitude is covered by the frequency's own
   curve, or else by both neighboring curves. The loss in kW/m³ is between the values measured around
   it on those curves. The code holds it to that range, so where it lies inside is only tested, as is
@@ -142,11 +148,17 @@ Proved:
 Only tested:
 - That a winding is never credited with more than it really has, on thousands of smooth curves that
   never steepen.
+- That every part within the tolerances has the sheet's inductance. The proof shows that no part's
+  stretch is overlooked. That the low and high parts have the right gaps and permeabilities, and that
+  no part has less than the low one on the same stretch, is tested on tens of thousands of parts.
+- That the greatest core loss is the largest ripple's, the three rows about tolerances, and whether a
+  reason says that the core would pass without them.
 - The formulas for the gap's reluctance, the ampere-turns, the ripple's amplitude, wire length, losses
   and cooling, against separate calculations and a slow model. The claims use these same formulas.
 - Which of several equally cheap designs is chosen, and which reason a rejected core gets. The model
-  tries every design on thousands of random jobs, and a test checks that they reach each kind of
-  reason and curve, and ties in cost, gap and wire. A tie between turns has a test of its own.
+  tries every design on thousands of random jobs, with and without tolerances, and a test checks that
+  they reach each kind of reason and curve, and ties in cost, gap and wire. A tie between turns has a
+  test of its own.
 - That cores of the same cost, and rejected cores, keep their order.
 - Whether a reason says that the magnetization curve ends too soon, or that more points might help,
   against the same model.
@@ -159,5 +171,5 @@ Only tested:
 Checked at run time:
 - The job's ranges and the order of its curves, as it's read.
 - That each circuit's reluctance, and each wire's resistance and Dowell terms, are finite and not
-  negative, and that an interpolated loss is a number. The proofs rely on these checks, and the
-  program would stop without a report if one failed.
+  negative, that the nominal part is between the low and high ones, and that an interpolated loss is a
+  number. The proofs rely on these checks, and the program would stop without a report if one failed.

@@ -106,7 +106,12 @@ pub fn Circuit.credited_uh(
   span: Size,
   slope: Slope = :lesser,
 ) -> F64 {
+  spec own_slope_uh = @slope_uh(turns, curve[span], curve[span + 1])
   claim result >= 0.0
+  claim result == match slope {
+    :lesser => min(own_slope_uh, @slope_uh(turns, curve[span + 1], curve[span + 2]))
+    :own => own_slope_uh
+  }
 
   own_uh = @inductance_uh(turns, curve[span], curve[span + 1])
   match slope {
@@ -138,7 +143,7 @@ pub spec fn Circuit.is_in_span(self, curve: Magnetization, drive: F64, span: Int
 }
 
 // Returns N² times the slope of flux against drive between two points, in µH.
-spec fn Circuit.slope_uh(self, turns: Turns, low: Point, high: Point) -> F64 {
+pub spec fn Circuit.slope_uh(self, turns: Turns, low: Point, high: Point) -> F64 {
   (rise, run) = ((high.1 - low.1) / 1e3 * @area, @drive_at(high) - @drive_at(low))
   if rise == 0.0 { return 0.0 }
   if run == 0.0 { F64.infinity() } else { F64(turns) * F64(turns) * (rise / run) * 1e6 }
@@ -168,7 +173,7 @@ pub spec fn Circuit.is_solution(
 }
 
 // A later point of the curve has at least the field, the flux and the drive of an earlier one.
-proof fn curve_rises(circuit: Circuit, curve: Magnetization, from: Int, to: Int) {
+pub proof fn curve_rises(circuit: Circuit, curve: Magnetization, from: Int, to: Int) {
   require 0 <= from <= to < curve.size
   claim curve[from].0 <= curve[to].0 and curve[from].1 <= curve[to].1
   claim circuit.drive_at(curve[from]) <= circuit.drive_at(curve[to])

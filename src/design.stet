@@ -3,7 +3,7 @@
 // A design has two halves, which share only the turns. The coil depends on the wire, and the flux
 // depends on the gap, so a search can work out each once and try them in pairs.
 import ./batch { Batch }
-import ./circuit { Circuit, Solution }
+import ./circuit { Circuit, Magnetization, Solution }
 import ./copper { Conductor }
 import ./core_loss
 import ./job { Candidate, Core, Requirement, Wire }
@@ -109,23 +109,60 @@ pub data Ripples { nominal_mt: F64, low_mt: F64, high_mt: F64 }
 pub fn Ripples.largest_mt(self) -> F64 { max(@nominal_mt, max(@low_mt, @high_mt)) }
 
 // The peak current has to be on the magnetization curve.
-fn amplitude_mt(need: Requirement, candidate: Candidate, part: Circuit, turns: Turns) -> F64 {
-  part.flux_amplitude_mt(candidate.material.magnetization, turns, need.peak_a, need.ripple_a)
+fn amplitude_mt(need: Requirement, curve: Magnetization, part: Circuit, turns: Turns) -> F64 {
+  part.flux_amplitude_mt(curve, turns, need.peak_a, need.ripple_a)
     else panic("the peak is on the curve, and the valley is no further from zero")
 }
 
 pub fn ripples_of(need: Requirement, candidate: Candidate, gap: Spacing, turns: Turns) -> Ripples {
-  parts = batch_of(candidate, gap)
-  nominal_mt = amplitude_mt(need, candidate, parts.nominal, turns)
+  spec ordered = batch_of(candidate, gap)
+  spec points = candidate.material.magnetization
+  claim identical(result.nominal_mt, amplitude_mt(need, points, ordered.nominal, turns))
+  claim identical(result.low_mt, amplitude_mt(need, points, ordered.low, turns))
+  claim identical(result.high_mt, amplitude_mt(need, points, ordered.high, turns))
+
+  (parts, curve) = (batch_of(candidate, gap), candidate.material.magnetization)
+  nominal_mt = amplitude_mt(need, curve, parts.nominal, turns)
   if parts.is_exact() {
     return Ripples { nominal_mt, low_mt: nominal_mt, high_mt: nominal_mt }
   }
 
   Ripples {
     nominal_mt,
-    low_mt: amplitude_mt(need, candidate, parts.low, turns),
-    high_mt: amplitude_mt(need, candidate, parts.high, turns),
+    low_mt: amplitude_mt(need, curve, parts.low, turns),
+    high_mt: amplitude_mt(need, curve, parts.high, turns),
   }
+}
+
+proof fn less_current_drives_less(less_a: F64, more_a: F64, turns: Turns) {
+  require 0.0 <= less_a <= more_a <= 1e9
+  claim 0.0 <= F64(turns) * less_a <= F64(turns) * more_a
+}
+
+// Without its tolerances, a design has just the nominal part's ripple.
+pub proof fn nominal_ripple_is_kept(
+  need: Requirement,
+  candidate: Candidate,
+  gap: Spacing,
+  turns: Turns,
+) {
+  require at_peak(need, candidate, gap, turns) is not none
+
+  spec nominal_mt = ripples_of(need, candidate, gap, turns).nominal_mt
+  claim identical(ripples_of(need, candidate.without_tolerances(), gap, turns), Ripples {
+    nominal_mt,
+    low_mt: nominal_mt,
+    high_mt: nominal_mt,
+  })
+
+  less_current_drives_less((need.peak_a - need.ripple_a).abs(), need.peak_a, turns)
+  prove identical(
+    batch_of(candidate.without_tolerances(), gap).nominal,
+    batch_of(candidate, gap).nominal,
+  )
+  prove batch_of(candidate.without_tolerances(), gap).is_exact()
+  prove ripples_of(need, candidate, gap, turns) returns _
+  prove ripples_of(need, candidate.without_tolerances(), gap, turns) returns _
 }
 
 // Returns none if the loss curves don't cover the ripple. A steady current needs no curve.

@@ -19,7 +19,7 @@ pub data Requirement is Json {
   cooling_w_per_m2_k: Positive,
   layer_tape_mm: Spacing = 0,
 }
-  where ripple_a <= 2.0 * peak_a, "ripple_a can't be more than twice peak_a",
+  where (peak_a - ripple_a).abs() <= peak_a, "ripple_a can't be more than twice peak_a",
     ambient_c < max_temperature_c, "max_temperature_c must be above ambient_c"
 
 pub data Material is Json {

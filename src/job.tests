@@ -71,6 +71,8 @@ test "a mistake is refused, with its place and its reason" {
 
 test "a limit is allowed, and anything past it is refused" {
   expect refusal(`"ripple_a": 1.2`, `"ripple_a": 10`) == "accepted"
+  expect refusal(`"ripple_a": 1.2`, `"ripple_a": 10.000000000000002`)
+    == "requirement: ripple_a can't be more than twice peak_a"
   expect refusal(`"ambient_c": 40`, `"ambient_c": -200`) == "accepted"
   expect refusal(`"ambient_c": 40`, `"ambient_c": -200.1`)
     == "requirement.ambient_c: must be from -200 to 1000"

@@ -104,3 +104,59 @@ proof fn same_parts_same_figures(
 
   design.coil_grows(need, candidate.core, rated.coil, rated.coil)
 }
+
+proof fn less_core_loss_is_cooler(less_w: F64, more_w: F64, copper_w: F64) {
+  require 0.0 <= less_w <= more_w, copper_w >= 0.0
+  claim less_w + copper_w <= more_w + copper_w
+}
+
+// The turns, wire and gap of a valid sheet also work without the tolerances.
+proof fn works_without_tolerances(
+  need: Requirement,
+  wires: [Wire],
+  candidate: Candidate,
+  sheet: Sheet,
+) {
+  require sheet.is_valid(need, wires, candidate)
+  claim any rival: Sheet {
+    rival.is_valid(need, wires, candidate.without_tolerances()) and rival.bill == sheet.bill
+  }
+
+  design.coil_grows(need, candidate.core, sheet.design.coil, sheet.design.coil)
+  exact = candidate.without_tolerances()
+  (found, turns) = (sheet.design, sheet.turns())
+  prove identical(
+    design.circuit_of(exact.core, found.gap_mm),
+    design.batch_of(candidate, found.gap_mm).nominal,
+  )
+  prove design.at_peak(need, exact, found.gap_mm, turns) is some(peak)
+    and peak.inductance_uh >= need.inductance_uh
+  if design.at_peak(need, exact, found.gap_mm, turns) is some(peak) {
+    design.nominal_ripple_is_kept(need, candidate, found.gap_mm, turns)
+    ripples = design.ripples_of(need, exact, found.gap_mm, turns)
+    prove design.worst_core_loss_w(need, exact, ripples) is some(watts)
+      and watts <= found.core_loss_w
+    if design.worst_core_loss_w(need, exact, ripples) is some(core_loss_w) {
+      less_core_loss_is_cooler(
+        core_loss_w,
+        found.core_loss_w,
+        found.coil.loss_w(need, need.max_temperature_c),
+      )
+      rival = Sheet { ..sheet, design: Design { ..found, peak, ripples, core_loss_w } }
+      prove rival.is_valid(need, wires, exact)
+    }
+  }
+}
+
+// Tolerances never turn a rejection into a pass, or make a sheet cheaper.
+pub proof fn tolerances_never_help(need: Requirement, wires: [Wire], candidate: Candidate) {
+  claim if judge(need, wires, candidate) returns loose
+      and loose is :usable(sheet, _)
+      and judge(need, wires, candidate.without_tolerances()) returns exact {
+    exact is :usable(plain, _) and plain.bill.total() <= sheet.bill.total()
+  }
+
+  if judge(need, wires, candidate) returns loose and loose is :usable(sheet, _) {
+    works_without_tolerances(need, wires, candidate, sheet)
+  }
+}
