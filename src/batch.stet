@@ -61,7 +61,6 @@ pub fn Batch.solve(
   high = try @high.solve(curve, turns, amperes, slope)
   if @is_exact() { return high }
 
-  proof high_saturates_first(@low, @low, @high, curve[curve.size - 2])
   proof high_saturates_first(@nominal, @low, @high, curve[curve.size - 2])
   low = @low.solve(curve, turns, amperes, slope) else panic("the high part saturates first")
   nominal = @nominal.solve(curve, turns, amperes, slope) else panic("the high part saturates first")
@@ -69,7 +68,6 @@ pub fn Batch.solve(
   // Only rounding can make the nominal part the least, and it mustn't let a tolerance help a core.
   var least_uh = nominal.inductance_uh
   for span in low.span..high.span + 1 {
-    invariant 0.0 <= least_uh <= nominal.inductance_uh
     invariant every done in low.span..span {
       least_uh <= @low.credited_uh(curve, turns, done, slope)
     }

@@ -156,12 +156,6 @@ pub proof fn nominal_ripple_is_kept(
   })
 
   less_current_drives_less((need.peak_a - need.ripple_a).abs(), need.peak_a, turns)
-  prove identical(
-    batch_of(candidate.without_tolerances(), gap).nominal,
-    batch_of(candidate, gap).nominal,
-  )
-  prove batch_of(candidate.without_tolerances(), gap).is_exact()
-  prove ripples_of(need, candidate, gap, turns) returns _
   prove ripples_of(need, candidate.without_tolerances(), gap, turns) returns _
 }
 

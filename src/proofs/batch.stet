@@ -34,7 +34,6 @@ pub proof fn no_part_is_overlooked(
     }
 
     if real.span < low.span { circuit.curve_rises(part, curve, real.span + 1, low.span) }
-    prove low.span <= real.span <= high.span
   }
 }
 
