@@ -19,7 +19,8 @@ pub proof fn no_part_is_overlooked(
   require part.is_between(batch.low, batch.high)
   claim if batch.solve(curve, turns, amperes) is some(promised) {
     part.solve(curve, turns, amperes) is some(real)
-      and real.span <= promised.span
+      and batch.low.solve(curve, turns, amperes) is some(low)
+      and low.span <= real.span <= promised.span
       and promised.inductance_uh <= batch.low.credited_uh(curve, turns, real.span)
   }
 
