@@ -24,7 +24,7 @@ leaves early, as `head` may, it ends quietly with 141.
 The time grows with the turns and gaps to try. A thousand power cores with 37 wires take a second or
 two, and a core that's rejected for its inductance or its heat is searched twice, to see whether more
 points might help. Tolerances take about four times as long, and one more search for a rejected core.
-With them, a magnetization curve of 3,000 points takes those thousand cores about 12 seconds.
+With them, a magnetization curve of 3,000 points takes those thousand cores about 13 seconds.
 
 If no design has both the inductance and a ripple that's on the loss curves, every winding that fits
 is tried, which at 10 mA with fine wire takes about two seconds for each core. A larger `step_mm`

@@ -1,5 +1,4 @@
 // Writes the ranking, a winding sheet for each core that passes, and a reason for each of the rest.
-import arrays
 import unicode
 import ./batch { Headroom }
 import ./design
@@ -79,8 +78,8 @@ fn tolerances_text(candidate: Candidate, gap: Spacing) -> Text {
   named.join(", ")
 }
 
-fn spread_text(values: [F64; 3], unit: Str) -> Text {
-  [nominal, low, high] = values
+fn spread_text(values: [F64], unit: Str) -> Text {
+  [nominal, low, high] = values else panic("there's a value for each of the three parts")
   "{figure(nominal)} {unit}, from {figure(low)} to {figure(high)}"
 }
 
@@ -89,11 +88,10 @@ fn tolerance_rows(candidate: Candidate, gap: Spacing, turns: Turns) -> List<List
   if not candidate.has_tolerance(gap) { return [] }
 
   parts = design.batch_of(candidate, gap)
-  unbiased_uh = arrays.map(
-    [parts.nominal, parts.low, parts.high],
-    part => part.unbiased_uh(candidate.material.magnetization, turns),
+  unbiased_uh = [parts.nominal, parts.low, parts.high].map(
+    part => part.unbiased_uh(candidate.material.magnetization, turns)
   )
-  al_nh = arrays.map(unbiased_uh, each_uh => each_uh * 1e3 / F64(turns).powi(2))
+  al_nh = unbiased_uh.map(each_uh => each_uh * 1e3 / F64(turns).powi(2))
   [
     ["Tolerances", tolerances_text(candidate, gap)],
     ["Unbiased", spread_text(unbiased_uh, "µH")],
