@@ -1,5 +1,13 @@
 # Notes
 
+## Open question
+Should a stocked gap be used even where that makes the sheet dearer? The ticket on stock says that a
+core that works with a stocked gap uses one. But the extra turns can cost more than the gap's `price`
+saves, as when that's 0, or when the core needs no gap at all. That would break rule 5, and rule 8
+too, since a tolerance that ruled out the stocked gap would make the sheet cheaper. The ticket names
+neither rule, so both are kept: a stocked gap is used unless another design is strictly cheaper. If
+shipping at once is worth more than that, both rules have to change.
+
 ## Rules that must always hold
 1. The winding on my sheet fits the core's window, in whole turns and whole layers.
 2. A core that passes has the inductance that I asked for at my peak current. Every part within its
@@ -13,6 +21,9 @@
    that's credited to a winding, apart from rounding.
 8. Tolerances never turn a rejection into a pass or make a sheet cheaper, and tolerances of 0 change
    nothing in the report.
+9. A sheet says "from stock" exactly when its gap is one that I listed, and I'm never charged for
+   that gap.
+10. Stock never changes which cores pass, and an empty list of it changes nothing in the report.
 
 ## Other rules
 - Inductance is incremental: the slope of flux against current, as an LCR meter reads it under bias.
@@ -23,8 +34,9 @@
 - A window is a rectangle, and a wire is one solid round copper strand.
 - No margin is added for the ripple's harmonics, or for any tolerance but the two that I can enter.
 - Each layer lies squarely on the one below, and is filled before the next. Wires never nest.
-- Of designs that cost the same, the sheet has the one with the least loss at the temperature limit.
-  After that it has the fewest turns, the smallest gap, and the wire that was entered first.
+- Of designs that cost the same, the sheet has one with a stocked gap if there is one, even over one
+  with no gap. After that it has the least loss at the temperature limit, the fewest turns, the
+  smallest gap, and the wire that was entered first.
 - Cores that cost the same, and rejected cores, stay in the order they were entered.
 - Wire is charged by the whole millimeter, without leads, and rounded up to four decimal places.
 - A peak that's exactly on a point of the magnetization curve belongs to the stretch after it, so one
@@ -33,7 +45,8 @@
   amplitude. From a point `[0, 0]` to the next, loss is a straight line on plain axes.
 - Loss curves aren't extended even downward. A sheet gets a Note after its Cost if a strictly cheaper
   design fits, has the inductance and stays cool on its copper loss alone, but has a ripple that's too
-  small or too large for them. That changes no design, rank or exit code.
+  small or too large for them. That design's gap is free too, if it's stocked. The Note changes no
+  design, rank or exit code.
 - A reason about the loss curves quotes the first ripple that they don't cover, of the nominal, low and
   high parts in that order.
 - A steady current has no core loss, and needs no loss curves.
