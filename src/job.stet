@@ -32,14 +32,19 @@ pub data Material is Json {
 pub data Wire is Json { name: Name, copper_mm: Length, outer_mm: Length, price_per_m: Price }
   where copper_mm <= outer_mm, "outer_mm can't be less than copper_mm"
 
-// The air gaps that a core can be had with. `price` is charged for any gap but 0.
+// The air gaps that a core can be had with. `price` is charged for one that's ground to order.
 pub data Gaps is Json {
   min_mm: Spacing,
   max_mm: Spacing,
   step_mm: Length = 0.01,
   price: Price = 0,
   tolerance_mm: Spacing = 0,
-} where min_mm <= max_mm, "max_mm can't be less than min_mm"
+  stock_mm: List<Spacing> = [],
+}
+  where min_mm <= max_mm, "max_mm can't be less than min_mm",
+    stock_mm.all(gap => gap > 0), "each gap in stock_mm must be above 0",
+    stock_mm.all(gap => min_mm <= gap <= max_mm and (gap - min_mm).units % step_mm.units == 0),
+    "each gap in stock_mm must be one that min_mm, max_mm and step_mm offer"
 
 // Returns the narrowest and the widest that a nominal gap may really be.
 pub fn Gaps.extremes(self, gap: Spacing) -> (Spacing, Spacing) {

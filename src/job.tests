@@ -109,6 +109,41 @@ test "the widest gap has to be shorter than the window and the path" {
   }
 }
 
+const not_offered =
+  "cores[3].gap: each gap in stock_mm must be one that min_mm, max_mm and step_mm offer"
+
+// Returns the message for the example with other gaps for its E16.
+fn gap_refusal(fields: Str) -> Text {
+  refusal(`"min_mm": 0.1, "max_mm": 1.5, "step_mm": 0.05`, fields)
+}
+
+test "a stocked gap has to be one that the core offers" {
+  (stock, expected) = each(
+    ("[]", "accepted"),
+    ("[0.1, 1.5]", "accepted"),
+    ("[1, 0.35, 1.0, 0.15]", "accepted"),
+    ("[1, 1.02]", not_offered),
+    ("[1.000001, 1]", not_offered),
+    ("[0.05]", not_offered),
+    ("[1.55]", not_offered),
+    ("[1, -1]", "cores[3].gap.stock_mm[1]: must be 0 to 10000"),
+    ("1", "cores[3].gap.stock_mm: must be a list"),
+  )
+  expect gap_refusal(`"min_mm": 0.1, "max_mm": 1.5, "step_mm": 0.05, "stock_mm": ` + stock)
+    == expected
+}
+
+test "stocked gaps step from min_mm, so max_mm may not be one" {
+  gaps = `"min_mm": 0.15, "max_mm": 1.5, "step_mm": 0.1, "stock_mm": `
+  expect gap_refusal(gaps + "[0.15, 1.45]") == "accepted"
+  expect gap_refusal(gaps + each("[1]", "[1.5]")) == not_offered
+}
+
+test "no gap at all can't be in stock, even if it's offered" {
+  expect gap_refusal(`"min_mm": 0, "max_mm": 1.5, "stock_mm": [0, 1]`)
+    == "cores[3].gap: each gap in stock_mm must be above 0"
+}
+
 test "a magnetization curve needs three points" {
   powder = "[[0, 0], [800, 75], [2000, 175], [4000, 300], [8000, 470], [16000, 660]]"
   expect refusal(powder, "[[0, 0], [800, 75], [2000, 175]]") == "accepted"
