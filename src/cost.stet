@@ -26,17 +26,19 @@ pub fn of_wire(coil: Coil) -> WireCost {
   WireCost.of(amount) else fail TooLarge {}
 }
 
-pub data Bill { core: Price, gap: Price, wire: WireCost }
+pub data Bill { core: Price, gap: Price, wire: WireCost, is_stocked: Bool }
 
 // Says that the bill charges for this core, this gap and this coil.
 pub spec fn Bill.is_for(self, core: Core, gap: Spacing, coil: Coil) -> Bool {
   @core == core.price
-    and (if gap > 0 { @gap == core.gap.price } else { @gap == 0 })
+    and @is_stocked == core.gap.stock_mm.has(gap)
+    and (if gap > 0 and not @is_stocked { @gap == core.gap.price } else { @gap == 0 })
     and pays_for(@wire, coil)
 }
 
-pub fn Bill.new(core: Core, gap: Spacing, wire: WireCost) -> Bill {
-  Bill { core: core.price, gap: if gap == 0 { 0 } else { core.gap.price }, wire }
+pub fn Bill.new(core: Core, gap: Spacing, is_stocked: Bool, wire: WireCost) -> Bill {
+  is_free = gap == 0 or is_stocked
+  Bill { core: core.price, gap: if is_free { 0 } else { core.gap.price }, wire, is_stocked }
 }
 
 pub fn Bill.total(self) -> Money {
@@ -44,6 +46,11 @@ pub fn Bill.total(self) -> Money {
 
   @core + @gap + @wire
 }
+
+// The lesser is preferred: the cheaper bill, and at the same cost, the one with a stocked gap.
+pub type Standing = (Money, Bool)
+
+pub fn Bill.standing(self) -> Standing { (@total(), not @is_stocked) }
 
 pub proof fn more_wire_costs_more(
   short: Coil,

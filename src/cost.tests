@@ -20,8 +20,9 @@ test "a cost that's too large to count is a failure" {
   expect of_wire(coil(each(2e5, 1e7, 1e17), 1_000_000_000)) fails TooLarge {}
 }
 
-test "a gap is charged only if there is one" {
+test "a gap is charged only if it's ground to order" {
   etd34 = samples.buck().candidates[0].core
-  expect Bill(etd34, 0, 0.25).total() == 1.7
-  expect Bill(etd34, 0.5, 0.25).total() == 1.85
+  expect Bill(etd34, 0, false, 0.25).total() == 1.7
+  expect Bill(etd34, 0.5, false, 0.25).total() == 1.85
+  expect Bill(etd34, 0.5, true, 0.25).total() == 1.7
 }

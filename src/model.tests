@@ -178,6 +178,7 @@ fn copper_watts(need: Requirement, wire: Wire, layers: Int, length: F64, celsius
 data Working {
   turns: Int,
   gap: Millimeters,
+  is_stocked: Bool,
   wire: Size,  // its position in the job
   cost: Money,
   watts: F64,  // at the temperature limit
@@ -240,7 +241,8 @@ fn try_everything(need: Requirement, wires: [Wire], part: Candidate) -> Outcome 
         millimeters = (length * 1e3).ceil().to_int() else panic("the wire is short")
         var cost: Money =
           core.price + Money.units((wire.price_per_m.units * millimeters).ceil_div(1000))
-        if gap > 0 { cost += core.gap.price }
+        is_stocked = core.gap.stock_mm.any(listed => listed == gap)
+        if gap > 0 and not is_stocked { cost += core.gap.price }
         in_copper = copper_watts(need, wire, layers, length, need.max_temperature_c)
         if uncovered is some(amplitude_mt) {
           outcome.unmeasured.push((turns, gap))
@@ -265,7 +267,15 @@ fn try_everything(need: Requirement, wires: [Wire], part: Candidate) -> Outcome 
         }
 
         if celsius >= need.max_temperature_c { continue }
-        outcome.working.push(Working { turns, gap, wire: at, cost, watts: at_limit, celsius })
+        outcome.working.push(Working {
+          turns,
+          gap,
+          is_stocked,
+          wire: at,
+          cost,
+          watts: at_limit,
+          celsius,
+        })
       }
     }
   }
@@ -396,6 +406,23 @@ fn draw_loose_job(edit rng: Rng) -> (Requirement, List<Wire>, Candidate) {
   (need, wires, part)
 }
 
+// Draws either kind of job, with one or two gaps in stock, which may be the same.
+fn draw_stocked_job(edit rng: Rng) -> (Requirement, List<Wire>, Candidate) {
+  (need, wires, plain) = if rng.below(2) == 0 {
+    draw_job(edit rng)
+  } else {
+    draw_loose_job(edit rng)
+  }
+
+  var part = plain
+  offered = plain.core.gap.list().filter(gap => gap > 0)
+  for _ in 0..=rng.below(2) {
+    if rng.choice(offered) is some(gap) { part.core.gap.stock_mm.push(gap) }
+  }
+
+  (need, wires, part)
+}
+
 // What the drawn jobs have to reach, for the comparison to mean something.
 type Case =
   | usable
@@ -422,6 +449,10 @@ type Case =
   | heat_with_few_points
   | rejected_for_tolerances
   | dearer_for_tolerances
+  | cheaper_from_stock
+  | stock_wins_tie
+  | stock_too_dear
+  | no_stock_works
 
 // Returns the least and the most current at which the printed sheet promises the inductance.
 fn promised_amperes(text: Str) -> (F64, F64) {
@@ -441,11 +472,14 @@ fn compare_sheet(
   part: Candidate,
 ) -> List<Case> {
   // This is the order of ties in NOTES.md.
-  ranked = model.working.sorted_by(each => (each.cost, each.watts, each.turns, each.gap, each.wire))
+  ranked = model.working.sorted_by(
+    each => (each.cost, not each.is_stocked, each.watts, each.turns, each.gap, each.wire)
+  )
   best = ranked.first() else panic("the model says that no design works")
   found = sheet.design
   expect (found.coil.winding.turns, found.gap_mm) == (best.turns, best.gap)
   expect found.coil.wire == wires[best.wire] and sheet.bill.total() == best.cost
+  expect sheet.bill.is_stocked == best.is_stocked
   expect best.watts.is_near(found.loss_w(need, need.max_temperature_c), 1e-6)
   expect best.celsius.is_near(found.temperature_c(need, part.core), 1e-4)
 
@@ -591,6 +625,37 @@ fn compare_tolerances(
   if exact_cost == sheet.bill.total() { [] } else { [:dearer_for_tolerances] }
 }
 
+// Checks that stock changes no reason, and changes a sheet only to a stocked gap at no more cost.
+fn compare_stock(
+  verdict: Verdict,
+  model: Outcome,
+  need: Requirement,
+  wires: [Wire],
+  part: Candidate,
+) -> List<Case> {
+  if part.core.gap.stock_mm.is_empty() { return [] }
+  var unstocked = part
+  unstocked.core.gap.stock_mm = []
+  :usable(plain, _) = search.judge(need, wires, unstocked) else {
+    expect report_on(need, wires, part) == report_on(need, wires, unstocked)
+    return []
+  }
+
+  :usable(sheet, _) = verdict else panic("the core passes without its stock")
+  if not part.core.gap.stock_mm.has(sheet.design.gap_mm) {
+    expect sheet == plain
+    return if model.working.any(each => each.is_stocked) {
+      [:stock_too_dear]
+    } else {
+      [:no_stock_works]
+    }
+  }
+
+  expect sheet.bill.gap == 0 and sheet.bill.total() <= plain.bill.total()
+  if sheet.bill.total() < plain.bill.total() { return [:cheaper_from_stock] }
+  if sheet.design == plain.design { [] } else { [:stock_wins_tie] }
+}
+
 // Checks whether a rejected core's printed reason suggests more points.
 fn compare_hint(case: Case, need: Requirement, wires: [Wire], part: Candidate) -> List<Case> {
   might_pass = case is :window_too_small | :curve_too_short | :too_hot | :too_hot_with_data_short
@@ -612,7 +677,9 @@ fn compare(need: Requirement, wires: [Wire], part: Candidate) -> List<Case> {
   model = try_everything(need, wires, part)
   expect design.is_curve_short(need, wires, part) == model.is_curve_short
   verdict = search.judge(need, wires, part)
-  compare_tolerances(verdict, need, wires, part) + match verdict {
+  cases = compare_tolerances(verdict, need, wires, part)
+    + compare_stock(verdict, model, need, wires, part)
+  cases + match verdict {
     :usable(sheet, _) => compare_sheet(sheet, model, need, wires, part)
       + compare_note(sheet, model, report_on(need, wires, part))
     :rejected(reason) => {
@@ -622,35 +689,55 @@ fn compare(need: Requirement, wires: [Wire], part: Candidate) -> List<Case> {
   }
 }
 
-fn compare_drawn(seed: u64, is_loose: Bool) -> List<Case> {
+type Kind = exact | loose | stocked
+
+fn compare_drawn(seed: u64, kind: Kind) -> List<Case> {
   var rng = random.new(seed)
-  (need, wires, part) = if is_loose { draw_loose_job(edit rng) } else { draw_job(edit rng) }
+  (need, wires, part) = match kind {
+    :exact => draw_job(edit rng)
+    :loose => draw_loose_job(edit rng)
+    :stocked => draw_stocked_job(edit rng)
+  }
+
   compare(need, wires, part)
 }
 
 test "the search agrees with the model" (seed: u64) {
   set_time_limit(120s)
-  for is_loose in [false, true] { _ = compare_drawn(seed, is_loose) }
+  for kind in Kind.all { _ = compare_drawn(seed, kind) }
 }
 
 // Compares that many jobs, and returns the cases that fewer than 20 of them reach.
-fn rare_cases(jobs: Int, is_loose: Bool) -> List<Case> {
+fn rare_cases(jobs: Int, kind: Kind) -> List<Case> {
   var counts = Map<Case, Int>()
   for seed in 0..jobs {
-    for case in compare_drawn(u64(seed), is_loose) { counts.increment(case) }
+    for case in compare_drawn(u64(seed), kind) { counts.increment(case) }
   }
 
   Case.all.filter(case => (counts.get(case) else 0) < 20)
 }
 
+const stock_cases: List<Case> = [
+  :cheaper_from_stock,
+  :stock_wins_tie,
+  :stock_too_dear,
+  :no_stock_works,
+]
+
 test "the drawn jobs reach every kind of verdict, tie and curve" {
   set_time_limit(120s)
-  expect rare_cases(4000, false) == [:rejected_for_tolerances, :dearer_for_tolerances]
+  expect rare_cases(4000, :exact)
+    == [Case.rejected_for_tolerances, :dearer_for_tolerances] + stock_cases
 }
 
 test "so do the drawn jobs with tolerances" {
   set_time_limit(120s)
-  expect rare_cases(10_000, true) == []
+  expect rare_cases(10_000, :loose) == stock_cases
+}
+
+test "so do the drawn jobs with stock" {
+  set_time_limit(120s)
+  expect rare_cases(10_000, :stocked) == []
 }
 
 // A random run once drew this job, and the model's warm-up overshot on it.

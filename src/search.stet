@@ -7,7 +7,7 @@ part proofs/search
 import ./batch { Batch }
 import ./circuit { Solution }
 import ./core_loss
-import ./cost { Bill, WireCost }
+import ./cost { Bill, Standing, WireCost }
 import ./design { Coil, Design }
 import ./job { Candidate, Core, Requirement, Wire }
 import ./units { Money, Spacing }
@@ -34,7 +34,9 @@ pub type Reason =
 // What ruled out any more than so many turns.
 pub type TurnLimit = window(Int) | curve(Int)
 
-pub data Flux { turns: Turns, gap_mm: Spacing, peak: Solution }
+pub data Flux { turns: Turns, gap_mm: Spacing, is_stocked: Bool, peak: Solution }
+
+fn Flux.bill(self, core: Core, wire: WireCost) -> Bill { Bill(core, @gap_mm, @is_stocked, wire) }
 
 // Says that the coil is these turns of its wire, and that they fit the window.
 spec fn is_wound(coil: Coil, need: Requirement, core: Core, turns: Turns) -> Bool {
@@ -83,8 +85,8 @@ spec fn RatedCoil.is_right(
     and identical(@loss_w, @coil.loss_w(need, need.max_temperature_c))
 }
 
-// Designs are compared by their cost, and then by their loss at the temperature limit.
-data Best { sheet: Sheet, score: (Money, F64) }
+// Designs are compared by their bill's standing, and then by their loss at the temperature limit.
+data Best { sheet: Sheet, score: (Standing, F64) }
 data Coolest { design: Design, loss_w: F64 }
 
 // The best design so far at each stage of getting one to work.
@@ -100,7 +102,7 @@ data Findings {
 spec fn Findings.is_sound(self, need: Requirement, wires: [Wire], candidate: Candidate) -> Bool {
   if @best is some(best)
       and not (best.sheet.is_valid(need, wires, candidate)
-        and best.score.0 == best.sheet.bill.total()) {
+        and best.score.0 == best.sheet.bill.standing()) {
     return false
   }
 
@@ -109,9 +111,9 @@ spec fn Findings.is_sound(self, need: Requirement, wires: [Wire], candidate: Can
       and not (coolest.loss_w < design.cooling_w(need, candidate.core, need.max_temperature_c)))
 }
 
-// Says that a design has been found that costs no more than the rival.
+// Says that a design has been found whose bill stands at least as well as the rival's.
 spec fn Findings.matches(self, rival: Sheet) -> Bool {
-  @best is some(best) and best.score.0 <= rival.bill.total()
+  @best is some(best) and best.score.0 <= rival.bill.standing()
 }
 
 spec fn Findings.is_no_worse_than(self, earlier: Findings) -> Bool {
@@ -125,51 +127,57 @@ spec fn Sheet.is_among(self, flux: Flux, coils: [RatedCoil]) -> Bool {
     and any rated in coils { rated.coil.wire == @design.coil.wire }
 }
 
-// A wire's cost and loss only grow with the turns, and so does the smallest gap that's on the
-// curve. So once this is false for a wire, it stays false.
+// A wire's cost and loss only grow with the turns, and gaps only ever leave the curve. So
+// once this is false for a wire, it stays false.
 fn Findings.may_improve(
   self,
   rated: RatedCoil,
   core: Core,
-  least_gap: Spacing,
+  cheapest: Flux,
   cooling_w: F64,
 ) -> Bool {
   if @best is some(best) {
-    least_cost = Bill(core, least_gap, rated.cost).total()
-    return rated.loss_w < cooling_w and (least_cost, rated.loss_w) < best.score
+    standing = cheapest.bill(core, rated.cost).standing()
+    return rated.loss_w < cooling_w and (standing, rated.loss_w) < best.score
   }
 
   @coolest is not some(coolest) or rated.loss_w < coolest.loss_w
 }
 
-// Says that no design with this flux's turns or more works with a smaller gap.
-spec fn Flux.has_least_gap(self, need: Requirement, wires: [Wire], candidate: Candidate) -> Bool {
+// Says that no design with this flux's turns or more works with a gap that would better its bill.
+spec fn Flux.has_cheapest_gap(
+  self,
+  need: Requirement,
+  wires: [Wire],
+  candidate: Candidate,
+) -> Bool {
   every rival: Sheet {
     if rival.is_valid(need, wires, candidate) and rival.turns() >= @turns {
-      @gap_mm <= rival.design.gap_mm
+      @bill(candidate.core, rival.bill.wire).standing() <= rival.bill.standing()
     }
   }
 }
 
-// `tightest` has the turns to try, and the smallest gap that keeps them on the curve.
+// `cheapest` has the turns to try, and the gap with the best bill of those that keep them on the
+// curve.
 fn Findings.coils_to_try(
   self,
   need: Requirement,
   wires: [Wire],
   candidate: Candidate,
-  tightest: Flux,
+  cheapest: Flux,
 ) -> List<RatedCoil> {
   proved require @is_sound(need, wires, candidate)
-  proved require tightest.is_right(need, candidate)
-  proved require tightest.has_least_gap(need, wires, candidate)
+  proved require cheapest.is_right(need, candidate)
+  proved require cheapest.has_cheapest_gap(need, wires, candidate)
   claim if succeeds {
-    every rated in result { rated.is_right(need, wires, candidate.core, tightest.turns) }
+    every rated in result { rated.is_right(need, wires, candidate.core, cheapest.turns) }
   }
 
-  // A wire is only left out if it can't give a cheaper design, with these turns or more.
+  // A wire is only left out if it can't give a better bill, with these turns or more.
   claim if succeeds {
     every rival: Sheet {
-      if rival.is_valid(need, wires, candidate) and rival.turns() >= tightest.turns {
+      if rival.is_valid(need, wires, candidate) and rival.turns() >= cheapest.turns {
         @matches(rival) or any rated in result { rated.coil.wire == rival.design.coil.wire }
       }
     }
@@ -180,14 +188,14 @@ fn Findings.coils_to_try(
   claim if succeeds and @best is some(best) {
     every rated in result {
       any flux: Flux {
-        flux.turns == tightest.turns
+        flux.turns == cheapest.turns
           and flux.is_right(need, candidate)
-          and Bill(candidate.core, flux.gap_mm, rated.cost).total() <= best.score.0
+          and flux.bill(candidate.core, rated.cost).standing() <= best.score.0
       }
     }
   }
 
-  (core, turns) = (candidate.core, tightest.turns)
+  (core, turns) = (candidate.core, cheapest.turns)
   cooling_w = design.cooling_w(need, core, need.max_temperature_c)
   var coils = List<RatedCoil>()
   for at, wire in wires {
@@ -206,8 +214,8 @@ fn Findings.coils_to_try(
       coil,
     }
 
-    proof dropping_is_safe(self, need, wires, candidate, rated, tightest)
-    if @may_improve(rated, core, tightest.gap_mm, cooling_w) { coils.push(rated) }
+    proof dropping_is_safe(self, need, wires, candidate, rated, cheapest)
+    if @may_improve(rated, core, cheapest, cooling_w) { coils.push(rated) }
   }
 
   coils
@@ -215,14 +223,16 @@ fn Findings.coils_to_try(
 
 spec fn Flux.is_right(self, need: Requirement, candidate: Candidate) -> Bool {
   candidate.core.gap.offers(@gap_mm)
+    and @is_stocked == candidate.core.gap.stock_mm.has(@gap_mm)
     and identical(design.at_peak(need, candidate, @gap_mm, @turns), some(@peak))
 }
 
 // A gap with its batch, which is the same for any turns, and so is only worked out once.
-data Gapped { gap_mm: Spacing, parts: Batch }
+data Gapped { gap_mm: Spacing, is_stocked: Bool, parts: Batch }
 
 spec fn Gapped.is_right(self, candidate: Candidate) -> Bool {
   candidate.core.gap.offers(@gap_mm)
+    and @is_stocked == candidate.core.gap.stock_mm.has(@gap_mm)
     and design.batch_of(candidate, @gap_mm) returns _
     and identical(@parts, design.batch_of(candidate, @gap_mm))
 }
@@ -235,8 +245,12 @@ fn gaps_to_try(candidate: Candidate) -> List<Gapped> {
     }
   }
 
-  candidate.core.gap.list()
-    .map(gap_mm => Gapped { gap_mm, parts: design.batch_of(candidate, gap_mm) })
+  stock = Set.of(candidate.core.gap.stock_mm)
+  candidate.core.gap.list().map(gap_mm => Gapped {
+    gap_mm,
+    is_stocked: stock.has(gap_mm),
+    parts: design.batch_of(candidate, gap_mm),
+  })
 }
 
 // Solves the circuit with each gap, and leaves out those that put the peak beyond the curve.
@@ -256,13 +270,13 @@ fn solve_gaps(need: Requirement, candidate: Candidate, gaps: [Gapped], turns: Tu
     prove every gapped in gaps { gapped.parts.is_exact() }
     return gaps.filter_map(gapped => {
       peak = try gapped.parts.high.solve(curve, turns, need.peak_a, candidate.slope)
-      Flux { turns, gap_mm: gapped.gap_mm, peak }
+      Flux { turns, gap_mm: gapped.gap_mm, is_stocked: gapped.is_stocked, peak }
     })
   }
 
   gaps.filter_map(gapped => {
     peak = try gapped.parts.solve(curve, turns, need.peak_a, candidate.slope)
-    Flux { turns, gap_mm: gapped.gap_mm, peak }
+    Flux { turns, gap_mm: gapped.gap_mm, is_stocked: gapped.is_stocked, peak }
   })
 }
 
@@ -291,7 +305,7 @@ fn Findings.try_coils(
     if @unmeasured is none { @unmeasured = flux }
     for rated in coils {
       if rated.loss_w < cooling_w {
-        total = Bill(candidate.core, flux.gap_mm, rated.cost).total()
+        total = flux.bill(candidate.core, rated.cost).total()
         @unjudged_cost = min(@unjudged_cost else total, total)
       }
     }
@@ -302,7 +316,7 @@ fn Findings.try_coils(
   for at, rated in coils {
     invariant @is_sound(need, wires, candidate)
 
-    // The best design is only ever replaced by one that costs no more.
+    // The best design is only ever replaced by one whose bill stands at least as well.
     invariant @is_no_worse_than(old self)
 
     invariant every rival: Sheet {
@@ -314,8 +328,8 @@ fn Findings.try_coils(
     proof same_parts_same_figures(need, wires, candidate, flux, rated, core_loss_w)
 
     loss_w = core_loss_w + rated.loss_w
-    bill = Bill(candidate.core, flux.gap_mm, rated.cost)
-    score = (bill.total(), loss_w)
+    bill = flux.bill(candidate.core, rated.cost)
+    score = (bill.standing(), loss_w)
     is_cool = loss_w < cooling_w
     is_better = if is_cool {
       @best is not some(best) or score < best.score
@@ -361,6 +375,17 @@ pub fn judge(need: Requirement, wires: [Wire], candidate: Candidate) -> Verdict 
     }
   }
 
+  // If a stocked gap would work for the same cost, the sheet has one.
+  claim if succeeds and result is :usable(sheet, _) {
+    every rival: Sheet {
+      if rival.is_valid(need, wires, candidate)
+          and candidate.core.gap.stock_mm.has(rival.design.gap_mm)
+          and rival.bill.total() == sheet.bill.total() {
+        candidate.core.gap.stock_mm.has(sheet.design.gap_mm)
+      }
+    }
+  }
+
   if need.ripple_a != 0.0
       and core_loss.curves_around(candidate.material.loss, need.frequency_khz) is none {
     return :rejected(:frequency_not_measured)
@@ -398,8 +423,9 @@ pub fn judge(need: Requirement, wires: [Wire], candidate: Candidate) -> Verdict 
     }
 
     if strongest.peak.inductance_uh >= need.inductance_uh {
-      tightest = fluxes.min_by(flux => flux.gap_mm) else panic("the strongest is one of them")
-      coils = findings.coils_to_try(need, wires, candidate, tightest)
+      cheapest = fluxes.min_by(flux => flux.bill(core, 0).standing())
+        else panic("the strongest is one of them")
+      coils = findings.coils_to_try(need, wires, candidate, cheapest)
       if coils.is_empty() { break }
       spec before = findings
       for at, flux in fluxes {

@@ -46,19 +46,18 @@ proof fn dropping_is_safe(
   wires: [Wire],
   candidate: Candidate,
   rated: RatedCoil,
-  tightest: Flux,
+  cheapest: Flux,
 ) {
   require findings.is_sound(need, wires, candidate),
-    rated.is_right(need, wires, candidate.core, tightest.turns),
-    tightest.has_least_gap(need, wires, candidate)
+    rated.is_right(need, wires, candidate.core, cheapest.turns),
+    cheapest.has_cheapest_gap(need, wires, candidate)
 
   spec cooling_w = design.cooling_w(need, candidate.core, need.max_temperature_c)
   claim every rival: Sheet {
     if rival.is_valid(need, wires, candidate)
-        and rival.turns() >= tightest.turns
+        and rival.turns() >= cheapest.turns
         and rival.design.coil.wire == rated.coil.wire {
-      findings.matches(rival)
-        or findings.may_improve(rated, candidate.core, tightest.gap_mm, cooling_w)
+      findings.matches(rival) or findings.may_improve(rated, candidate.core, cheapest, cooling_w)
     }
   } by {
     design.coil_grows(need, candidate.core, rated.coil, rival.design.coil)
@@ -98,7 +97,7 @@ proof fn same_parts_same_figures(
         and rival.design.gap_mm == flux.gap_mm
         and rival.design.coil.wire == rated.coil.wire {
       core_loss_w + rated.loss_w < design.cooling_w(need, candidate.core, need.max_temperature_c)
-        and rival.bill == Bill(candidate.core, flux.gap_mm, rated.cost)
+        and rival.bill == flux.bill(candidate.core, rated.cost)
     }
   }
 
