@@ -50,7 +50,7 @@ of a list has its own `name`. Prices are in any one currency.
 | | `area_mm2`, `path_mm` | The effective area and magnetic path length |
 | | `surface_mm2` | The wound part's cooling surface |
 | | `window` | The bobbin's free `length_mm` along a layer and `depth_mm` across layers, and the `perimeter_mm` around it when bare |
-| | `gap` | Optional: the total gap, from `min_mm` to `max_mm` by `step_mm` (0.01), a `price` (0) for any gap but 0, and a `tolerance_mm` (0) |
+| | `gap` | Optional: the total gap, from `min_mm` to `max_mm` by `step_mm` (0.01), a `price` (0) for any gap but 0 that isn't in stock, a `tolerance_mm` (0), and `stock_mm`, a list of the gaps in stock (empty) |
 
 ## The physics
 - **Flux.** The core is in series with one gap, with McLyman's fringing factor. The magnetization
@@ -104,6 +104,22 @@ If a sheet's gap or material has a tolerance, it gets three rows to order and in
 
 Unbiased is the inductance by the first stretch's own slope, for the nominal, low and high parts. AL is
 the same per turn squared. Any other gap in the report is the nominal one.
+
+## Stock
+A gap that the supplier keeps ready ground costs nothing extra. List those in the `gap`'s `stock_mm`,
+in any order. Each has to be above 0, and be one that `min_mm`, `max_mm` and `step_mm` offer.
+[This job](examples/stock.json) has two of the cores above, with four gaps in stock. In
+[its report](examples/stock.txt) the ETD29 takes 56 turns, up from 53, to save the price of grinding:
+
+    Air gap       2 mm, from stock
+    ...
+    Cost          1.2765 = core 1.1000 + gap 0.0000 + wire 0.1765
+
+- **A sheet uses a stocked gap that works, unless another design is strictly cheaper.** That happens
+  if its extra wire costs more than the gap's `price`, or than a design with no gap. To see it anyway,
+  enter it as both `min_mm` and `max_mm`, and as the only one in stock.
+- **If none works,** the core gets the design or the reason that it would without stock.
+- A stocked gap has the core's `tolerance_mm`, like any other.
 
 ## How sure it is
 The proofs are about the program's computed figures, rounding included, for every run that finishes.

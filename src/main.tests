@@ -40,6 +40,23 @@ test "tolerances of 0 change nothing in the report" with scenarios {
   })
 }
 
+const stock_json: [u8] = embed "../examples/stock.json"
+const stock_report: [u8] = embed "../examples/stock.txt"
+
+test "the example with stock gives its report" with scenarios {
+  with_tool(() => {
+    expect run_command("-", input: text_of(stock_json))
+      == CommandResult { stdout: text_of(stock_report) }
+  })
+}
+
+test "an empty stock changes nothing in the report" with scenarios {
+  with_tool(() => {
+    expect run_changed(`"step_mm"`, `"stock_mm": [], "step_mm"`)
+      == CommandResult { stdout: text_of(buck_report) }
+  })
+}
+
 test "if no core passes, there's no table, and it exits with 1" with scenarios {
   with_tool(() => {
     outcome = run_changed(`"frequency_khz": 100`, `"frequency_khz": 500`)
@@ -68,6 +85,11 @@ test "a job that can't be used prints no report, and exits with 2" with scenario
     expect run_changed(`"max_mm": 2.5`, `"max_mm": 19, "tolerance_mm": 0.4`) == CommandResult {
       exit_code: 2,
       stderr: "corecheck: cores[1]: gap.max_mm plus gap.tolerance_mm must be less than both window.length_mm and path_mm\n",
+    }
+
+    expect run_changed(`"max_mm": 2.5`, `"max_mm": 2.5, "stock_mm": [1, 1.52]`) == CommandResult {
+      exit_code: 2,
+      stderr: "corecheck: cores[0].gap: each gap in stock_mm must be one that min_mm, max_mm and step_mm offer\n",
     }
 
     expect run_command("").exit_code == 2

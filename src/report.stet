@@ -121,7 +121,7 @@ fn winding_sheet(need: Requirement, rank: Int, passed: Passed) -> Text {
     ["Wire", "{coil.wire.name}, {figure(coil.length_m)} m plus leads"],
     ["Layers", "{layers_text(packed)}{tape}"],
     ["Depth", "{mm(packed.depth_mm)} of the window's {mm(core.window.depth_mm)}"],
-    ["Air gap", gap_text(found.gap_mm)],
+    ["Air gap", gap_text(found.gap_mm) + if bill.is_stocked { ", from stock" } else { "" }],
   ]
 
   rows += tolerance_rows(passed.candidate, found.gap_mm, packed.turns)
