@@ -69,6 +69,7 @@ shipping at once is worth more than that, both rules have to change.
 - One mistake, such as an unknown field, a repeated name or an empty list of cores, wires or
   materials, refuses the whole job. So does a winding whose wire would cost more than 10^14, even if
   another wire would do, or if it's only tried to see whether more points or no tolerances would help.
+  But once a core with stock has a design, such a wire is just left out, so stock never causes that.
 - Names are compared exactly, so two that differ only in case or by a space are different names.
 - Lengths are 0.001 to 10,000 mm with up to six decimal places, prices are up to 10^9 with four,
   temperatures are -200 to 1,000 °C, and other numbers are 10^-9 to 10^9. Gaps, tape, prices, the

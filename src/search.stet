@@ -208,11 +208,13 @@ fn Findings.coils_to_try(
     }
 
     coil = design.wind(need, core, wire, turns) else continue
-    rated = RatedCoil {
-      cost: cost.of_wire(coil),
-      loss_w: coil.loss_w(need, need.max_temperature_c),
-      coil,
+    wire_cost = cost.of_wire(coil) catch e {
+      // Stock can take the search on to more turns, which mustn't cost the core its sheet.
+      if @best is not none and not core.gap.stock_mm.is_empty() { continue }
+      fail e
     }
+
+    rated = RatedCoil { cost: wire_cost, loss_w: coil.loss_w(need, need.max_temperature_c), coil }
 
     proof dropping_is_safe(self, need, wires, candidate, rated, cheapest)
     if @may_improve(rated, core, cheapest, cooling_w) { coils.push(rated) }

@@ -117,3 +117,22 @@ test "of designs with the same cost and loss, fewer turns count for more than a 
   tied = sheet_for(tiny, wires, flat).design
   expect tied.coil.winding.turns == 24 and tied.loss_w(tiny, 100.0) == found.loss_w(tiny, 100.0)
 }
+
+const priceless: [u8] = embed "../test/priceless.json"
+
+test "a wire that's too costly to count doesn't stop the search for a stocked gap" {
+  // The first wire can't be counted from about 10,000 turns, and the stocked gap needs more.
+  entered = job.read(priceless)
+  small = Requirement { ..entered.requirement, inductance_uh: 1e7 }
+  wires = entered.wires + [Wire { ..entered.wires[0], name: "cheap", price_per_m: 0.0001 }]
+  var candidate = copy entered.candidates[0]
+  candidate.core.gap = Gaps { min_mm: 0.1, max_mm: 10, step_mm: 9.9, price: 100 }
+  expect sheet_for(small, wires, candidate).design.gap_mm == 0.1
+
+  candidate.core.gap.stock_mm = [10]
+  found = sheet_for(small, wires, candidate).design
+  expect found.gap_mm == 10 and found.coil.winding.turns > 10_000
+
+  // A job whose first design is that costly is refused, as it is without stock.
+  expect judge(entered.requirement, wires, candidate) fails cost.TooLarge {}
+}
