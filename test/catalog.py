@@ -52,11 +52,16 @@ def numbers(text):
     return [Decimal(number) for number in re.findall(r"\d+(?:\.\d+)?", text)]
 
 
+# Yields each sheet's core, its rows by their labels, and its text.
+def sheets(report):
+    for name, body in re.findall(r"^Winding sheet \d+: (\w+).*\n((?:  .*\n)+)", report, re.M):
+        yield name, dict(re.split(r"  +", line.strip()) for line in body.splitlines()), body
+
+
 # Returns the cost of each core that passes.
 def check(report):
     passed, costs = [], []
-    for name, body in re.findall(r"^Winding sheet \d+: (\w+).*\n((?:  .*\n)+)", report, re.M):
-        sheet = dict(re.split(r"  +", line.strip()) for line in body.splitlines())
+    for name, sheet, body in sheets(report):
         window = {side: Decimal(str(size)) for side, size in cores[name]["window"].items()}
         outer = Decimal(str(wires[sheet["Wire"].split(",")[0]]["outer_mm"]))
         groups = [(int(count), int(turns)) for count, turns in re.findall(r"(\d+) of (\d+)", sheet["Layers"])]
@@ -94,6 +99,24 @@ loose_costs = check(report)
 assert all(cost >= exact_costs[name] for name, cost in loose_costs.items())
 blamed = re.findall(r"^Rejected: (\w+).*\n(?:  .*\n)*  It would pass without its", report, re.M)
 assert blamed and set(blamed) == exact_costs.keys() - loose_costs.keys()
+
+# Stock changes no verdict and raises no cost. A sheet says so just if its gap is listed, and free.
+stocked = copy.deepcopy(job)
+for number, core in enumerate(stocked["cores"]):
+    sizes = [2, 0.1, 1, 0.5, 1.5][number % 5:]
+    core["gap"]["stock_mm"] = [size for size in sizes if size <= core["gap"]["max_mm"]]
+
+report = run(stocked)
+stocked_costs = check(report)
+assert stocked_costs.keys() == exact_costs.keys()
+assert all(cost <= exact_costs[name] for name, cost in stocked_costs.items())
+stock = {core["name"]: core["gap"]["stock_mm"] for core in stocked["cores"]}
+for name, sheet, body in sheets(report):
+    is_listed = float(numbers(sheet["Air gap"])[0]) in stock[name]
+    assert sheet["Air gap"].endswith(", from stock") == is_listed, body
+    assert ("gap 0.0000" if is_listed else "gap 0.1500") in sheet["Cost"], body
+
+assert 100 < report.count("from stock") < len(stocked_costs) - 20
 
 # A choke for a small current can take fine wire, of which a gap's price would buy thousands of
 # turns. The search has no need to try those, whether or not a core can be had without a gap.
