@@ -25,6 +25,7 @@ The time grows with the turns and gaps to try. A thousand power cores with 37 wi
 two, and a core that's rejected for its inductance or its heat is searched twice, to see whether more
 points might help. Tolerances take about four times as long, and one more search for a rejected core.
 With them, a magnetization curve of 3,000 points takes those thousand cores about 13 seconds.
+Stock that needs many more turns than a ground gap can take up to about ten times as long.
 
 If no design has both the inductance and a ripple that's on the loss curves, every winding that fits
 is tried, which at 10 mA with fine wire takes about two seconds for each core. A larger `step_mm`
@@ -152,10 +153,14 @@ Proved:
   it on those curves. The code holds it to that range, so where it lies inside is only tested, as is
   turning it into watts.
 - **The sheet.** Its gap is one that the core offers, and its wire is one of the job's. Its bill is
-  that core's price, the gap's price if it has one, and the price of its computed length of wire.
+  that core's price, the gap's price if it has one that isn't in stock, and the price of its computed
+  length of wire. The bill is marked as stocked exactly if the gap is in `stock_mm`.
 - **The search.** If any whole turns, with an entered wire and an offered gap, would pass all of the
   above, then the core passes, and its sheet costs no more than that design. This compares windings
-  that fill each layer before the next, and whose wire costs at most 10^14.
+  that fill each layer before the next, and whose wire costs at most 10^14. If a design with a
+  stocked gap would pass at the sheet's cost, the sheet has a stocked gap.
+- **Stock never harms.** Where a core gets a verdict both with its stock and without, it passes with
+  it exactly if it passes without, and costs no more.
 - **The ranking.** Each core is either ranked or rejected, once and as it was entered, and the ranking
   is in order of those bills. That ranking is what the report is written from. Unless output is lost,
   the exit code is then 0 if a core passed, and 1 if none did. It's 2 if the job couldn't be read or
@@ -171,10 +176,13 @@ Only tested:
   reason says that the core would pass without them.
 - The formulas for the gap's reluctance, the ampere-turns, the ripple's amplitude, wire length, losses
   and cooling, against separate calculations and a slow model. The claims use these same formulas.
-- Which of several equally cheap designs is chosen, and which reason a rejected core gets. The model
-  tries every design on thousands of random jobs, with and without tolerances, and a test checks that
-  they reach each kind of reason and curve, and ties in cost, gap and wire. A tie between turns has a
-  test of its own.
+- Which of several equally cheap designs is chosen, apart from stock, and which reason a rejected core
+  gets. The model tries every design on thousands of random jobs, with and without tolerances and
+  stock, and a test checks that they reach each kind of reason and curve, and ties in cost, gap and
+  wire. A tie between turns has a test of its own.
+- That a sheet prints "from stock" by its bill's mark, that a stocked gap which isn't offered is
+  refused, and that stock never gets a job refused for its wire's cost. So is that a core keeps its
+  design or reason if no stocked gap works.
 - That cores of the same cost, and rejected cores, keep their order.
 - Whether a reason says that the magnetization curve ends too soon, or that more points might help,
   against the same model.
@@ -185,7 +193,7 @@ Only tested:
 - That a run finishes, and doesn't crash. The script also limits its time, at 5 A and at 0.1 A.
 
 Checked at run time:
-- The job's ranges and the order of its curves, as it's read.
+- The job's ranges, its stocked gaps and the order of its curves, as it's read.
 - That each circuit's reluctance, and each wire's resistance and Dowell terms, are finite and not
   negative, that the nominal part is between the low and high ones, and that an interpolated loss is a
   number. The proofs rely on these checks, and the program would stop without a report if one failed.

@@ -67,3 +67,17 @@ pub proof fn more_wire_costs_more(
     prove less <= more
   }
 }
+
+pub proof fn less_wire_can_be_counted(short: Coil, long: Coil, long_cost: WireCost) {
+  require short.wire == long.wire, 0.0 <= short.length_m <= long.length_m
+  require pays_for(long_cost, long)
+  claim any amount: WireCost { pays_for(amount, short) }
+
+  if (short.length_m * 1e3).ceil().to_int() is some(less)
+      and (long.length_m * 1e3).ceil().to_int() is some(more) {
+    prove 0 <= less <= more
+    units = (short.wire.price_per_m.units * less).ceil_div(1000)
+    prove 0 <= units <= long_cost.units
+    prove pays_for(Money.units(units), short)
+  }
+}

@@ -208,6 +208,7 @@ fn Findings.coils_to_try(
     }
 
     coil = design.wind(need, core, wire, turns) else continue
+    proof rivals_can_be_counted(need, wires, candidate, coil)
     wire_cost = cost.of_wire(coil) catch e {
       // Stock can take the search on to more turns, which mustn't cost the core its sheet.
       if @best is not none and not core.gap.stock_mm.is_empty() { continue }
@@ -427,6 +428,7 @@ pub fn judge(need: Requirement, wires: [Wire], candidate: Candidate) -> Verdict 
     if strongest.peak.inductance_uh >= need.inductance_uh {
       cheapest = fluxes.min_by(flux => flux.bill(core, 0).standing())
         else panic("the strongest is one of them")
+      proof least_bill_has_cheapest_gap(need, wires, candidate, fluxes, cheapest)
       coils = findings.coils_to_try(need, wires, candidate, cheapest)
       if coils.is_empty() { break }
       spec before = findings

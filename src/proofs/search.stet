@@ -34,6 +34,43 @@ proof fn rivals_are_on_curve(need: Requirement, wires: [Wire], candidate: Candid
   }
 }
 
+// No design works with this coil's wire and its turns or more, unless its own cost can be counted.
+proof fn rivals_can_be_counted(need: Requirement, wires: [Wire], candidate: Candidate, coil: Coil) {
+  require is_wound(coil, need, candidate.core, coil.winding.turns)
+  claim every rival: Sheet {
+    if rival.is_valid(need, wires, candidate)
+        and rival.turns() >= coil.winding.turns
+        and rival.design.coil.wire == coil.wire {
+      coil.length_m >= 0.0 and any amount: WireCost { cost.pays_for(amount, coil) }
+    }
+  } by {
+    design.coil_grows(need, candidate.core, coil, rival.design.coil)
+    cost.less_wire_can_be_counted(coil, rival.design.coil, rival.bill.wire)
+  }
+}
+
+// Gaps' bills are in the same order for any wire, so it's enough to compare them with none.
+proof fn least_bill_has_cheapest_gap(
+  need: Requirement,
+  wires: [Wire],
+  candidate: Candidate,
+  fluxes: [Flux],
+  least: Flux,
+) {
+  require every flux in fluxes {
+    flux.is_right(need, candidate)
+      and least.bill(candidate.core, 0).standing() <= flux.bill(candidate.core, 0).standing()
+  }
+
+  require every rival: Sheet {
+    if rival.is_valid(need, wires, candidate) and rival.turns() >= least.turns {
+      any flux in fluxes { flux.gap_mm == rival.design.gap_mm }
+    }
+  }
+
+  claim least.has_cheapest_gap(need, wires, candidate)
+}
+
 proof fn core_loss_only_adds(core_w: F64, copper_w: F64) {
   require core_w >= 0.0, copper_w >= 0.0
   claim copper_w <= core_w + copper_w
@@ -81,7 +118,7 @@ proof fn same_parts_same_figures(
   rated: RatedCoil,
   core_loss_w: F64,
 ) {
-  require rated.is_right(need, wires, candidate.core, flux.turns)
+  require flux.is_right(need, candidate), rated.is_right(need, wires, candidate.core, flux.turns)
   require identical(
     design.worst_core_loss_w(
       need,
@@ -157,5 +194,46 @@ pub proof fn tolerances_never_help(need: Requirement, wires: [Wire], candidate: 
 
   if judge(need, wires, candidate) returns loose and loose is :usable(sheet, _) {
     works_without_tolerances(need, wires, candidate, sheet)
+  }
+}
+
+spec fn without_stock(candidate: Candidate) -> Candidate {
+  core = Core { ..candidate.core, gap: job.Gaps { ..candidate.core.gap, stock_mm: [] } }
+  Candidate { ..candidate, core }
+}
+
+// The design of a valid sheet also works with any other stock, and only its bill changes.
+proof fn works_with_other_stock(
+  need: Requirement,
+  wires: [Wire],
+  candidate: Candidate,
+  other: Candidate,
+  sheet: Sheet,
+) {
+  require identical(without_stock(candidate), without_stock(other))
+  require sheet.is_valid(need, wires, candidate)
+
+  spec gap = sheet.design.gap_mm
+  spec bill = Bill(other.core, gap, other.core.gap.stock_mm.has(gap), sheet.bill.wire)
+  claim Sheet { ..sheet, bill }.is_valid(need, wires, other)
+}
+
+// Stock never changes whether a core passes, and never makes its sheet dearer.
+pub proof fn stock_never_harms(need: Requirement, wires: [Wire], candidate: Candidate) {
+  spec unstocked = without_stock(candidate)
+  claim if judge(need, wires, candidate) returns stocked
+      and judge(need, wires, unstocked) returns plain {
+    match plain {
+      :usable(was, _) => stocked is :usable(sheet, _) and sheet.bill.total() <= was.bill.total()
+      :rejected(_) => stocked is :rejected(_)
+    }
+  }
+
+  if judge(need, wires, candidate) returns stocked and stocked is :usable(sheet, _) {
+    works_with_other_stock(need, wires, candidate, unstocked, sheet)
+  }
+
+  if judge(need, wires, unstocked) returns plain and plain is :usable(sheet, _) {
+    works_with_other_stock(need, wires, unstocked, candidate, sheet)
   }
 }
