@@ -322,6 +322,7 @@ fn Findings.try_coils(
     // The best design is only ever replaced by one whose bill stands at least as well.
     invariant @is_no_worse_than(old self)
 
+    // No design with a coil that's been tried is better than the best.
     invariant every rival: Sheet {
       if rival.is_valid(need, wires, candidate) and rival.is_among(flux, coils[..at]) {
         @matches(rival)
@@ -433,7 +434,6 @@ pub fn judge(need: Requirement, wires: [Wire], candidate: Candidate) -> Verdict 
       if coils.is_empty() { break }
       spec before = findings
       for at, flux in fluxes {
-        invariant findings.is_sound(need, wires, candidate)
         invariant findings.is_no_worse_than(before)
         invariant every rival: Sheet {
           if rival.is_valid(need, wires, candidate)

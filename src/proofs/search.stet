@@ -229,6 +229,7 @@ pub proof fn stock_never_harms(need: Requirement, wires: [Wire], candidate: Cand
     }
   }
 
+  // Each search's sheet is a rival in the other, which misses none.
   if judge(need, wires, candidate) returns stocked and stocked is :usable(sheet, _) {
     works_with_other_stock(need, wires, candidate, unstocked, sheet)
   }
