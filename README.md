@@ -123,48 +123,46 @@ in any order. Each has to be above 0, and be one that `min_mm`, `max_mm` and `st
 - A stocked gap has the core's `tolerance_mm`, like any other.
 
 ## How sure it is
-The proofs are about the program's computed figures, rounding included, for every run that finishes.
-They don't show that the physics is right, and nothing has been compared with a real inductor.
+The proofs are about the figures that the program computes, rounding included, in runs that finish.
+Where a rule compares two runs, both have to give a report. The proofs don't show that the physics is
+right, and nothing has been compared with a real inductor.
 
 Proved:
-- **The job.** Once the JSON is decoded, the job has just its requirement, wires and cores, each core
-  with the material that it names. It's accepted exactly if no list repeats a name and those materials
-  exist. After that, ranking only fails if a winding's wire costs too much to count.
+- **The job.** Once the JSON is decoded, nothing in the requirement, wires or cores is lost or changed,
+  and each core has the material that it names. The job is then only refused for a repeated name, a
+  missing material, or a winding whose wire costs more than 10^14.
 - **Fit.** A passing design's layers hold exactly its turns and lie inside the window. A winding is
   only ruled out for its size if no such layers exist.
-- **Inductance.** At peak current it's at least the required one. A part's peak is on a stretch before
-  the last, its flux density comes from that stretch's line, and it's credited with the lesser of what
-  that line and the next one give. The code holds the flux density to the stretch's upper end,
-  against rounding. A peak only counts as beyond the data if the high part reaches the last stretch.
-- **Tolerances.** A design has the high part's flux density, and the least inductance that the low part
-  is credited with from its own stretch to the high part's. The code holds that to the nominal part's,
-  against rounding. Any part whose permeability and gap reluctance are between those two parts' is
-  within its curve's data, on one of those stretches.
+- **Inductance.** A passing design is credited with at least the required inductance at peak current,
+  by the rule under "The physics": the lesser of what its own stretch and the next one give. Its flux
+  density is read from its own stretch. A peak counts as beyond the data exactly if the high part
+  reaches the last stretch.
+- **Tolerances.** No part between the low and the high one is beyond the data, or on a stretch that
+  was overlooked. A design has the high part's flux density, and the inductance that's described under
+  "Tolerances", capped at the nominal part's.
 - **Tolerances never help.** A core that passes with them also passes without, and costs no more.
 - **Fewer points.** On a curve that never steepens, leaving points out never raises the inductance
-  that's credited to a winding, with or without tolerances. That's for curves whose computed slopes
-  never steepen, from a stretch to any line between two points that begins there or later. Rounding
-  can make points on one straight line miss that.
-- **Heat.** At the temperature limit, the losses are less than the cooling. The same holds at the
-  temperature that's found for the design, which isn't above the limit. The nominal, low and high
-  parts' ripples each have a core loss, and the design has the greatest of the three.
-- **Loss data.** A ripple gets a core loss exactly if its amplitude is covered by the frequency's own
-  curve, or else by both neighboring curves. The loss in kW/m³ is between the values measured around
-  it on those curves. The code holds it to that range, so where it lies inside is only tested, as is
-  turning it into watts.
-- **The sheet.** Its gap is one that the core offers, and its wire is one of the job's. Its bill is
-  that core's price, the gap's price if it has one that isn't in stock, and the price of its computed
-  length of wire. The bill is marked as stocked exactly if the gap is in `stock_mm`.
+  that's credited to a winding, with or without tolerances. Points on one straight line may not be
+  covered, since rounding can make their computed slopes steepen.
+- **Heat.** A passing design's losses are less than its cooling, both at the temperature limit and at
+  the temperature that's found for it, which isn't above the limit. Its core loss is the greatest of
+  the nominal, low and high parts'. Other parts within the tolerances aren't covered, and can run over
+  the limit.
+- **Loss data.** A ripple gets a core loss exactly if the frequency's own curve covers it, or else both
+  neighboring curves do. The loss in kW/m³ is kept between the values measured around it on those
+  curves. Where it lies in that range is only tested, as is turning it into watts.
+- **The sheet.** Its gap is one that the core offers, and its wire is one of the job's. It charges for
+  the core, for the computed length of wire, and for the gap unless that's 0 or in stock. It counts as
+  stocked exactly if its gap is in `stock_mm`.
 - **The search.** If any whole turns, with an entered wire and an offered gap, would pass all of the
-  above, then the core passes, and its sheet costs no more than that design. This compares windings
-  that fill each layer before the next, and whose wire costs at most 10^14. If a design with a
-  stocked gap would pass at the sheet's cost, the sheet has a stocked gap.
-- **Stock never harms.** Where a core gets a verdict both with its stock and without, it passes with
-  it exactly if it passes without, and costs no more.
-- **The ranking.** Each core is either ranked or rejected, once and as it was entered, and the ranking
-  is in order of those bills. That ranking is what the report is written from. Unless output is lost,
-  the exit code is then 0 if a core passed, and 1 if none did. It's 2 if the job couldn't be read or
-  ranked.
+  above, then the core passes, and its sheet costs no more than that design. This only compares
+  windings that are packed as the program packs them, and whose wire costs at most 10^14.
+- **Stock never harms.** Stock never changes whether a core passes, and never raises its cost. Of the
+  cheapest designs, the search picks one with a stocked gap if there is one.
+- **The ranking.** Each core is either ranked or rejected, once and as it was entered, and those that
+  pass are cheapest first. The report is written from that ranking.
+- **The exit code.** Once the cores are ranked, it's only 0 if a core passed, and only 1 if none did.
+  Otherwise it's 3. It's 2 if the job couldn't be read or was refused.
 
 Only tested:
 - That a winding is never credited with more than it really has, on thousands of smooth curves that
@@ -180,9 +178,11 @@ Only tested:
   gets. The model tries every design on thousands of random jobs, with and without tolerances and
   stock, and a test checks that they reach each kind of reason and curve, and ties in cost, gap and
   wire. A tie between turns has a test of its own.
-- That a sheet prints "from stock" by its bill's mark, that a stocked gap which isn't offered is
-  refused, and that stock never gets a job refused for its wire's cost. So is that a core keeps its
-  design or reason if no stocked gap works.
+- That a stocked gap which wins a tie in the search reaches the report, and that just the stocked
+  sheets say "from stock".
+- That a stocked gap which isn't offered is refused, that stock never gets a job refused for its wire's
+  cost, and that a core keeps its design or reason if no stocked gap works.
+- That each layer is filled before the next is begun.
 - That cores of the same cost, and rejected cores, keep their order.
 - Whether a reason says that the magnetization curve ends too soon, or that more points might help,
   against the same model.
@@ -190,6 +190,7 @@ Only tested:
 - The headroom, and that the temperature found is where losses and cooling balance. The model tries
   currents across the headroom that each sheet prints.
 - Decoding the JSON, and writing and printing the report. A script checks the sheets of 1,000 cores.
+- That exit code 3 is given just when output is lost.
 - That a run finishes, and doesn't crash. The script also limits its time, at 5 A and at 0.1 A.
 
 Checked at run time:
