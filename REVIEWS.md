@@ -61,3 +61,90 @@ README.md or NOTES.md names each of these, but each could hurt a user.
 - Bad and repeated stocked gaps, repeated keys and names, nulls, exponents, -0, and odd or long names.
 - A byte-order mark, CR LF, UTF-16, a job cut short, doubled or inside another, and a report as input.
 - A link, a folder, odd file names, a slow pipe and a closed output.
+
+## 2027-01-08, at 9b1d80b
+A second look at the same code, where the review above didn't go. I found two more bugs about time,
+which need no stock, and two small ones about rounding.
+
+### Bug 1: wire at a price of 0 takes five minutes where two seconds would do
+**Input.** The 1,000 cores and 37 wires that test/catalog.py builds, with wire that's on hand or whose
+cost isn't being compared:
+
+    job["requirement"].update(inductance_uh=100000, peak_a=0.01, ripple_a=0.01)
+    for wire in job["wires"]:
+        wire["price_per_m"] = 0
+
+**The right answer** is a report in seconds. NOTES.md allows a price of 0, every core passes, and none
+of README.md's warnings about time applies.
+
+**What it did.** It took over 100 times as long as with any of the other prices.
+
+| Job | The catalog's prices | All at 0.0001 | All at 0 |
+|-|-|-|-|
+| As above | 2.4 s | 2.4 s | **306 s** |
+| 10,000 µH at 0.02 A, with a ripple of 0.008 A | 0.3 s | 0.4 s | **57 s** |
+
+With only AWG44 at 0, the first job took 72 s.
+
+### Bug 2: a magnetization curve that goes on into saturation takes minutes
+**Input.** The same catalog at its own prices, with two more points at the slope of air:
+
+    job["requirement"].update(inductance_uh=22000, peak_a=0.1, ripple_a=0.02)
+    job["materials"][0]["magnetization"] += [[10000, 401], [100000, 514]]
+    job["materials"][0]["tolerance_percent"] = 25
+    for core in job["cores"]:
+        core["gap"].update(tolerance_mm=0.02, price=1)
+
+**The right answer** is a report in seconds. Every core passes, and README.md asks for points beyond
+the peak. Two quick runs give each core the same cost, as the lesser of theirs: one with `min_mm` 0.01
+(5.0 s), and one with `max_mm` 0 (0.6 s).
+
+**What it did.** It took **330 s**, against 26 s without the two points. At the catalog's gap price of
+0.15 it took **100 s** against 26 s, for the very same report, or 24 s against 4 s without tolerances.
+
+### Bug 3: with round numbers, rounding decides the cases that are exactly on a limit
+**Input.** examples/buck.json with only its E35 powder core, `ripple_a` 0, and these changes:
+
+| Changes | The right answer | What it did |
+|-|-|-|
+| 100 µH at 2.5 A, `area_mm2` 100, `path_mm` 100, and a window 14.5 mm long and 1.5 mm deep | It passes, by rule 5: 40 turns have 40² × 62.5 µH/m × 1 mm, which is exactly 100 µH | Rejected it, with exit code 1: "It gives at most 99.99999999999999 µH at 2.5 A, and 100 µH is needed." In the core's own window, it asks for 41 turns |
+| 33 µH at 4 A, `area_mm2` 150, `path_mm` 70 | 16 turns. With 14, the peak is exactly on the point at 800 A/m, which NOTES.md puts in the stretch after it, so they're credited with 26.25 µH | Passed it with 14 turns and "35 µH", and "keeps 33 µH up to 4.000000000000001 A" |
+
+It's rare. Of 18,000 ungapped cores with round figures, 30 had more turns than a model in exact
+fractions gave, and 5 had fewer. No proof is wrong, as those are about the rounded figures.
+
+### Bug 4: a ripple that's just off the loss curves is printed as if it were on them
+**Input.** examples/buck.json with only its E35 powder core, for 490 µH at 3 A, with a ripple of 2.2 A
+at 50 kHz.
+
+**The right answer** is "±100.03 mT". The curves end at 100 mT, which counts as data, and NOTES.md gives
+figures more digits "where they'd otherwise look equal to their limit".
+
+**What it did.** It said that the curves don't cover the ripple, and "that's ±100 mT at 50 kHz".
+
+### For the owner to decide
+Each of these follows README.md and NOTES.md, but could hurt a user.
+
+1. **The top sheet can be for a fully saturated core, with no warning.** Take examples/buck.json's two
+   ETD cores with `min_mm` 0 and a gap price of 1, the catalog's wires and bug 2's two points, for
+   4,700 µH at 0.2 A with a ripple of 0.04 A. The ETD34 ranks first, with 1,745 turns and no gap. It has
+   4,702 µH at the peak, but about 16 H unbiased, which the sheet doesn't show. Without the two points
+   it gets 58 turns and a gap, and ranks second.
+2. **A dense curve with rounded values rejects a good core, and asks for more points.** Sample the iron
+   powder's curve every 5 A/m, in whole mT, for a steady 100 µH at 5 A. The E35 "gives at most 0 µH",
+   and "might pass with more points". With tenths of a mT it passes, with 37 turns.
+3. **A reason can blame the loss curves where no loss data would help.** The E35 powder, for 68 µH at
+   9 A with a ripple of 0.1 A at 50 kHz, is only told that the curves don't cover its ripple. Its copper
+   alone makes 6.5 W, and it can shed 3.24 W.
+4. **The ripple's harmonics can take a sheet just over the limit.** With a ripple of 2.5 A,
+   examples/buck.json's ETD29 has "97.35 °C". Adding the harmonics' copper loss by Dowell's formula
+   gives 97.6 °C at a duty of 50%, and 101.4 °C at 10%. That was the largest rise in nine jobs.
+
+### What else I tried, and found right
+- Every case in examples.jsonl and ticket.jsonl, through the built program.
+- 100,000 cores (20 s and about 210 MB), and 20,000 cores that each have their own material (4 s).
+- The time for loss curves of 3,000 points, gaps by 0.001 mm, and catalogs at 20 and 50 A or in powder.
+- Numbers with hundreds of digits, huge exponents or quotes, points of the wrong shape, 100,000 open
+  brackets, half a surrogate pair, and escapes in keys.
+- Signals during a search, a non-blocking pipe with a late reader, a file size limit that cuts the
+  report short, and wrong arguments.
