@@ -1,13 +1,5 @@
 # Notes
 
-## Open question
-Should a stocked gap be used even where that makes the sheet dearer? The ticket on stock says that a
-core that works with a stocked gap uses one. But the extra turns can cost more than the gap's `price`
-saves, as when that's 0, or when the core needs no gap at all. That would break rule 5, and rule 8
-too, since a tolerance that ruled out the stocked gap would make the sheet cheaper. The ticket names
-neither rule, so both are kept: a stocked gap is used unless another design is strictly cheaper. If
-shipping at once is worth more than that, both rules have to change.
-
 ## Rules that must always hold
 1. The winding on my sheet fits the core's window, in whole turns and whole layers.
 2. A core that passes has the inductance that I asked for at my peak current. Every part within its
