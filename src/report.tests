@@ -1,6 +1,6 @@
 import ./core_loss { Curve }
 import ./job { Candidate, Gaps, Job }
-import ./units { Positive, Spacing }
+import ./units { Amount, Length, Positive, Spacing }
 import ./samples
 import ./search
 import ./circuit
@@ -626,6 +626,59 @@ test "a design that couldn't be judged is noted, if being in stock would make it
   plain = report_on(entered)
   entered.candidates[0].core.gap.stock_mm = [2.5]
   expect report_on(entered) == "{plain}{cheaper_note}\n"
+}
+
+// The example's powder core, with round dimensions and a steady current.
+fn round_job(
+  inductance_uh: Positive,
+  peak_a: Positive,
+  area_mm2: Positive,
+  path_mm: Length,
+) -> Job {
+  var entered = samples.buck()
+  entered.candidates = copy entered.candidates[4..]
+  entered.requirement = Requirement { ..entered.requirement, inductance_uh, peak_a, ripple_a: 0.0 }
+  edit core = entered.candidates[0].core
+  (core.area_mm2, core.path_mm) = (area_mm2, path_mm)
+  entered
+}
+
+fn with_ripple(take entered: Job, ripple_a: Amount, frequency_khz: Positive) -> Job {
+  Job { ..entered, requirement: Requirement { ..entered.requirement, ripple_a, frequency_khz } }
+}
+
+fn with_room_for_40_turns(take entered: Job) -> Job {
+  var changed = entered
+  edit window = changed.candidates[0].core.window
+  (window.length_mm, window.depth_mm) = (14.5, 1.5)
+  changed
+}
+
+test "turns that give exactly the inductance pass" {
+  lines = lines_of(with_room_for_40_turns(round_job(100.0, 2.5, 100.0, 100)))
+  expect lines[3] == "1 E35 powder 0.9911 40 0.63 mm none 100 54.72"
+  expect lines.has("Inductance 100 µH at 2.5 A") and lines.has("Headroom keeps 100 µH up to 5 A")
+}
+
+test "a peak that's exactly on a point belongs to the next stretch" {
+  // With 14 turns, the peak is at 800 A/m.
+  lines = lines_of(round_job(33.0, 4.0, 150.0, 70))
+  expect lines[3] == "1 E35 powder 0.9348 16 0.63 mm none 34.29 54.35"
+  expect lines.has("Headroom keeps 33 µH up to 8.75 A")
+}
+
+test "a ripple that's exactly where the loss curve begins is on it" {
+  lines = lines_of(with_ripple(round_job(145.0, 4.0, 160.0, 110), 0.33, 10.0))
+  expect lines[3] == "1 E35 powder 0.9903 40 0.63 mm none 145.5 77.31"
+  expect lines.has("Flux density 129.5 mT at the peak, with a ripple of ±5 mT")
+  expect lines.has("Losses 1.999 W in the copper, 0.01584 W in the core")
+  expect lines.last() == "Cost 0.9903 = core 0.9000 + gap 0.0000 + wire 0.0903"
+}
+
+test "exactly the inductance is printed as just that" {
+  lines = lines_of(round_job(85.0, 3.0, 170.0, 150))
+  expect lines[3] == "1 E35 powder 0.9664 30 0.63 mm none 85 55.49"
+  expect lines.has("Inductance 85 µH at 3 A") and lines.has("Headroom keeps 85 µH up to 4 A")
 }
 
 table Extreme | value: Positive {
