@@ -16,6 +16,9 @@
 9. A sheet says "from stock" exactly when its gap is one that I listed, and I'm never charged for
    that gap.
 10. Stock never changes which cores pass, and an empty list of it changes nothing in the report.
+11. An inductance, peak or ripple that's exactly on a limit is judged as on it, and a figure that misses
+    its limit never prints as equal to it. In every rule here, a figure within README.md's allowance
+    counts as on its limit.
 
 ## Other rules
 - Inductance is incremental: the slope of flux against current, as an LCR meter reads it under bias.

@@ -70,6 +70,10 @@ of a list has its own `name`. Prices are in any one currency.
   whose ripple is off the loss curves can't pass, even if it's too small for them. If such a design
   would be cheaper and might work, the sheet has a note. The point `[0, 0]` covers small ripples.
 - **Heat.** The whole part has one temperature, at which its losses equal its cooling.
+- **Limits.** So that rounding doesn't decide a design, a figure within a part in a billion of its
+  limit is judged and printed as on it. That goes for an inductance against the required one, a peak
+  against a point of the magnetization curve, and a ripple against the ends of a loss curve. Heat has no
+  such allowance.
 - **Left out:** tolerances other than the two below, ripple harmonics, eddy loss from the gap's
   fringing field, the effect of bias on core loss, and hot spots. Curves don't vary with temperature,
   so enter those for the worst one. Leave a margin, and measure a sample before you order.

@@ -6,6 +6,7 @@
 // do worse than both.
 part proofs/batch
 
+import ./allowance { raised, reaches }
 import ./circuit { Circuit, Magnetization, Slope, Solution }
 import ./winding { Turns }
 
@@ -54,7 +55,7 @@ pub fn Batch.solve(
 ) -> Solution? {
   claim if result is some(found) { @is_solution(curve, turns, amperes, slope, found) }
   claim (result is not none)
-    == (0.0 <= F64(turns) * amperes < @high.drive_at(curve[curve.size - 2]))
+    == (0.0 <= raised(F64(turns) * amperes) < @high.drive_at(curve[curve.size - 2]))
   claim if @is_exact() { identical(result, @high.solve(curve, turns, amperes, slope)) }
   claim never panics
 
@@ -97,8 +98,8 @@ pub fn Batch.headroom(
 ) -> Headroom {
   last = curve.size - 2
   var start = from.span, end = from.span
-  while start > 0 and @low.credited_uh(curve, turns, start - 1) >= needed_uh { start -= 1 }
-  while end < last and @low.credited_uh(curve, turns, end) >= needed_uh { end += 1 }
+  while start > 0 and reaches(@low.credited_uh(curve, turns, start - 1), needed_uh) { start -= 1 }
+  while end < last and reaches(@low.credited_uh(curve, turns, end), needed_uh) { end += 1 }
 
   Headroom {
     least_a: @low.drive_at(curve[start]) / F64(turns),

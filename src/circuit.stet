@@ -9,6 +9,7 @@
 // core's own stretch and the next one give, and the last stretch counts as beyond the data.
 part proofs/circuit
 
+import ./allowance { raised }
 import ./units { Amount, Length, Positive, Spacing, meters, mu_0 }
 import ./winding { Turns }
 
@@ -131,7 +132,7 @@ pub fn Circuit.last_inductance_uh(self, curve: Magnetization, turns: Turns) -> F
 }
 
 pub data Solution {
-  span: Size,  // The core is between this point of the curve and the next.
+  span: Size,  // The core is on this point of the curve, or between it and the next.
   flux_mt: F64,
   inductance_uh: F64,
 }
@@ -150,8 +151,19 @@ pub spec fn Circuit.slope_uh(self, turns: Turns, low: Point, high: Point) -> F64
 }
 
 // Says that the flux density is on the line between the two points around the drive, and between
-// them, and that the inductance is the lesser of what that line and the next one give, or for
-// `:own` what that line gives.
+// them.
+spec fn Circuit.is_flux(self, curve: Magnetization, drive: F64, span: Int, flux_mt: F64) -> Bool {
+  if not @is_in_span(curve, drive, span) { return false }
+
+  (low, high) = (curve[span], curve[span + 1])
+  (rise_mt, run) = (high.1 - low.1, @drive_at(high) - @drive_at(low))
+  low.1 <= flux_mt <= high.1
+    and flux_mt == min(low.1 + (drive - @drive_at(low)) / run * rise_mt, high.1)
+}
+
+// Says that the flux density is the drive's, and that the inductance is the lesser of what its
+// stretch and the next one give, or for `:own` what its stretch gives. A drive that's within the
+// allowance of a point is on the stretch after it.
 pub spec fn Circuit.is_solution(
   self,
   curve: Magnetization,
@@ -161,14 +173,12 @@ pub spec fn Circuit.is_solution(
   found: Solution,
 ) -> Bool {
   drive = F64(turns) * amperes
-  if not @is_in_span(curve, drive, found.span) { return false }
+  if not @is_in_span(curve, raised(drive), found.span) { return false }
 
   (low, high) = (curve[found.span], curve[found.span + 1])
-  (rise_mt, run) = (high.1 - low.1, @drive_at(high) - @drive_at(low))
   (own_uh, next_uh) = (@slope_uh(turns, low, high), @slope_uh(turns, high, curve[found.span + 2]))
-  low.1 <= found.flux_mt <= high.1
+  any span in 0..found.span + 1 { @is_flux(curve, drive, span, found.flux_mt) }
     and found.inductance_uh >= 0.0
-    and found.flux_mt == min(low.1 + (drive - @drive_at(low)) / run * rise_mt, high.1)
     and identical(found.inductance_uh, if slope is :own { own_uh } else { min(own_uh, next_uh) })
 }
 
@@ -212,7 +222,8 @@ pub fn Circuit.solve(
     found.inductance_uh == @credited_uh(curve, turns, found.span, slope)
   }
 
-  claim (result is not none) == (0.0 <= F64(turns) * amperes < @drive_at(curve[curve.size - 2]))
+  claim (result is not none)
+    == (0.0 <= raised(F64(turns) * amperes) < @drive_at(curve[curve.size - 2]))
 
   // No flux density is above the last one measured, and a core that's fully saturated gives no
   // inductance.
@@ -222,13 +233,23 @@ pub fn Circuit.solve(
   }
 
   drive = F64(turns) * amperes
-  above = curve.partition_point(point => @drive_at(point) <= drive)
+  above = curve.partition_point(point => allowance.reaches(drive, @drive_at(point)))
   proof drive_rises(self, curve[curve.size - 2], curve[curve.size - 1])
   if above == 0 or above >= curve.size - 1 { return none }
 
-  low = curve[above - 1]
-  high = curve[above]
+  // The flux density takes no allowance, since a small ripple is the difference between two of
+  // them.
+  var below = above - 1
+  while drive < @drive_at(curve[below]) {
+    invariant 0 <= below < above and drive < @drive_at(curve[below + 1])
+
+    below -= 1
+  }
+
+  low = curve[below]
+  high = curve[below + 1]
   proof curve_rises(self, curve, above, curve.size - 2)
+  proof curve_rises(self, curve, below + 1, curve.size - 1)
   proof starts_at_low((@drive_at(low), low.1), (@drive_at(high), high.1), drive)
   share = (drive - @drive_at(low)) / (@drive_at(high) - @drive_at(low))
   Solution {

@@ -1,6 +1,7 @@
 // Reads a material's loss from its curves. Loss goes roughly as a power of both flux density and
 // frequency, so it's interpolated along straight lines on logarithmic axes, as data sheets draw it.
 import json { Json }
+import ./allowance { reaches }
 import ./units { Amount, Positive }
 
 // A flux density's amplitude in mT, which is half its swing, and the loss there in kW/m³.
@@ -38,7 +39,8 @@ fn interpolate(low: (F64, F64), high: (F64, F64), x: F64) -> F64 {
 }
 
 spec fn Curve.covers(self, amplitude_mt: F64) -> Bool {
-  any low in @points { low.0 <= amplitude_mt } and any high in @points { amplitude_mt <= high.0 }
+  any low in @points { reaches(amplitude_mt, low.0) }
+    and any high in @points { reaches(high.0, amplitude_mt) }
 }
 
 // Says that the loss is no less than any that was measured at this amplitude or a smaller one.
@@ -74,6 +76,10 @@ fn Curve.loss_at(self, amplitude_mt: F64) -> F64? {
   }
 
   proof points_rise(@points)
+  (first, last) = (@points[0], @points[@points.size - 1])
+  if amplitude_mt < first.0 and reaches(amplitude_mt, first.0) { return first.1 }
+  if amplitude_mt > last.0 and reaches(last.0, amplitude_mt) { return last.1 }
+
   at = try @points.find_where(point => amplitude_mt <= point.0)
   high = @points[at]
   if amplitude_mt == high.0 { return high.1 }
@@ -114,6 +120,14 @@ pub fn curves_around(curves: Curves, frequency_khz: F64) -> (Size, Size)? {
   if frequency_khz == curves[at].frequency_khz { return (at, at) }
   if at == 0 { return none }
   (at - 1, at)
+}
+
+// Returns the least and the greatest amplitude of each curve that the frequency is read from.
+pub fn ends_mt(curves: Curves, frequency_khz: F64) -> List<(F64, F64)> {
+  (low, high) = curves_around(curves, frequency_khz) else return []
+  curves[low..high + 1].map(
+    curve => (F64(curve.points[0].0), F64(curve.points[curve.points.size - 1].0))
+  )
 }
 
 // Says that the amplitude was measured on the frequency's own curve, or else on both its neighbors.

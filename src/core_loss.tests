@@ -32,6 +32,12 @@ test "no curve is extended to another frequency or amplitude" {
   expect density([], 50.0, 100.0) is none
 }
 
+test "an amplitude within the allowance of an end has the loss that was measured there" {
+  (end, side) = each((20.0, -1.0), (300.0, 1.0))
+  expect density(curves, 50.0, end * (1.0 + side * 0.9e-9)) == steinmetz(50.0, end)
+  expect density(curves, 50.0, end * (1.0 + side * 1.1e-9)) is none
+}
+
 test "between two frequencies, both curves have to cover the amplitude" {
   expect density(curves, 50.0, 300.0) is not none and density(curves, 200.0, 10.0) is not none
   expect density(curves, 100.0, each(19.0, 201.0)) is none

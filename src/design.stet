@@ -2,6 +2,7 @@
 //
 // A design has two halves, which share only the turns. The coil depends on the wire, and the flux
 // depends on the gap, so a search can work out each once and try them in pairs.
+import ./allowance { raised }
 import ./batch { Batch }
 import ./circuit { Circuit, Magnetization, Solution }
 import ./copper { Conductor }
@@ -82,7 +83,8 @@ pub fn at_peak(need: Requirement, candidate: Candidate, gap: Spacing, turns: Tur
   claim if result is some(peak) { peak.inductance_uh >= 0.0 }
   claim if result is none {
     curve = candidate.material.magnetization
-    F64(turns) * need.peak_a >= batch_of(candidate, gap).high.drive_at(curve[curve.size - 2])
+    raised(F64(turns) * need.peak_a)
+      >= batch_of(candidate, gap).high.drive_at(curve[curve.size - 2])
   }
 
   batch_of(candidate, gap)
@@ -216,7 +218,7 @@ pub fn is_curve_short(need: Requirement, wires: [Wire], candidate: Candidate) ->
   tightest = batch_of(candidate, core.gap.min_mm)
   too_few = winding.max_turns.partition_point(
     fewer => tightest.high.solve(curve, fewer + 1, need.peak_a) is not none
-      or tightest.low.last_inductance_uh(curve, fewer + 1) < need.inductance_uh
+      or not need.is_met_by(tightest.low.last_inductance_uh(curve, fewer + 1))
   )
   turns = Turns.of(too_few + 1) else return false
   limit = need.max_temperature_c

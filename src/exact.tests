@@ -122,6 +122,7 @@ fn draw(edit rng: Rng) -> Exact {
   turns = 1 + rng.below(max_turns)
   last_ph = exact.slope_ph(turns, exact.stretches.size - 1, 100 - exact.percent)
   exact.needed_ph = (exact.inductance_ph(turns) else last_ph) + pick(edit rng, [0, 0, 1])
+  if exact.inductance_ph(turns) is none { return exact }
 
   (ripples, miss) = (exact.ripples_nt(turns).sorted(), rng.below(2))
   match rng.below(3) {

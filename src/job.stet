@@ -1,5 +1,6 @@
 // What the user enters. All of it is checked here, as it's read.
 import json { Json }
+import ./allowance
 import ./circuit { Magnetization, Slope }
 import ./core_loss
 import ./units { Amount, Celsius, Length, Millimeters, Percent, Positive, Price, Spacing }
@@ -21,6 +22,10 @@ pub data Requirement is Json {
 }
   where (peak_a - ripple_a).abs() <= peak_a, "ripple_a can't be more than twice peak_a",
     ambient_c < max_temperature_c, "max_temperature_c must be above ambient_c"
+
+pub fn Requirement.is_met_by(self, inductance_uh: F64) -> Bool {
+  allowance.reaches(inductance_uh, @inductance_uh)
+}
 
 pub data Material is Json {
   name: Name,

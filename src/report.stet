@@ -1,6 +1,9 @@
 // Writes the ranking, a winding sheet for each core that passes, and a reason for each of the rest.
 import unicode
+import ./allowance { reaches, settled }
 import ./batch { Headroom }
+import ./circuit { Solution }
+import ./core_loss
 import ./design
 import ./figures { apart, figure, mm }
 import ./job { Candidate, Requirement }
@@ -25,6 +28,20 @@ fn gap_text(gap: Spacing) -> Text {
   if gap == 0 { "none" } else { mm(gap) }
 }
 
+// Writes the inductance that's found, and the one that's needed.
+fn inductances(need: Requirement, peak: Solution) -> (Text, Text) {
+  apart(settled(peak.inductance_uh, need.inductance_uh), need.inductance_uh)
+}
+
+fn ripple_text(need: Requirement, curves: core_loss.Curves, amplitude_mt: F64) -> Text {
+  var shown_mt = amplitude_mt
+  for (least_mt, most_mt) in core_loss.ends_mt(curves, need.frequency_khz) {
+    shown_mt = settled(settled(shown_mt, least_mt), most_mt)
+  }
+
+  "±{figure(shown_mt)} mT"
+}
+
 fn ranking_table(need: Requirement, passed: [Passed]) -> Text {
   var rows: List<List<Text>> = [["Rank", "Core", "Cost", "Turns", "Wire", "Gap", "µH", "°C"]]
   for at, each in passed {
@@ -36,7 +53,7 @@ fn ranking_table(need: Requirement, passed: [Passed]) -> Text {
       "{found.coil.winding.turns}",
       found.coil.wire.name,
       gap_text(found.gap_mm),
-      apart(found.peak.inductance_uh, need.inductance_uh).0,
+      inductances(need, found.peak).0,
       apart(found.temperature_c(need, each.candidate.core), need.max_temperature_c).0,
     ])
   }
@@ -52,7 +69,8 @@ fn layers_text(packed: Winding) -> Text {
 
 fn currents_text(headroom: Headroom, peak_a: F64) -> Text {
   start = if headroom.least_a > 0.0 {
-    "only from {apart(headroom.least_a, peak_a).0} A "
+    least_a = if reaches(headroom.least_a, peak_a) { peak_a } else { headroom.least_a }
+    "only from {apart(least_a, peak_a).0} A "
   } else {
     ""
   }
@@ -104,7 +122,7 @@ fn winding_sheet(need: Requirement, rank: Int, passed: Passed) -> Text {
   (found, bill) = (passed.sheet.design, passed.sheet.bill)
   (coil, packed) = (found.coil, found.coil.winding)
   celsius = found.temperature_c(need, core)
-  (inductance, needed) = apart(found.peak.inductance_uh, need.inductance_uh)
+  (inductance, needed) = inductances(need, found.peak)
   (temperature, limit) = apart(celsius, need.max_temperature_c)
   headroom = design.batch_of(passed.candidate, found.gap_mm)
     .headroom(material.magnetization, packed.turns, found.peak, need.inductance_uh)
@@ -114,6 +132,7 @@ fn winding_sheet(need: Requirement, rank: Int, passed: Passed) -> Text {
     ""
   }
 
+  ripple = ripple_text(need, material.loss, found.ripples.largest_mt())
   cold_milliohms = coil.conductor(need, 20.0).dc_ohms(coil.length_m) * 1e3
 
   var rows: List<List<Text>> = [
@@ -128,10 +147,7 @@ fn winding_sheet(need: Requirement, rank: Int, passed: Passed) -> Text {
   rows += [
     ["Inductance", "{inductance} µH at {need.peak_a} A"],
     ["Headroom", "keeps {needed} µH {currents_text(headroom, need.peak_a)}"],
-    [
-      "Flux density",
-      "{figure(found.peak.flux_mt)} mT at the peak, with a ripple of ±{figure(found.ripples.largest_mt())} mT",
-    ],
+    ["Flux density", "{figure(found.peak.flux_mt)} mT at the peak, with a ripple of {ripple}"],
     ["Resistance", "{figure(cold_milliohms)} mΩ at 20 °C"],
     [
       "Losses",
@@ -167,7 +183,7 @@ fn rejection(need: Requirement, rejected: Rejected) -> Text {
       "Even one turn at {need.peak_a} A takes it to the magnetization curve's last stretch, or past it.",
     ]
     :too_little_inductance(strongest, limit) => {
-      (most, needed) = apart(strongest.peak.inductance_uh, need.inductance_uh)
+      (most, needed) = inductances(need, strongest.peak)
       [
         "It gives at most {most} µH at {need.peak_a} A, and {needed} µH is needed.",
         "That's with {turns_and_gap(strongest.turns, strongest.gap_mm)}.",

@@ -50,7 +50,7 @@ pub spec fn works(found: Design, need: Requirement, candidate: Candidate) -> Boo
   turns = found.coil.winding.turns
   is_wound(found.coil, need, candidate.core, turns)
     and identical(design.at_peak(need, candidate, found.gap_mm, turns), some(found.peak))
-    and found.peak.inductance_uh >= need.inductance_uh
+    and need.is_met_by(found.peak.inductance_uh)
     and identical(found.ripples, design.ripples_of(need, candidate, found.gap_mm, turns))
     and identical(design.worst_core_loss_w(need, candidate, found.ripples), some(found.core_loss_w))
     and found.stays_under(need, candidate.core, need.max_temperature_c) returns _
@@ -294,7 +294,7 @@ fn Findings.try_coils(
 ) {
   proved require @is_sound(need, wires, candidate)
   proved require flux.is_right(need, candidate)
-  proved require flux.peak.inductance_uh >= need.inductance_uh
+  proved require need.is_met_by(flux.peak.inductance_uh)
   proved require every rated in coils { rated.is_right(need, wires, candidate.core, flux.turns) }
   claim @is_sound(need, wires, candidate)
   claim @is_no_worse_than(old self)
@@ -414,7 +414,7 @@ pub fn judge(need: Requirement, wires: [Wire], candidate: Candidate) -> Verdict 
     prove every rival: Sheet {
       if rival.is_valid(need, wires, candidate) and rival.turns() == turns {
         any flux in fluxes {
-          flux.gap_mm == rival.design.gap_mm and flux.peak.inductance_uh >= need.inductance_uh
+          flux.gap_mm == rival.design.gap_mm and need.is_met_by(flux.peak.inductance_uh)
         }
       }
     }
@@ -426,7 +426,7 @@ pub fn judge(need: Requirement, wires: [Wire], candidate: Candidate) -> Verdict 
       findings.strongest = strongest
     }
 
-    if strongest.peak.inductance_uh >= need.inductance_uh {
+    if need.is_met_by(strongest.peak.inductance_uh) {
       cheapest = fluxes.min_by(flux => flux.bill(core, 0).standing())
         else panic("the strongest is one of them")
       proof least_bill_has_cheapest_gap(need, wires, candidate, fluxes, cheapest)
@@ -442,7 +442,7 @@ pub fn judge(need: Requirement, wires: [Wire], candidate: Candidate) -> Verdict 
           }
         }
 
-        if flux.peak.inductance_uh >= need.inductance_uh {
+        if need.is_met_by(flux.peak.inductance_uh) {
           findings.try_coils(need, proof_only(wires), candidate, flux, coils)
         }
       }

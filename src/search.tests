@@ -19,11 +19,12 @@ test "a core that works gets a sheet" {
   expect sheet.design.temperature_c(need, etd34().core) < 100.0
 }
 
-test "exactly the required inductance is enough, and a hair less isn't" {
+test "the required inductance is enough to within a part in a billion, and any less isn't" {
   first = sheet_for(need, stock, etd34()).design
   exact = first.peak.inductance_uh
-  expect sheet_for(Requirement { ..need, inductance_uh: exact }, stock, etd34()).design == first
-  above = exact.nextafter(F64.infinity())
+  within = exact * each(1.0, 1.0 + 0.99e-9)
+  expect sheet_for(Requirement { ..need, inductance_uh: within }, stock, etd34()).design == first
+  above = exact * (1.0 + 1.01e-9)
   expect sheet_for(Requirement { ..need, inductance_uh: above }, stock, etd34()).design != first
 }
 

@@ -166,7 +166,7 @@ proof fn works_without_tolerances(
     design.batch_of(candidate, found.gap_mm).nominal,
   )
   prove design.at_peak(need, exact, found.gap_mm, turns) is some(peak)
-    and peak.inductance_uh >= need.inductance_uh
+    and need.is_met_by(peak.inductance_uh)
   if design.at_peak(need, exact, found.gap_mm, turns) is some(peak) {
     design.nominal_ripple_is_kept(need, candidate, found.gap_mm, turns)
     ripples = design.ripples_of(need, exact, found.gap_mm, turns)
