@@ -681,6 +681,20 @@ test "exactly the inductance is printed as just that" {
   expect lines.has("Inductance 85 µH at 3 A") and lines.has("Headroom keeps 85 µH up to 4 A")
 }
 
+test "a ripple that's just past the loss curves has the digits to show it" {
+  expect reason_for(with_ripple(round_job(490.0, 3.0, 90.7, 74), 2.2, 50.0))
+    .ends_with("With 97 turns and no gap, that's ±100.03 mT at 50 kHz.")
+}
+
+test "so has one that's just short of either of its two loss curves" {
+  var entered = with_ripple(with_room_for_40_turns(round_job(98.0, 2.5, 100.0, 100)), 0.29999, 50.0)
+  var curves = copy entered.candidates[0].material.loss
+  longer = each(0, 1)
+  curves[longer].points.insert(0, (0.0, 0.0))
+  samples.set_loss(edit entered.candidates[0], curves)
+  expect reason_for(entered).ends_with("With 40 turns and no gap, that's ±4.9998 mT at 50 kHz.")
+}
+
 table Extreme | value: Positive {
   least       | 1e-9
   one         | 1.0
