@@ -151,6 +151,8 @@ type Case =
   | headroom_from_peak
   | ripple_on_first_point
   | ripple_on_last_point
+  | ripple_just_short
+  | ripple_just_past
   | inductance_just_short
   | exact_past_curve
 
@@ -193,7 +195,13 @@ fn Exact.compare_reason(self, first_enough: Int?, text: Str) -> List<Case> {
   var cases = List<Case>()
   most_ph = all_turns.filter_map(turns => @inductance_ph(turns)).max()
     else panic("one turn is on every drawn curve")
-  if first_enough is none {
+  if first_enough is some(turns) {
+    ripple_nt = @uncovered_nt(turns) else panic("these turns don't pass")
+    end_nt = ripple_nt.clamp(@measured_nt.0, @measured_nt.1)
+    expect_same_side((numbers_by(text, "that's")[1], F64(end_nt) / 1e6), (ripple_nt, end_nt))
+    if ripple_nt + 1 == end_nt { cases.push(:ripple_just_short) }
+    if ripple_nt - 1 == end_nt { cases.push(:ripple_just_past) }
+  } else {
     printed = numbers_by(text, "It gives at most")
     expect_same_side((printed[0], printed[2]), (most_ph, @needed_ph))
     if most_ph + 1 == @needed_ph { cases.push(:inductance_just_short) }
