@@ -43,7 +43,7 @@
   small or too large for them. That design's gap is free too, if it's stocked. The Note changes no
   design, rank or exit code.
 - A reason about the loss curves quotes the first ripple that they don't cover, of the nominal, low and
-  high parts in that order.
+  high parts in that order. It has enough digits to differ from each curve's end that it missed.
 - A steady current has no core loss, and needs no loss curves.
 - The ripple may reverse the current, but can't be more than twice the peak.
 - `max_mm` plus its tolerance has to be shorter than both the window's length and the magnetic path,

@@ -5,7 +5,7 @@ import ./batch { Headroom }
 import ./circuit { Solution }
 import ./core_loss
 import ./design
-import ./figures { apart, figure, mm }
+import ./figures { apart, apart_from_all, figure, mm }
 import ./job { Candidate, Requirement }
 import ./ranking { Passed, Ranking, Rejected }
 import ./units { Spacing }
@@ -33,13 +33,17 @@ fn inductances(need: Requirement, peak: Solution) -> (Text, Text) {
   apart(settled(peak.inductance_uh, need.inductance_uh), need.inductance_uh)
 }
 
+// Writes a ripple so that it matches an end of a loss curve that it's on, and not one that it
+// misses.
 fn ripple_text(need: Requirement, curves: core_loss.Curves, amplitude_mt: F64) -> Text {
-  var shown_mt = amplitude_mt
+  var shown_mt = amplitude_mt, missed = List<F64>()
   for (least_mt, most_mt) in core_loss.ends_mt(curves, need.frequency_khz) {
     shown_mt = settled(settled(shown_mt, least_mt), most_mt)
+    if shown_mt < least_mt { missed.push(least_mt) }
+    if shown_mt > most_mt { missed.push(most_mt) }
   }
 
-  "±{figure(shown_mt)} mT"
+  "±{apart_from_all(shown_mt, missed)} mT"
 }
 
 fn ranking_table(need: Requirement, passed: [Passed]) -> Text {
@@ -199,7 +203,7 @@ fn rejection(need: Requirement, rejected: Rejected) -> Text {
         else panic("the search couldn't judge this design")
       [
         "The material's loss curves don't cover the ripple of any design with enough inductance.",
-        "With {turns_and_gap(example.turns, example.gap_mm)}, that's ±{figure(amplitude)} mT at {need.frequency_khz} kHz.",
+        "With {turns_and_gap(example.turns, example.gap_mm)}, that's {ripple_text(need, material.loss, amplitude)} at {need.frequency_khz} kHz.",
       ]
     }
     :too_hot(coolest, is_data_short) => {
