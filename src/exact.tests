@@ -148,6 +148,7 @@ fn expect_same_side(printed: (F64, F64), real: (Int, Int)) {
 // What the drawn jobs have to reach, for the comparison to mean something.
 type Case =
   | exact_inductance
+  | exactly_a_tenth
   | headroom_from_peak
   | ripple_on_first_point
   | ripple_on_last_point
@@ -180,7 +181,11 @@ fn Exact.compare_sheet(self, turns: Int, text: Str) -> List<Case> {
   expect_same_side((printed_uh, numbers_by(text, "Headroom")[0]), (inductance_ph, @needed_ph))
   expect numbers_by(text, "1  E35 powder")[4] == printed_uh
 
+  unbiased_ph = @slope_ph(turns, 0, 100)
+  expect text.contains("may be saturated") == (unbiased_ph > 10 * inductance_ph)
+
   var cases = @compare_headroom(turns, text)
+  if unbiased_ph == 10 * inductance_ph { cases.push(:exactly_a_tenth) }
   if inductance_ph == @needed_ph { cases.push(:exact_inductance) }
   if @ripples_nt(turns).has(@measured_nt.0) { cases.push(:ripple_on_first_point) }
   if @ripples_nt(turns).has(@measured_nt.1) { cases.push(:ripple_on_last_point) }

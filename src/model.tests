@@ -434,6 +434,7 @@ type Case =
   | between_inner_curves
   | past_flat_stretch
   | short_below_peak
+  | saturated
   | cheaper_below_loss_curves
   | cheaper_above_loss_curves
   | unjudged_at_same_cost
@@ -606,6 +607,20 @@ fn compare_note(sheet: Sheet, model: Outcome, text: Str) -> List<Case> {
   cases
 }
 
+// Checks whether a printed sheet warns of saturation, and the figure that it gives.
+fn compare_warning(sheet: Sheet, need: Requirement, part: Candidate, text: Str) -> List<Case> {
+  (parts, turns) = (parts_with(part, sheet.design.gap_mm), F64(sheet.design.coil.winding.turns))
+  kept = parts.henries(turns, need.peak_a) else panic("the sheet's design works")
+  unbiased = stretch_henries(parts.nominal.part, parts.nominal.gap, turns, 0)
+  warning = text.lines().first_where(line => line.contains("may be saturated"))
+  expect (warning is not none) == (unbiased > 10.0 * kept)
+
+  line = warning else return []
+  expect line.words().filter_map(word => word.to_float()) is [printed_uh]
+    and printed_uh.is_near(unbiased * 1e6, printed_uh * 1e-3)
+  [:saturated]
+}
+
 const tolerance_line = "  It would pass without its tolerances.\n"
 
 // Checks that tolerances don't help a core, and whether its printed reason blames them.
@@ -680,8 +695,12 @@ fn compare(need: Requirement, wires: [Wire], part: Candidate) -> List<Case> {
   cases = compare_tolerances(verdict, need, wires, part)
     + compare_stock(verdict, model, need, wires, part)
   cases + match verdict {
-    :usable(sheet, _) => compare_sheet(sheet, model, need, wires, part)
-      + compare_note(sheet, model, report_on(need, wires, part))
+    :usable(sheet, _) => {
+      text = report_on(need, wires, part)
+      compare_sheet(sheet, model, need, wires, part)
+        + compare_note(sheet, model, text)
+        + compare_warning(sheet, need, part, text)
+    }
     :rejected(reason) => {
       case = compare_reason(reason, model, need, part)
       compare_hint(case, need, wires, part) + [case]
