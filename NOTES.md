@@ -19,6 +19,7 @@
 11. An inductance, peak or ripple that's exactly on a limit is judged as on it, and a figure that misses
     its limit never prints as equal to it. In every rule here, a figure within README.md's allowance
     counts as on its limit.
+12. A sheet warns of saturation exactly when it keeps under a tenth of its unbiased inductance.
 
 ## Other rules
 - Inductance is incremental: the slope of flux against current, as an LCR meter reads it under bias.
@@ -42,6 +43,8 @@
   design fits, has the inductance and stays cool on its copper loss alone, but has a ripple that's too
   small or too large for them. That design's gap is free too, if it's stocked. The Note changes no
   design, rank or exit code.
+- The Note about saturation comes straight after Cost, before any other. Its figure is written as the
+  Unbiased row's is, even on a sheet that has no such row.
 - A reason about the loss curves quotes the first ripple that they don't cover, of the nominal, low and
   high parts in that order. It has enough digits to differ from each curve's end that it missed.
 - A steady current has no core loss, and needs no loss curves.

@@ -65,15 +65,18 @@ of a list has its own `name`. Prices are in any one currency.
   is told that it might pass with more points.
 - **Headroom.** The sheet gives the currents around the peak that have the required inductance, by
   that same rule. If it says "only from", there's too little below that current.
+- **Saturation.** If the nominal part's unbiased inductance, by the first stretch's own slope, is more
+  than ten times the sheet's, a note says that the core may be saturated. It changes no design, rank or
+  exit code, so read the top sheet before you order.
 - **Losses.** Core loss is interpolated on logarithmic axes, at the ripple's flux amplitude. Copper
   loss is for the mean current, and for the ripple at its fundamental by Dowell's formula. A design
   whose ripple is off the loss curves can't pass, even if it's too small for them. If such a design
   would be cheaper and might work, the sheet has a note. The point `[0, 0]` covers small ripples.
 - **Heat.** The whole part has one temperature, at which its losses equal its cooling.
 - **Limits.** So that rounding doesn't decide a design, a figure within a part in a billion of its
-  limit is judged and printed as on it. That goes for an inductance against the required one, a peak
-  against a point of the magnetization curve, and a ripple against the ends of a loss curve. Heat has no
-  such allowance.
+  limit is judged and printed as on it. That goes for an inductance against the required one or a
+  tenth of the unbiased one, a peak against a point of the magnetization curve, and a ripple against the
+  ends of a loss curve. Heat has no such allowance.
 - **Left out:** tolerances other than the two below, ripple harmonics, eddy loss from the gap's
   fringing field, the effect of bias on core loss, and hot spots. Curves don't vary with temperature,
   so enter those for the worst one. Leave a margin, and measure a sample before you order.

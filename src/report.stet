@@ -128,8 +128,8 @@ fn winding_sheet(need: Requirement, rank: Int, passed: Passed) -> Text {
   celsius = found.temperature_c(need, core)
   (inductance, needed) = inductances(need, found.peak)
   (temperature, limit) = apart(celsius, need.max_temperature_c)
-  headroom = design.batch_of(passed.candidate, found.gap_mm)
-    .headroom(material.magnetization, packed.turns, found.peak, need.inductance_uh)
+  parts = design.batch_of(passed.candidate, found.gap_mm)
+  headroom = parts.headroom(material.magnetization, packed.turns, found.peak, need.inductance_uh)
   tape = if packed.layers > 1 and need.layer_tape_mm > 0 {
     ", with {mm(need.layer_tape_mm)} of tape between layers"
   } else {
@@ -160,6 +160,14 @@ fn winding_sheet(need: Requirement, rank: Int, passed: Passed) -> Text {
     ["Temperature", "{temperature} °C, under the limit of {limit} °C"],
     ["Cost", "{bill.total()} = core {bill.core} + gap {bill.gap} + wire {bill.wire}"],
   ]
+
+  unbiased_uh = parts.nominal.unbiased_uh(material.magnetization, packed.turns)
+  if not reaches(found.peak.inductance_uh, unbiased_uh / 10.0) {
+    rows.push([
+      "Note",
+      "It keeps under a tenth of its unbiased {figure(unbiased_uh)} µH, so the core may be saturated.",
+    ])
+  }
 
   if passed.is_data_short {
     rows.push([
