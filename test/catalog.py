@@ -120,8 +120,19 @@ assert 100 < report.count("from stock") < len(stocked_costs) - 20
 
 # A choke for a small current can take fine wire, of which a gap's price would buy thousands of
 # turns. The search has no need to try those, whether or not a core can be had without a gap.
-job["requirement"].update(inductance_uh=1000, peak_a=0.1, ripple_a=0.02)
-for number, core in enumerate(job["cores"]):
+choke = copy.deepcopy(job)
+choke["requirement"].update(inductance_uh=1000, peak_a=0.1, ripple_a=0.02)
+for number, core in enumerate(choke["cores"]):
     core["gap"].update(min_mm=0.1 if number % 4 else 0, price=1)
 
-assert run(job).startswith("1000 of 1,000 cores")
+assert run(choke).startswith("1000 of 1,000 cores")
+
+# A curve that goes on into saturation keeps an ungapped core on it for thousands of turns.
+deep = copy.deepcopy(job)
+deep["requirement"].update(inductance_uh=22000, peak_a=0.1, ripple_a=0.02)
+deep["materials"][0]["magnetization"] += [[10000, 401], [100000, 514]]
+deep["materials"][0]["tolerance_percent"] = 25
+for core in deep["cores"]:
+    core["gap"].update(tolerance_mm=0.02, price=1)
+
+assert run(deep).startswith("1000 of 1,000 cores")
