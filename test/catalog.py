@@ -96,3 +96,11 @@ for core in deep["cores"]:
     core["gap"].update(tolerance_mm=0.02, price=1)
 
 assert run(deep).startswith("1000 of 1,000 cores")
+
+# With wire on hand, more turns cost no more, and only their loss can end the search.
+on_hand = copy.deepcopy(job)
+on_hand["requirement"].update(inductance_uh=100000, peak_a=0.01, ripple_a=0.01)
+for wire in on_hand["wires"]:
+    wire["price_per_m"] = 0
+
+assert run(on_hand).startswith("1000 of 1,000 cores")
