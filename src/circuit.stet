@@ -233,7 +233,8 @@ pub fn Circuit.solve(
   }
 
   drive = F64(turns) * amperes
-  above = curve.partition_point(point => allowance.reaches(drive, @drive_at(point)))
+  reach = raised(drive)
+  above = curve.partition_point(point => @drive_at(point) <= reach)
   proof drive_rises(self, curve[curve.size - 2], curve[curve.size - 1])
   if above == 0 or above >= curve.size - 1 { return none }
 

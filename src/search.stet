@@ -1,7 +1,9 @@
 // Finds the cheapest design that works on a core, or the reason that there's none.
 //
 // Inductance rises with the turns and then collapses as the core saturates, so every count of turns
-// is tried in order, with every gap and wire, until no higher count can do better.
+// is tried in order, with every gap and wire, until no higher count can do better. Once there's a
+// design to beat, the counts are taken in runs, each with just the gaps and wires that might beat
+// it.
 part proofs/search
 
 import ./batch { Batch }
@@ -233,6 +235,8 @@ spec fn Flux.is_right(self, need: Requirement, candidate: Candidate) -> Bool {
 // A gap with its batch, which is the same for any turns, and so is only worked out once.
 data Gapped { gap_mm: Spacing, is_stocked: Bool, parts: Batch }
 
+fn Gapped.bill(self, core: Core, wire: WireCost) -> Bill { Bill(core, @gap_mm, @is_stocked, wire) }
+
 spec fn Gapped.is_right(self, candidate: Candidate) -> Bool {
   candidate.core.gap.offers(@gap_mm)
     and @is_stocked == candidate.core.gap.stock_mm.has(@gap_mm)
@@ -353,6 +357,85 @@ fn Findings.try_coils(
   }
 }
 
+// Tries each coil with each flux that has enough inductance.
+fn Findings.try_fluxes(
+  edit self,
+  need: Requirement,
+  wires: ProofOnly<[Wire]>,
+  candidate: Candidate,
+  fluxes: [Flux],
+  coils: [RatedCoil],
+) {
+  proved require @is_sound(need, wires, candidate)
+  proved require every flux in fluxes {
+    flux.is_right(need, candidate)
+      and every rated in coils { rated.is_right(need, wires, candidate.core, flux.turns) }
+  }
+
+  claim @is_sound(need, wires, candidate)
+  claim @is_no_worse_than(old self)
+  claim every rival: Sheet {
+    if rival.is_valid(need, wires, candidate)
+        and any flux in fluxes { rival.is_among(flux, coils) } {
+      @matches(rival)
+    }
+  }
+
+  for at, flux in fluxes {
+    invariant @is_sound(need, wires, candidate)
+    invariant @is_no_worse_than(old self)
+    invariant every rival: Sheet {
+      if rival.is_valid(need, wires, candidate)
+          and any tried in fluxes[..at] { rival.is_among(tried, coils) } {
+        @matches(rival)
+      }
+    }
+
+    if need.is_met_by(flux.peak.inductance_uh) { @try_coils(need, wires, candidate, flux, coils) }
+  }
+}
+
+// Winds the coils' wires with other turns, and leaves out those that don't fit.
+fn rewind(need: Requirement, core: Core, coils: [RatedCoil], turns: Turns) -> List<RatedCoil> {
+  var rewound = List<RatedCoil>()
+  for earlier in coils {
+    coil = design.wind(need, core, earlier.coil.wire, turns) else continue
+    loss_w = coil.loss_w(need, need.max_temperature_c)
+    rewound.push(RatedCoil { cost: cost.of_wire(coil), loss_w, coil })
+  }
+
+  rewound
+}
+
+// Returns false if the gap can't beat the best design with any of these coils, or with more turns
+// of their wires.
+fn Findings.is_promising(self, candidate: Candidate, gapped: Gapped, coils: [RatedCoil]) -> Bool {
+  best = @best else return true
+  coils.any(
+    rated => (gapped.bill(candidate.core, rated.cost).standing(), rated.loss_w) < best.score
+  )
+}
+
+// Tries the turns from `first` to `last`, in the wires of `coils`, which have `first` turns.
+fn Findings.try_run(
+  edit self,
+  need: Requirement,
+  wires: ProofOnly<[Wire]>,
+  candidate: Candidate,
+  gaps: [Gapped],
+  coils: [RatedCoil],
+  first: Turns,
+  last: Turns,
+) {
+  promising = gaps.filter(gapped => @is_promising(candidate, gapped, coils))
+  for turns in first..last + 1 {
+    fluxes = solve_gaps(need, candidate, promising, turns)
+    if fluxes.any(flux => need.is_met_by(flux.peak.inductance_uh)) {
+      @try_fluxes(need, wires, candidate, fluxes, rewind(need, candidate.core, coils, turns))
+    }
+  }
+}
+
 fn Findings.verdict(self, limit: TurnLimit) -> Verdict {
   if @best is some(best) {
     return :usable(best.sheet, @unjudged_cost is some(least) and least < best.sheet.bill.total())
@@ -398,6 +481,9 @@ pub fn judge(need: Requirement, wires: [Wire], candidate: Candidate) -> Verdict 
   core = candidate.core
   thinnest = wires.min_by(wire => wire.outer_mm) else return :rejected(:no_wire_fits)
   gaps = gaps_to_try(candidate)
+
+  // A wire that's too costly to count refuses the job once it's tried, and a run could change that.
+  allows_runs = wires.all(wire => cost.is_always_countable(wire, core.window))
   var findings = Findings {}, turns: Turns = 1
   while design.wind(need, core, thinnest, turns) is not none {
     invariant findings.is_sound(need, wires, candidate)
@@ -426,25 +512,19 @@ pub fn judge(need: Requirement, wires: [Wire], candidate: Candidate) -> Verdict 
       findings.strongest = strongest
     }
 
-    if need.is_met_by(strongest.peak.inductance_uh) {
+    takes_run = allows_runs and findings.best is not none
+    if takes_run or need.is_met_by(strongest.peak.inductance_uh) {
       cheapest = fluxes.min_by(flux => flux.bill(core, 0).standing())
         else panic("the strongest is one of them")
       proof least_bill_has_cheapest_gap(need, wires, candidate, fluxes, cheapest)
       coils = findings.coils_to_try(need, wires, candidate, cheapest)
       if coils.is_empty() { break }
-      spec before = findings
-      for at, flux in fluxes {
-        invariant findings.is_no_worse_than(before)
-        invariant every rival: Sheet {
-          if rival.is_valid(need, wires, candidate)
-              and any tried in fluxes[..at] { rival.is_among(tried, coils) } {
-            findings.matches(rival)
-          }
-        }
-
-        if need.is_met_by(flux.peak.inductance_uh) {
-          findings.try_coils(need, proof_only(wires), candidate, flux, coils)
-        }
+      if takes_run {
+        last = turns + turns / 4
+        findings.try_run(need, proof_only(wires), candidate, gaps, coils, turns, last)
+        turns = last
+      } else {
+        findings.try_fluxes(need, proof_only(wires), candidate, fluxes, coils)
       }
     }
 

@@ -137,3 +137,14 @@ test "a wire that's too costly to count doesn't stop the search for a stocked ga
   // A job whose first design is that costly is refused, as it is without stock.
   expect judge(entered.requirement, wires, candidate) fails cost.TooLarge {}
 }
+
+test "without stock, such a wire refuses the job just if the search has to try it" {
+  // The wire can be counted up to 9,996 turns, and the search tries one more than it needs.
+  entered = job.read(priceless)
+  (wires, candidate) = (entered.wires, entered.candidates[0])
+  fewer = Requirement { ..entered.requirement, inductance_uh: 9995.0 * 9995.0 }
+  expect sheet_for(fewer, wires, candidate).design.coil.winding.turns == 9995
+
+  more = Requirement { ..entered.requirement, inductance_uh: 9996.0 * 9996.0 }
+  expect judge(more, wires, candidate) fails cost.TooLarge {}
+}
