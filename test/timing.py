@@ -9,6 +9,9 @@ from supplier import job, run
 
 MAX_RATIO = 4
 
+# Among free designs the one with the least loss wins, and that can have seven times the turns.
+MAX_RATIO_WITH_FREE_WIRE = 12
+
 
 def curve_into_saturation(job):
     job["materials"][0]["magnetization"] += [[10000, 401], [100000, 514]]
@@ -29,7 +32,12 @@ def stock(job):
         core["gap"]["stock_mm"] = [0.5, 1]
 
 
-CHANGES = [curve_into_saturation, dear_gaps, always_gapped, stock]
+def free_wire(job):
+    for wire in job["wires"]:
+        wire["price_per_m"] = 0
+
+
+CHANGES = [curve_into_saturation, dear_gaps, always_gapped, stock, free_wire]
 
 
 def seconds(job):
@@ -56,7 +64,13 @@ for inductance, peak, ripple, is_loose in [(22000, 0.1, 0.02, True), (100000, 0.
                 change(changed)
 
             ratio = seconds(changed) / plain_seconds
-            if ratio > MAX_RATIO:
+            limit = MAX_RATIO_WITH_FREE_WIRE if free_wire in changes else MAX_RATIO
+            if ratio > limit:
+                # One short run can be slowed by other work on the machine, so take a larger sample.
+                pairs = [(seconds(changed), seconds(plain)) for _ in range(5)]
+                ratio = sum(pair[0] for pair in pairs) / sum(pair[1] for pair in pairs)
+
+            if ratio > limit:
                 names = ", ".join(change.__name__ for change in changes)
                 slow.append(f"{ratio:.0f} times as long at {peak} A with {names}")
 
