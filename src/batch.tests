@@ -147,3 +147,36 @@ test "every part within the tolerances is on its curve, and has at least the bat
 
   expect count >= 30_000 and worse_than_both_extremes >= 1000
 }
+
+test "the high part's bounds hold for its ripple and the batch's inductance, all through a run" {
+  var rng = random.new(2), count = 0, falls = 0
+  for _ in 0..10_000 {
+    (points, first, tolerance) =
+      (draw_curve(edit rng), 1 + rng.below(100), 0.25 * F64(rng.below(3)))
+    (last, gap) = (first + rng.below(30), Millimeters.units(rng.below(3) * 100_000))
+    batch = Batch {
+      nominal: part_with(gap, 1.0),
+      low: part_with(gap, 1.0 - tolerance),
+      high: part_with(gap, 1.0 + tolerance),
+    }
+
+    peak = batch.high.drive_at(points[points.size - 1]) * rng.float() / F64(first)
+    ripple = peak * [1e-9, 0.1 * rng.float(), 1.0, 2.0 * rng.float()][rng.below(4)]
+    promised = batch.high.bounds(points, first, last, peak, ripple)
+    for turns in first..=last {
+      found = batch.solve(points, turns, peak) else break
+      bounds = promised else panic("these turns are on the curve")
+      amplitude_mt =
+        batch.high.flux_amplitude_mt(points, turns, peak, ripple) else panic("so is their valley")
+      expect bounds.least_amplitude_mt <= amplitude_mt <= bounds.most_amplitude_mt
+      expect found.inductance_uh <= bounds.most_uh
+      count += 1
+      if batch.high.flux_amplitude_mt(points, first, peak, ripple) is some(start_mt)
+          and amplitude_mt < start_mt {
+        falls += 1
+      }
+    }
+  }
+
+  expect count >= 50_000 and falls >= 5000
+}

@@ -279,3 +279,44 @@ pub fn Circuit.flux_amplitude_mt(
   bottom = try @solve(curve, turns, valley.abs())
   (top.flux_mt - bottom.flux_mt.copysign(valley)) / 2.0
 }
+
+pub data Bounds { least_amplitude_mt: F64, most_amplitude_mt: F64, most_uh: F64 }
+
+// Bounds the ripple and the inductance of any turns from `first` to `last` that stay on the curve.
+// Returns none if none do.
+pub fn Circuit.bounds(
+  self,
+  curve: Magnetization,
+  first: Turns,
+  last: Turns,
+  peak: F64,
+  ripple: F64,
+) -> Bounds? {
+  start_mt = try @flux_amplitude_mt(curve, first, peak, ripple)
+  valley = max(peak - ripple, 0.0)
+  lowest = curve.partition_point(point => @drive_at(point) <= F64(first) * valley) - 1
+  highest = @solve(curve, last, peak)?.span else (curve.size - 3)
+  var least_uh = F64.infinity(), most_uh = 0.0
+  for span in lowest..=highest {
+    own_uh = @inductance_uh(last, curve[span], curve[span + 1])
+    (least_uh, most_uh) = (min(least_uh, own_uh), max(most_uh, own_uh))
+  }
+
+  if most_uh == F64.infinity() {
+    return Bounds { least_amplitude_mt: 0.0, most_amplitude_mt: F64.infinity(), most_uh }
+  }
+
+  // These slopes are in mT per ampere-turn. At worst, each added turn takes the peak along the
+  // flattest stretch and the valley along the steepest.
+  uh_per_slope = F64(last) * F64(last) * @area * 1e3
+  (flattest, steepest) = (least_uh / uh_per_slope, most_uh / uh_per_slope)
+  fall_mt = F64(last - first) * max(valley * steepest - peak * flattest, 0.0) / 2.0
+
+  // An amplitude is the difference of two flux densities, so it has their rounding errors.
+  margin_mt = 1e-12 * (curve[highest + 1].1 + F64(last) * peak * steepest)
+  Bounds {
+    least_amplitude_mt: start_mt - fall_mt - margin_mt,
+    most_amplitude_mt: F64(last) * ripple * steepest / 2.0 + margin_mt,
+    most_uh: raised(most_uh),
+  }
+}

@@ -196,6 +196,30 @@ pub fn worst_core_loss_w(need: Requirement, candidate: Candidate, ripples: Rippl
   max(nominal_w, max(low_w, high_w))
 }
 
+// Returns a floor under the core loss of any turns from `first` to `last` that have the inductance
+// and a ripple on the loss curves, or none if no turns can. The high part stands for the batch,
+// which has no more inductance and no less loss.
+pub fn least_core_loss_w(
+  need: Requirement,
+  candidate: Candidate,
+  parts: Batch,
+  first: Turns,
+  last: Turns,
+) -> F64? {
+  material = candidate.material
+  bounds = try parts.high.bounds(material.magnetization, first, last, need.peak_a, need.ripple_a)
+  if not need.is_met_by(bounds.most_uh) { return none }
+  if need.ripple_a == 0.0 { return 0.0 }
+
+  var least_mt = bounds.least_amplitude_mt
+  for (start_mt, _) in core_loss.ends_mt(material.loss, need.frequency_khz) {
+    least_mt = max(least_mt, start_mt)
+  }
+
+  if least_mt > bounds.most_amplitude_mt { return none }
+  core_loss_w(need, candidate, least_mt)
+}
+
 // Returns the first ripple that the loss curves don't cover, of the nominal, low and high parts.
 pub fn uncovered_mt(need: Requirement, candidate: Candidate, ripples: Ripples) -> F64? {
   [ripples.nominal_mt, ripples.low_mt, ripples.high_mt].first_where(

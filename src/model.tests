@@ -423,6 +423,29 @@ fn draw_stocked_job(edit rng: Rng) -> (Requirement, List<Wire>, Candidate) {
   (need, wires, part)
 }
 
+// Draws any kind of job with free wire and gaps, so that loss alone picks the design. The current
+// is smaller, on a curve that's scaled to match, so that more turns can save more than their copper
+// loses.
+fn draw_free_job(edit rng: Rng) -> (Requirement, List<Wire>, Candidate) {
+  (need, wires, priced) = if rng.below(2) == 0 {
+    draw_job(edit rng)
+  } else {
+    draw_stocked_job(edit rng)
+  }
+
+  var part = priced
+  part.core.gap.price = 0
+  samples.set_magnetization(
+    edit part,
+    priced.material.magnetization.map(point => (point.0 / 10.0, point.1)),
+  )
+  (
+    Requirement { ..need, peak_a: need.peak_a / 10.0, ripple_a: need.ripple_a / 10.0 },
+    wires.map(wire => Wire { ..wire, price_per_m: 0 }),
+    part,
+  )
+}
+
 // What the drawn jobs have to reach, for the comparison to mean something.
 type Case =
   | usable
@@ -708,7 +731,7 @@ fn compare(need: Requirement, wires: [Wire], part: Candidate) -> List<Case> {
   }
 }
 
-type Kind = exact | loose | stocked
+type Kind = exact | loose | stocked | free
 
 fn compare_drawn(seed: u64, kind: Kind) -> List<Case> {
   var rng = random.new(seed)
@@ -716,6 +739,7 @@ fn compare_drawn(seed: u64, kind: Kind) -> List<Case> {
     :exact => draw_job(edit rng)
     :loose => draw_loose_job(edit rng)
     :stocked => draw_stocked_job(edit rng)
+    :free => draw_free_job(edit rng)
   }
 
   compare(need, wires, part)
@@ -757,6 +781,21 @@ test "so do the drawn jobs with tolerances" {
 test "so do the drawn jobs with stock" {
   set_time_limit(120s)
   expect rare_cases(10_000, :stocked) == []
+}
+
+test "with free wire, the search finds the least loss even far past the first design that works" {
+  set_time_limit(120s)
+  var count = 0
+  for seed in 0..5000 {
+    var rng = random.new(u64(seed))
+    (need, wires, part) = draw_free_job(edit rng)
+    :usable(sheet, _) = search.judge(need, wires, part) else continue
+    model = try_everything(need, wires, part)
+    _ = compare_sheet(sheet, model, need, wires, part)
+    if model.working[0].turns * 2 < sheet.design.coil.winding.turns { count += 1 }
+  }
+
+  expect count >= 100
 }
 
 // A random run once drew this job, and the model's warm-up overshot on it.

@@ -407,13 +407,29 @@ fn rewind(need: Requirement, core: Core, coils: [RatedCoil], turns: Turns) -> Li
   rewound
 }
 
-// Returns false if the gap can't beat the best design with any of these coils, or with more turns
-// of their wires.
-fn Findings.is_promising(self, candidate: Candidate, gapped: Gapped, coils: [RatedCoil]) -> Bool {
+// Returns false if the gap can't beat the best design in a run of turns. `coils` have the first
+// count, so they cost and lose the least that their wires can.
+fn Findings.is_promising(
+  self,
+  need: Requirement,
+  candidate: Candidate,
+  gapped: Gapped,
+  coils: [RatedCoil],
+  first: Turns,
+  last: Turns,
+) -> Bool {
   best = @best else return true
-  coils.any(
-    rated => (gapped.bill(candidate.core, rated.cost).standing(), rated.loss_w) < best.score
-  )
+  (standing, loss_w) = best.score
+  var tied_copper_w = F64.infinity()
+  for rated in coils {
+    offered = gapped.bill(candidate.core, rated.cost).standing()
+    if offered < standing { return true }
+    if offered == standing { tied_copper_w = min(tied_copper_w, rated.loss_w) }
+  }
+
+  tied_copper_w < loss_w
+    and design.least_core_loss_w(need, candidate, gapped.parts, first, last) is some(core_w)
+    and core_w + tied_copper_w < loss_w
 }
 
 // Tries the turns from `first` to `last`, in the wires of `coils`, which have `first` turns.
@@ -427,7 +443,7 @@ fn Findings.try_run(
   first: Turns,
   last: Turns,
 ) {
-  promising = gaps.filter(gapped => @is_promising(candidate, gapped, coils))
+  promising = gaps.filter(gapped => @is_promising(need, candidate, gapped, coils, first, last))
   for turns in first..last + 1 {
     fluxes = solve_gaps(need, candidate, promising, turns)
     if fluxes.any(flux => need.is_met_by(flux.peak.inductance_uh)) {
