@@ -102,6 +102,8 @@ pub proof fn fewer_turns_stay_on_curve(
   claim at_peak(need, candidate, gap, few) is not none
 
   prove 0.0 <= F64(few) * need.peak_a <= F64(many) * need.peak_a
+
+  allowance.raising_keeps_order(F64(few) * need.peak_a, F64(many) * need.peak_a)
 }
 
 // The amplitude of the flux density in each of the three parts that heat is judged on. Any of them
@@ -139,6 +141,11 @@ pub fn ripples_of(need: Requirement, candidate: Candidate, gap: Spacing, turns: 
 proof fn less_current_drives_less(less_a: F64, more_a: F64, turns: Turns) {
   require 0.0 <= less_a <= more_a <= 1e9
   claim 0.0 <= F64(turns) * less_a <= F64(turns) * more_a
+  claim 0.0 <= raised(F64(turns) * less_a) <= raised(F64(turns) * more_a)
+
+  prove 0.0 <= F64(turns) * less_a <= F64(turns) * more_a
+
+  allowance.raising_keeps_order(F64(turns) * less_a, F64(turns) * more_a)
 }
 
 // Without its tolerances, a design has just the nominal part's ripple.
@@ -190,6 +197,8 @@ pub fn worst_core_loss_w(need: Requirement, candidate: Candidate, ripples: Rippl
   claim if result is some(worst) { worst >= 0.0 }
 
   nominal_w = try core_loss_w(need, candidate, ripples.nominal_mt)
+  proof allowance.raising_keeps_order(ripples.low_mt, ripples.nominal_mt)
+  proof allowance.raising_keeps_order(ripples.nominal_mt, ripples.high_mt)
   if ripples.low_mt == ripples.nominal_mt == ripples.high_mt { return nominal_w }
   low_w = try core_loss_w(need, candidate, ripples.low_mt)
   high_w = try core_loss_w(need, candidate, ripples.high_mt)

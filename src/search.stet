@@ -6,6 +6,7 @@
 // it.
 part proofs/search
 
+import ./allowance
 import ./batch { Batch }
 import ./circuit { Solution }
 import ./core_loss
@@ -396,7 +397,26 @@ fn Findings.try_fluxes(
 }
 
 // Winds the coils' wires with other turns, and leaves out those that don't fit.
-fn rewind(need: Requirement, core: Core, coils: [RatedCoil], turns: Turns) -> List<RatedCoil> {
+fn rewind(
+  need: Requirement,
+  wires: ProofOnly<[Wire]>,
+  core: Core,
+  coils: [RatedCoil],
+  turns: Turns,
+) -> List<RatedCoil> {
+  proved require every earlier in coils { wires.has(earlier.coil.wire) }
+  claim if succeeds {
+    every rated in result { rated.is_right(need, wires, core, turns) }
+  }
+
+  claim if succeeds {
+    every earlier in coils {
+      if design.wind(need, core, earlier.coil.wire, turns) is not none {
+        any rated in result { rated.coil.wire == earlier.coil.wire }
+      }
+    }
+  }
+
   var rewound = List<RatedCoil>()
   for earlier in coils {
     coil = design.wind(need, core, earlier.coil.wire, turns) else continue
@@ -418,6 +438,11 @@ fn Findings.is_promising(
   first: Turns,
   last: Turns,
 ) -> Bool {
+  claim result
+    or (@best is some(held) and every rated in coils {
+      held.score.0 <= gapped.bill(candidate.core, rated.cost).standing()
+    })
+
   best = @best else return true
   (standing, loss_w) = best.score
   var tied_copper_w = F64.infinity()
@@ -432,6 +457,26 @@ fn Findings.is_promising(
     and core_w + tied_copper_w < loss_w
 }
 
+// Says that any design that's still to be matched has one of these gaps, the wire of one of these
+// coils, and at least these turns.
+spec fn Findings.leaves_only(
+  self,
+  need: Requirement,
+  wires: [Wire],
+  candidate: Candidate,
+  gaps: [Gapped],
+  coils: [RatedCoil],
+  turns: Int,
+) -> Bool {
+  every rival: Sheet {
+    if rival.is_valid(need, wires, candidate) and not @matches(rival) {
+      rival.turns() >= turns
+        and any gapped in gaps { gapped.gap_mm == rival.design.gap_mm }
+        and any rated in coils { rated.coil.wire == rival.design.coil.wire }
+    }
+  }
+}
+
 // Tries the turns from `first` to `last`, in the wires of `coils`, which have `first` turns.
 fn Findings.try_run(
   edit self,
@@ -443,11 +488,45 @@ fn Findings.try_run(
   first: Turns,
   last: Turns,
 ) {
+  proved require @is_sound(need, wires, candidate) and first <= last
+  proved require every gapped in gaps { gapped.is_right(candidate) }
+  proved require every rated in coils { rated.is_right(need, wires, candidate.core, first) }
+  proved require @leaves_only(need, wires, candidate, gaps, coils, first)
+  claim if succeeds { @is_sound(need, wires, candidate) }
+  claim if succeeds {
+    every rival: Sheet {
+      if rival.is_valid(need, wires, candidate) and rival.turns() <= last { @matches(rival) }
+    }
+  }
+
   promising = gaps.filter(gapped => @is_promising(need, candidate, gapped, coils, first, last))
+  proof skipping_is_safe(self, need, wires, candidate, gaps, promising, coils, first)
   for turns in first..last + 1 {
+    invariant @is_sound(need, wires, candidate)
+    invariant @leaves_only(need, wires, candidate, promising, coils, turns)
+
     fluxes = solve_gaps(need, candidate, promising, turns)
+
+    // A rival with these turns that's still to be matched has one of these fluxes.
+    prove every rival: Sheet {
+      if rival.is_valid(need, wires, candidate) and rival.turns() == turns and not @matches(rival) {
+        any flux in fluxes {
+          flux.gap_mm == rival.design.gap_mm and need.is_met_by(flux.peak.inductance_uh)
+        }
+      }
+    }
+
     if fluxes.any(flux => need.is_met_by(flux.peak.inductance_uh)) {
-      @try_fluxes(need, wires, candidate, fluxes, rewind(need, candidate.core, coils, turns))
+      rewound = rewind(need, wires, candidate.core, coils, turns)
+      prove every rival: Sheet {
+        if rival.is_valid(need, wires, candidate)
+            and rival.turns() == turns
+            and not @matches(rival) {
+          any rated in rewound { rated.coil.wire == rival.design.coil.wire }
+        }
+      }
+
+      @try_fluxes(need, wires, candidate, fluxes, rewound)
     }
   }
 }
@@ -526,6 +605,13 @@ pub fn judge(need: Requirement, wires: [Wire], candidate: Candidate) -> Verdict 
     if findings.strongest is not some(earlier)
         or strongest.peak.inductance_uh > earlier.peak.inductance_uh {
       findings.strongest = strongest
+    }
+
+    // If the strongest falls short, so do all the others.
+    prove every flux in fluxes {
+      if need.is_met_by(flux.peak.inductance_uh) { need.is_met_by(strongest.peak.inductance_uh) }
+    } by {
+      allowance.raising_keeps_order(flux.peak.inductance_uh, strongest.peak.inductance_uh)
     }
 
     takes_run = allows_runs and findings.best is not none

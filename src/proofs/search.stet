@@ -109,6 +109,43 @@ proof fn dropping_is_safe(
   }
 }
 
+// A gap that gives no better bill with these coils gives none with more turns either.
+proof fn skipping_is_safe(
+  findings: Findings,
+  need: Requirement,
+  wires: [Wire],
+  candidate: Candidate,
+  gaps: [Gapped],
+  kept: [Gapped],
+  coils: [RatedCoil],
+  turns: Turns,
+) {
+  require findings.leaves_only(need, wires, candidate, gaps, coils, turns)
+  require every rated in coils { rated.is_right(need, wires, candidate.core, turns) }
+  require every gapped in gaps { gapped.is_right(candidate) }
+  require every gapped in gaps {
+    any other in kept { other.gap_mm == gapped.gap_mm }
+      or (findings.best is some(best) and every rated in coils {
+        best.score.0 <= gapped.bill(candidate.core, rated.cost).standing()
+      })
+  }
+
+  claim findings.leaves_only(need, wires, candidate, kept, coils, turns)
+
+  prove every rated in coils {
+    every rival: Sheet {
+      if rival.is_valid(need, wires, candidate)
+          and rival.turns() >= turns
+          and rival.design.coil.wire == rated.coil.wire {
+        rated.cost <= rival.bill.wire
+      }
+    }
+  } by {
+    design.coil_grows(need, candidate.core, rated.coil, rival.design.coil)
+    cost.more_wire_costs_more(rated.coil, rated.cost, rival.design.coil, rival.bill.wire)
+  }
+}
+
 // A rival with these turns, this gap and this wire has the loss and the bill that the search finds.
 proof fn same_parts_same_figures(
   need: Requirement,
@@ -166,8 +203,9 @@ proof fn works_without_tolerances(
     design.batch_of(candidate, found.gap_mm).nominal,
   )
   prove design.at_peak(need, exact, found.gap_mm, turns) is some(peak)
-    and need.is_met_by(peak.inductance_uh)
+    and peak.inductance_uh >= found.peak.inductance_uh
   if design.at_peak(need, exact, found.gap_mm, turns) is some(peak) {
+    allowance.raising_keeps_order(found.peak.inductance_uh, peak.inductance_uh)
     design.nominal_ripple_is_kept(need, candidate, found.gap_mm, turns)
     ripples = design.ripples_of(need, exact, found.gap_mm, turns)
     prove design.worst_core_loss_w(need, exact, ripples) is some(watts)
