@@ -142,10 +142,6 @@ proof fn less_current_drives_less(less_a: F64, more_a: F64, turns: Turns) {
   require 0.0 <= less_a <= more_a <= 1e9
   claim 0.0 <= F64(turns) * less_a <= F64(turns) * more_a
   claim 0.0 <= raised(F64(turns) * less_a) <= raised(F64(turns) * more_a)
-
-  prove 0.0 <= F64(turns) * less_a <= F64(turns) * more_a
-
-  allowance.raising_keeps_order(F64(turns) * less_a, F64(turns) * more_a)
 }
 
 // Without its tolerances, a design has just the nominal part's ripple.

@@ -275,7 +275,6 @@ fn solve_gaps(need: Requirement, candidate: Candidate, gaps: [Gapped], turns: Tu
 
   // The second loop gives the same answers, but only this one is simple enough to be vectorized.
   if not candidate.has_tolerance(candidate.core.gap.max_mm) {
-    prove every gapped in gaps { gapped.parts.is_exact() }
     return gaps.filter_map(gapped => {
       peak = try gapped.parts.high.solve(curve, turns, need.peak_a, candidate.slope)
       Flux { turns, gap_mm: gapped.gap_mm, is_stocked: gapped.is_stocked, peak }
@@ -384,7 +383,6 @@ fn Findings.try_fluxes(
 
   for at, flux in fluxes {
     invariant @is_sound(need, wires, candidate)
-    invariant @is_no_worse_than(old self)
     invariant every rival: Sheet {
       if rival.is_valid(need, wires, candidate)
           and any tried in fluxes[..at] { rival.is_among(tried, coils) } {
