@@ -151,19 +151,8 @@ pub spec fn Circuit.slope_uh(self, turns: Turns, low: Point, high: Point) -> F64
 }
 
 // Says that the flux density is on the line between the two points around the drive, and between
-// them.
-spec fn Circuit.is_flux(self, curve: Magnetization, drive: F64, span: Int, flux_mt: F64) -> Bool {
-  if not @is_in_span(curve, drive, span) { return false }
-
-  (low, high) = (curve[span], curve[span + 1])
-  (rise_mt, run) = (high.1 - low.1, @drive_at(high) - @drive_at(low))
-  low.1 <= flux_mt <= high.1
-    and flux_mt == min(low.1 + (drive - @drive_at(low)) / run * rise_mt, high.1)
-}
-
-// Says that the flux density is the drive's, and that the inductance is the lesser of what its
-// stretch and the next one give, or for `:own` what its stretch gives. A drive that's within the
-// allowance of a point is on the stretch after it.
+// them, and that the inductance is the lesser of what that line and the next one give, or for
+// `:own` what that line gives. A drive that's short of a point by just the allowance is on it.
 pub spec fn Circuit.is_solution(
   self,
   curve: Magnetization,
@@ -176,9 +165,12 @@ pub spec fn Circuit.is_solution(
   if not @is_in_span(curve, raised(drive), found.span) { return false }
 
   (low, high) = (curve[found.span], curve[found.span + 1])
+  (rise_mt, run) = (high.1 - low.1, @drive_at(high) - @drive_at(low))
+  along = max(drive, @drive_at(low)) - @drive_at(low)
   (own_uh, next_uh) = (@slope_uh(turns, low, high), @slope_uh(turns, high, curve[found.span + 2]))
-  any span in 0..found.span + 1 { @is_flux(curve, drive, span, found.flux_mt) }
+  low.1 <= found.flux_mt <= high.1
     and found.inductance_uh >= 0.0
+    and found.flux_mt == min(low.1 + along / run * rise_mt, high.1)
     and identical(found.inductance_uh, if slope is :own { own_uh } else { min(own_uh, next_uh) })
 }
 
@@ -207,6 +199,12 @@ proof fn starts_at_low(low: (F64, F64), high: (F64, F64), x: F64) {
   claim low.1 <= low.1 + share * (high.1 - low.1)
 
   prove 0.0 <= share <= 1.0
+}
+
+// Returns the flux density in mT on the line between two points, for a drive between theirs.
+fn Circuit.flux_between(self, low: Point, high: Point, drive: F64) -> F64 {
+  share = (drive - @drive_at(low)) / (@drive_at(high) - @drive_at(low))
+  min(low.1 + share * (high.1 - low.1), high.1)  // Rounding could take it past `high`.
 }
 
 // Returns none if the current takes the core to its curve's last stretch, or past it.
@@ -238,26 +236,25 @@ pub fn Circuit.solve(
   proof drive_rises(self, curve[curve.size - 2], curve[curve.size - 1])
   if above == 0 or above >= curve.size - 1 { return none }
 
-  // The flux density takes no allowance, since a small ripple is the difference between two of
-  // them.
-  var below = above - 1
-  while drive < @drive_at(curve[below]) {
-    invariant 0 <= below < above and drive < @drive_at(curve[below + 1])
-
-    below -= 1
-  }
-
-  low = curve[below]
-  high = curve[below + 1]
+  low = curve[above - 1]
+  high = curve[above]
+  settled_drive = max(drive, @drive_at(low))
   proof curve_rises(self, curve, above, curve.size - 2)
-  proof curve_rises(self, curve, below + 1, curve.size - 1)
-  proof starts_at_low((@drive_at(low), low.1), (@drive_at(high), high.1), drive)
-  share = (drive - @drive_at(low)) / (@drive_at(high) - @drive_at(low))
+  proof starts_at_low((@drive_at(low), low.1), (@drive_at(high), high.1), settled_drive)
   Solution {
     span: above - 1,
-    flux_mt: min(low.1 + share * (high.1 - low.1), high.1),  // Rounding could take it past `high`.
+    flux_mt: @flux_between(low, high, settled_drive),
     inductance_uh: @credited_uh(curve, turns, above - 1, slope),
   }
+}
+
+// Returns the flux density with no allowance, which could swallow a small ripple beside a point.
+fn Circuit.flux_at(self, curve: Magnetization, drive: F64) -> F64 {
+  proved require 0.0 <= drive < @drive_at(curve[curve.size - 1])
+  claim never panics
+
+  above = curve.partition_point(point => @drive_at(point) <= drive)
+  @flux_between(curve[above - 1], curve[above], drive)
 }
 
 // Returns half of the flux density's swing, in mT, as the current falls by `ripple` from its peak.
@@ -273,11 +270,14 @@ pub fn Circuit.flux_amplitude_mt(
   claim (result is not none)
     == (@solve(curve, turns, peak) is not none
       and @solve(curve, turns, (peak - ripple).abs()) is not none)
+  claim never panics
 
+  proof drive_rises(self, curve[curve.size - 2], curve[curve.size - 1])
   valley = peak - ripple
-  top = try @solve(curve, turns, peak)
-  bottom = try @solve(curve, turns, valley.abs())
-  (top.flux_mt - bottom.flux_mt.copysign(valley)) / 2.0
+  (top, bottom) = (F64(turns) * peak, F64(turns) * valley.abs())
+  end = @drive_at(curve[curve.size - 2])
+  if not (0.0 <= raised(top) < end and 0.0 <= raised(bottom) < end) { return none }
+  (@flux_at(curve, top) - @flux_at(curve, bottom).copysign(valley)) / 2.0
 }
 
 pub data Bounds { least_amplitude_mt: F64, most_amplitude_mt: F64, most_uh: F64 }

@@ -57,9 +57,11 @@ test "a point of the curve belongs to the stretch after it" {
   expect solved(ungapped, 10, 1.25).inductance_uh.is_near(4.0, 1e-9)
 }
 
-test "a peak within the allowance of a point is on it, but keeps its own flux density" {
+test "a peak within the allowance of a point is on it, but keeps its own ripple" {
   found = solved(ungapped, 10, 1.25 * (1.0 - 0.9e-9))
-  expect found.span == 1 and found.flux_mt.is_near(300.0 * (1.0 - 0.9e-9), 1e-12)
+  expect found.span == 1 and found.flux_mt == 300.0
+  expect ungapped.flux_amplitude_mt(curve, 10, 1.25, 1e-9) is some(tiny)
+    and tiny.is_near(1.2e-7, 1e-12)
   expect solved(ungapped, 10, 1.25 * (1.0 - 1.1e-9)).span == 0
   expect ungapped.solve(curve, 10, 16.25 * (1.0 - 0.9e-9)) is none
 }
@@ -76,14 +78,8 @@ test "the curve isn't extended, and its last stretch counts as beyond it" {
 
 test "rounding doesn't take the flux density past the end of its stretch" {
   // As floats, 138.6 + (394.7 - 138.6) is more than 394.7.
-  awkward: Magnetization = [
-    (0.0, 0.0),
-    (49.9, 138.6),
-    (119.9, 394.7),
-    (200.0, 394.7),
-    (300.0, 394.7),
-  ]
-  expect ungapped.solve(awkward, 1, 14.987499999999999)?.flux_mt == 394.7
+  awkward: Magnetization = [(0.0, 0.0), (49.9, 138.6), (119.9, 394.7), (200.0, 394.7)]
+  expect ungapped.flux_at(awkward, 14.987499999999999) == 394.7
 }
 
 test "a flat stretch has no inductance, and nor does the one before it" {
