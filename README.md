@@ -21,11 +21,22 @@ Give `-` to read the job from standard input. The exit code is 0 if some core pa
 does, 2 if the job can't be read or is invalid, and 3 if output was lost. If a pipe's reader
 leaves early, as `head` may, it ends quietly with 141.
 
-The time grows with the turns and gaps to try. A thousand power cores with 37 wires take a second or
-two, and a core that's rejected for its inductance or its heat is searched twice, to see whether more
-points might help. Tolerances take about four times as long, and one more search for a rejected core.
-With them, a magnetization curve of 3,000 points takes those thousand cores about 13 seconds.
-Stock that needs many more turns than a ground gap can take up to about ten times as long.
+The time grows with the turns and gaps to try, mostly those up to a core's first working design. After
+that, only gaps and wires that might beat it are tried. These times are for 1,000 cores and 37 wires:
+
+| Job | Seconds |
+|-|-|
+| 220 µH at 5 A | 0.3 |
+| The same with tolerances | 1.2, or 10 on a magnetization curve of 3,000 points |
+| 22,000 µH at 0.1 A with tolerances | 7, whether or not the curve goes on into saturation |
+| 100,000 µH at 10 mA | 2 |
+| The same with free wire | 3, or 12 if every gap costs the same, as the least loss takes far more turns |
+| The same with priced wire and gaps, and loss curves from 25 mT | 6, or 12 with stock |
+
+Stock takes up to about twice as long, where it needs many more turns than a ground gap. Tolerances take
+about four times as long, and one more search for a rejected core. A core that's rejected for its
+inductance or its heat is also searched again, to see whether more points might help. No gaps are skipped
+on a core whose window could hold about 10^13 worth of one wire.
 
 If no design has both the inductance and a ripple that's on the loss curves, every winding that fits
 is tried, which at 10 mA with fine wire takes about two seconds for each core. A larger `step_mm`
@@ -135,6 +146,9 @@ Where a rule compares two runs, both have to give a report. The proofs don't sho
 right, and nothing has been compared with a real inductor.
 
 Proved:
+- **The allowance.** A computed figure of up to 10^9 counts as reaching a limit if it's short by under
+  0.999 parts in a billion, and not if it's short by over 1.001. Below, an inductance, a peak's stretch
+  and a loss curve's ends all have that allowance.
 - **The job.** Once the JSON is decoded, nothing in the requirement, wires or cores is lost or changed,
   and each core has the material that it names. The job is then only refused for a repeated name, a
   missing material, or a winding whose wire costs more than 10^14.
@@ -172,6 +186,11 @@ Proved:
   Otherwise it's 3. It's 2 if the job couldn't be read or was refused.
 
 Only tested:
+- That a figure that's exactly on a limit by the numbers you entered is judged and printed as on it, and
+  that a near miss is printed as one. A model with no rounding checks 20,000 ungapped jobs that are on or
+  beside their limits. Rounding can exceed the allowance for a ripple under about a millionth of the peak,
+  or for points of a curve that are that close together.
+- That a sheet warns of saturation exactly when it should, against that model and the slow one.
 - That a winding is never credited with more than it really has, on thousands of smooth curves that
   never steepen.
 - That every part within the tolerances has the sheet's inductance. The proof shows that no part's
@@ -184,7 +203,8 @@ Only tested:
 - Which of several equally cheap designs is chosen, apart from stock, and which reason a rejected core
   gets. The model tries every design on thousands of random jobs, with and without tolerances and
   stock, and a test checks that they reach each kind of reason and curve, and ties in cost, gap and
-  wire. A tie between turns has a test of its own.
+  wire. A tie between turns has a test of its own, and so has the floor under the core loss by which the
+  search skips a gap that could only tie in cost.
 - That a stocked gap which wins a tie in the search reaches the report, and that just the stocked
   sheets say "from stock".
 - That a stocked gap which isn't offered is refused, that stock never gets a job refused for its wire's
@@ -198,7 +218,8 @@ Only tested:
   currents across the headroom that each sheet prints.
 - Decoding the JSON, and writing and printing the report. A script checks the sheets of 1,000 cores.
 - That exit code 3 is given just when output is lost.
-- That a run finishes, and doesn't crash. The script also limits its time, at 5 A and at 0.1 A.
+- That a run finishes, and doesn't crash. Scripts also limit its time, from 5 A to 10 mA, with
+  saturating curves, free wire and stock.
 
 Checked at run time:
 - The job's ranges, its stocked gaps and the order of its curves, as it's read.
