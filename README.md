@@ -24,7 +24,7 @@ leaves early, as `head` may, it ends quietly with 141.
 The time grows with the turns and gaps to try, mostly those up to a core's first working design. After
 that, only gaps and wires that might beat it are tried. These times are for 1,000 cores and 37 wires:
 
-| Job | Seconds |
+| Job | Seconds, roughly |
 |-|-|
 | 220 µH at 5 A | 0.3 |
 | The same with tolerances | 1.2, or 10 on a magnetization curve of 3,000 points |
