@@ -57,6 +57,29 @@ test "an empty stock changes nothing in the report" with scenarios {
   })
 }
 
+// Each job in this folder has its whole report beside it.
+const cases = embed "../test/cases/"
+
+fn case_file(name: Str) -> Text {
+  (_, bytes) = cases.first_where(file => file.0 == name) else panic("no case has that file")
+  text_of(bytes)
+}
+
+test "each case gives its whole report" with scenarios {
+  (name, exit_code) = each(
+    ("free_wire", u8(0)),
+    ("reversing_ripple", u8(0)),
+    ("stock_ties", u8(0)),
+    ("shallow_windows", u8(1)),
+    ("three_hints", u8(1)),
+    ("too_hot", u8(1)),
+  )
+  with_tool(() => {
+    expect run_command("-", input: case_file("{name}.json"))
+      == CommandResult { exit_code, stdout: case_file("{name}.txt") }
+  })
+}
+
 test "if no core passes, there's no table, and it exits with 1" with scenarios {
   with_tool(() => {
     outcome = run_changed(`"frequency_khz": 100`, `"frequency_khz": 500`)
@@ -90,6 +113,11 @@ test "a job that can't be used prints no report, and exits with 2" with scenario
     expect run_changed(`"max_mm": 2.5`, `"max_mm": 2.5, "stock_mm": [1, 1.52]`) == CommandResult {
       exit_code: 2,
       stderr: "corecheck: cores[0].gap: each gap in stock_mm must be one that min_mm, max_mm and step_mm offer\n",
+    }
+
+    expect run_changed(`"ETD29"`, `"ETD34"`) == CommandResult {
+      exit_code: 2,
+      stderr: "corecheck: cores[1].name: \"ETD34\" is used twice\n",
     }
 
     expect run_command("").exit_code == 2
