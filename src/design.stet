@@ -4,7 +4,7 @@
 // depends on the gap, so a search can work out each once and try them in pairs.
 import ./allowance { raised }
 import ./batch { Batch }
-import ./circuit { Circuit, Magnetization, Solution }
+import ./circuit { Circuit, Magnetization, Slope, Solution }
 import ./copper { Conductor }
 import ./core_loss
 import ./job { Candidate, Core, Requirement, Wire }
@@ -74,10 +74,16 @@ pub fn batch_of(candidate: Candidate, gap: Spacing) -> Batch {
 
 // Returns none if the peak current takes the high part to the magnetization curve's last stretch,
 // or past it.
-pub fn at_peak(need: Requirement, candidate: Candidate, gap: Spacing, turns: Turns) -> Solution? {
+pub fn at_peak(
+  need: Requirement,
+  candidate: Candidate,
+  gap: Spacing,
+  turns: Turns,
+  slope: Slope,
+) -> Solution? {
   claim if result is some(peak) {
     batch_of(candidate, gap)
-      .is_solution(candidate.material.magnetization, turns, need.peak_a, candidate.slope, peak)
+      .is_solution(candidate.material.magnetization, turns, need.peak_a, slope, peak)
   }
 
   claim if result is some(peak) { peak.inductance_uh >= 0.0 }
@@ -87,8 +93,7 @@ pub fn at_peak(need: Requirement, candidate: Candidate, gap: Spacing, turns: Tur
       >= batch_of(candidate, gap).high.drive_at(curve[curve.size - 2])
   }
 
-  batch_of(candidate, gap)
-    .solve(candidate.material.magnetization, turns, need.peak_a, candidate.slope)
+  batch_of(candidate, gap).solve(candidate.material.magnetization, turns, need.peak_a, slope)
 }
 
 pub proof fn fewer_turns_stay_on_curve(
@@ -97,9 +102,10 @@ pub proof fn fewer_turns_stay_on_curve(
   gap: Spacing,
   few: Turns,
   many: Turns,
+  slope: Slope,
 ) {
-  require few <= many, at_peak(need, candidate, gap, many) is not none
-  claim at_peak(need, candidate, gap, few) is not none
+  require few <= many, at_peak(need, candidate, gap, many, slope) is not none
+  claim at_peak(need, candidate, gap, few, slope) is not none
 
   prove 0.0 <= F64(few) * need.peak_a <= F64(many) * need.peak_a
 
@@ -150,8 +156,9 @@ pub proof fn nominal_ripple_is_kept(
   candidate: Candidate,
   gap: Spacing,
   turns: Turns,
+  slope: Slope,
 ) {
-  require at_peak(need, candidate, gap, turns) is not none
+  require at_peak(need, candidate, gap, turns, slope) is not none
 
   spec nominal_mt = ripples_of(need, candidate, gap, turns).nominal_mt
   claim identical(ripples_of(need, candidate.without_tolerances(), gap, turns), Ripples {

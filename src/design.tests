@@ -8,7 +8,7 @@ fn example_design(need: Requirement) -> Design {
   Design {
     coil: wind(need, etd34.core, example.wires[2], 45) else panic("it fits"),
     gap_mm: 1.5,
-    peak: at_peak(need, etd34, 1.5, 45) else panic("it's on the curve"),
+    peak: at_peak(need, etd34, 1.5, 45, :lesser) else panic("it's on the curve"),
     ripples,
     core_loss_w: worst_core_loss_w(need, etd34, ripples) else panic("it's on the curves"),
   }

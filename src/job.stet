@@ -1,7 +1,7 @@
 // What the user enters. All of it is checked here, as it's read.
 import json { Json }
 import ./allowance
-import ./circuit { Magnetization, Slope }
+import ./circuit { Magnetization }
 import ./core_loss
 import ./units { Amount, Celsius, Length, Millimeters, Percent, Positive, Price, Spacing }
 import ./winding { Window }
@@ -99,7 +99,7 @@ data File is Json {
 }
 
 // Cores share their material, since its curves may have thousands of points.
-pub data Candidate { core: Core, material: Frozen<Material>, slope: Slope = :lesser }
+pub data Candidate { core: Core, material: Frozen<Material> }
 
 // Returns true if the parts that are ordered with this gap may differ from the nominal one.
 pub fn Candidate.has_tolerance(self, gap: Spacing) -> Bool {
@@ -136,7 +136,6 @@ spec fn File.is_consistent(self) -> Bool {
 
 spec fn Candidate.is_from(self, core: Core, materials: [Frozen<Material>]) -> Bool {
   identical(@core, core)
-    and @slope is :lesser
     and @material.name == core.material
     and any material in materials { identical(material, @material) }
 }

@@ -2,14 +2,15 @@
 // lays the turns one at a time, finds the flux by bisection and lets the part warm up step by step.
 import math { pi }
 import random { Rng }
-import ./circuit
+import ./circuit { Slope }
 import ./core_loss { Curve }
 import ./design
 import ./job { Candidate, Core, Gaps, Job, Material, Requirement, Wire }
+import ./problem { Problem, Sheet }
 import ./ranking
 import ./report
 import ./samples
-import ./search { Reason, Sheet, Verdict }
+import ./search { Reason, Verdict }
 import ./units { Millimeters, Money }
 import ./winding { Window }
 
@@ -100,9 +101,9 @@ fn parts_with(part: Candidate, gap: Millimeters) -> Parts {
 }
 
 // Returns the inductance in henries that the part is credited with on a stretch.
-fn Real.henries(self, turns: F64, stretch: Int) -> F64 {
+fn Real.henries(self, turns: F64, stretch: Int, slope: Slope = :lesser) -> F64 {
   own = stretch_henries(@part, @gap, turns, stretch)
-  if @part.slope is :own { own } else { min(own, stretch_henries(@part, @gap, turns, stretch + 1)) }
+  if slope is :own { own } else { min(own, stretch_henries(@part, @gap, turns, stretch + 1)) }
 }
 
 fn Real.magnetized(self, turns: F64, amperes: F64) -> (F64, Int) {
@@ -117,11 +118,11 @@ fn Real.amplitude_mt(self, need: Requirement, turns: F64) -> F64 {
 
 // Returns the inductance in henries that a design is credited with, or none if it's beyond the
 // data.
-fn Parts.henries(self, turns: F64, amperes: F64) -> F64? {
+fn Parts.henries(self, turns: F64, amperes: F64, slope: Slope = :lesser) -> F64? {
   (_, last) = try magnetize(@high.part, @high.gap, turns, amperes)
   (_, first) = @low.magnetized(turns, amperes)
   var least = F64.infinity()
-  for stretch in first..=last { least = min(least, @low.henries(turns, stretch)) }
+  for stretch in first..=last { least = min(least, @low.henries(turns, stretch, slope)) }
   least
 }
 
@@ -199,7 +200,12 @@ data Outcome {
   least_watts: F64? = none,
 }
 
-fn try_everything(need: Requirement, wires: [Wire], part: Candidate) -> Outcome {
+fn try_everything(
+  need: Requirement,
+  wires: [Wire],
+  part: Candidate,
+  slope: Slope = :lesser,
+) -> Outcome {
   var outcome = Outcome {}
   core = part.core
   watts_per_kelvin = need.cooling_w_per_m2_k * core.surface_mm2 * 1e-6
@@ -216,7 +222,7 @@ fn try_everything(need: Requirement, wires: [Wire], part: Candidate) -> Outcome 
     }
 
     for (gap, parts) in gaps {
-      henries = parts.henries(F64(turns), need.peak_a) else {
+      henries = parts.henries(F64(turns), need.peak_a, slope) else {
         last_uh = last_henries(parts.low.part, parts.low.gap, F64(turns)) * 1e6
         if last_uh < need.inductance_uh { continue }
         for wire in wires {
@@ -674,7 +680,7 @@ fn compare_stock(
   if part.core.gap.stock_mm.is_empty() { return [] }
   var unstocked = part
   unstocked.core.gap.stock_mm = []
-  :usable(plain, _) = search.judge(need, wires, unstocked) else {
+  :usable(plain, _) = search.judge(Problem { need, wires, candidate: unstocked }) else {
     expect report_on(need, wires, part) == report_on(need, wires, unstocked)
     return []
   }
@@ -697,7 +703,7 @@ fn compare_stock(
 // Checks whether a rejected core's printed reason suggests more points.
 fn compare_hint(case: Case, need: Requirement, wires: [Wire], part: Candidate) -> List<Case> {
   might_pass = case is :window_too_small | :curve_too_short | :too_hot | :too_hot_with_data_short
-    and not try_everything(need, wires, Candidate { ..part, slope: :own }).working.is_empty()
+    and not try_everything(need, wires, part, :own).working.is_empty()
   text = report_on(need, wires, part)
   expect text.trim_suffix(tolerance_line)
       .ends_with("It might pass with more points on the magnetization curve.\n")
@@ -714,7 +720,7 @@ fn compare_hint(case: Case, need: Requirement, wires: [Wire], part: Candidate) -
 fn compare(need: Requirement, wires: [Wire], part: Candidate) -> List<Case> {
   model = try_everything(need, wires, part)
   expect design.is_curve_short(need, wires, part) == model.is_curve_short
-  verdict = search.judge(need, wires, part)
+  verdict = search.judge(Problem { need, wires, candidate: part })
   cases = compare_tolerances(verdict, need, wires, part)
     + compare_stock(verdict, model, need, wires, part)
   cases + match verdict {
@@ -789,7 +795,7 @@ test "with free wire, the search finds the least loss even far past the first de
   for seed in 0..5000 {
     var rng = random.new(u64(seed))
     (need, wires, part) = draw_free_job(edit rng)
-    :usable(sheet, _) = search.judge(need, wires, part) else continue
+    :usable(sheet, _) = search.judge(Problem { need, wires, candidate: part }) else continue
     model = try_everything(need, wires, part)
     _ = compare_sheet(sheet, model, need, wires, part)
     if model.working[0].turns * 2 < sheet.design.coil.winding.turns { count += 1 }
@@ -837,7 +843,11 @@ test "if a core would pass with more of its magnetization curve, its reason says
   for seed in 0..10_000 {
     var rng = random.new(u64(seed))
     (need, wires, part) = draw_job(edit rng)
-    if search.judge(need, wires, with_longer_curve(part)) is not :usable(_, _) { continue }
+    if search.judge(Problem { need, wires, candidate: with_longer_curve(part) })
+        is not :usable(_, _) {
+      continue
+    }
+
     ranked = ranking.rank(Job { requirement: need, wires, candidates: [part] })
     if ranked.rejected.is_empty() { continue }
     expect report.write(need, ranked).contains("magnetization curve")

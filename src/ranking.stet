@@ -2,7 +2,8 @@
 import ./cost
 import ./design
 import ./job { Candidate, Job }
-import ./search { Reason, Sheet }
+import ./problem { Problem, Sheet }
+import ./search { Reason }
 
 pub data Passed { candidate: Candidate, sheet: Sheet, is_data_short: Bool }
 
@@ -20,26 +21,30 @@ spec fn is_entered(candidate: Candidate, job: Job) -> Bool {
   any entered in job.candidates { identical(entered, candidate) }
 }
 
+// Says what's asked of a core. Only the lesser of two slopes may pass it.
+spec fn problem_of(job: Job, candidate: Candidate) -> Problem {
+  Problem { need: job.requirement, wires: job.wires, candidate, slope: :lesser }
+}
+
 // Returns true if a core that was rejected for its inductance or its heat would pass, were each
 // stretch of the magnetization curve credited with its own slope.
-fn might_pass_with_more_points(job: Job, candidate: Candidate, reason: Reason) -> Bool {
+fn might_pass_with_more_points(problem: Problem, reason: Reason) -> Bool {
   reason is :too_little_inductance(_, _) | :too_hot(_, _)
-    and search.judge(job.requirement, job.wires, Candidate { ..candidate, slope: :own })
-      is :usable(_, _)
+    and search.judge(Problem { ..problem, slope: :own }) is :usable(_, _)
 }
 
 // Returns true if a core that was rejected would pass with both tolerances at 0.
-fn passes_without_tolerances(job: Job, candidate: Candidate) -> Bool {
+fn passes_without_tolerances(problem: Problem) -> Bool {
+  candidate = problem.candidate
   candidate.has_tolerance(candidate.core.gap.max_mm)
-    and search.judge(job.requirement, job.wires, candidate.without_tolerances()) is :usable(_, _)
+    and search.judge(Problem { ..problem, candidate: candidate.without_tolerances() })
+      is :usable(_, _)
 }
 
 // Cores that cost the same, and those that are rejected, stay in the job's order.
 pub fn rank(job: Job) -> Ranking {
   claim if succeeds {
-    every each in result.passed {
-      each.sheet.is_valid(job.requirement, job.wires, each.candidate)
-    }
+    every each in result.passed { each.sheet.solves(problem_of(job, each.candidate)) }
   }
 
   claim if succeeds {
@@ -52,7 +57,7 @@ pub fn rank(job: Job) -> Ranking {
   claim if succeeds {
     every each in result.passed {
       every rival: Sheet {
-        if rival.is_valid(job.requirement, job.wires, each.candidate) {
+        if rival.solves(problem_of(job, each.candidate)) {
           each.sheet.bill.total() <= rival.bill.total()
         }
       }
@@ -62,9 +67,7 @@ pub fn rank(job: Job) -> Ranking {
   // No design works on a core that's rejected.
   claim if succeeds {
     every each in result.rejected {
-      every rival: Sheet {
-        not rival.is_valid(job.requirement, job.wires, each.candidate)
-      }
+      every rival: Sheet { not rival.solves(problem_of(job, each.candidate)) }
     }
   }
 
@@ -87,12 +90,13 @@ pub fn rank(job: Job) -> Ranking {
 
   var passed = List<Passed>(), rejected = List<Rejected>()
   for candidate in job.candidates {
-    match search.judge(job.requirement, job.wires, candidate) {
+    problem = Problem { need: job.requirement, wires: job.wires, candidate }
+    match search.judge(problem) {
       :usable(sheet, is_data_short) => passed.push(Passed { candidate, sheet, is_data_short })
       :rejected(reason) => {
         is_curve_short = design.is_curve_short(job.requirement, job.wires, candidate)
-        is_curve_sparse = might_pass_with_more_points(job, candidate, reason)
-        passes_if_exact = passes_without_tolerances(job, candidate)
+        is_curve_sparse = might_pass_with_more_points(problem, reason)
+        passes_if_exact = passes_without_tolerances(problem)
         rejected.push(Rejected {
           candidate,
           reason,

@@ -1,6 +1,7 @@
 import ./core_loss { Curve }
 import ./job { Candidate, Gaps, Job, Wire }
 import ./units { Amount, Length, Positive, Spacing }
+import ./problem { Problem }
 import ./samples
 import ./search
 import ./circuit
@@ -199,8 +200,14 @@ test "more points aren't suggested for a core that's rejected for its loss curve
   samples.set_loss(edit entered.candidates[0], [
     Curve { frequency_khz: 100.0, points: [(37.5, 5.0), (38.0, 6.0)] },
   ])
-  hopeful = Candidate { ..entered.candidates[0], slope: :own }
-  expect search.judge(entered.requirement, entered.wires, hopeful) is not :rejected(_)
+  hopeful = Problem {
+    need: entered.requirement,
+    wires: entered.wires,
+    candidate: entered.candidates[0],
+    slope: :own,
+  }
+
+  expect search.judge(hopeful) is not :rejected(_)
   expect reason_for(entered).ends_with("that's ±36.14 mT at 100 kHz.")
 }
 

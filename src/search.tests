@@ -1,4 +1,4 @@
-import ./job { Gaps }
+import ./job { Gaps, Requirement, Wire }
 import ./samples
 
 const need = samples.buck().requirement
@@ -6,8 +6,12 @@ const stock = samples.buck().wires
 
 fn etd34() -> Candidate { samples.buck().candidates[0] }
 
+fn verdict_for(changed: Requirement, wires: [Wire], candidate: Candidate) -> Verdict {
+  judge(Problem { need: changed, wires, candidate })
+}
+
 fn sheet_for(changed: Requirement, wires: [Wire], candidate: Candidate) -> Sheet {
-  :usable(sheet, _) = judge(changed, wires, candidate) else panic("the core should pass")
+  :usable(sheet, _) = verdict_for(changed, wires, candidate) else panic("the core should pass")
   sheet
 }
 
@@ -46,29 +50,29 @@ test "more turns with no gap win, if the gap costs more than the wire" {
 test "a steady current needs no loss curves" {
   var bare = etd34()
   samples.set_loss(edit bare, [])
-  expect judge(need, stock, bare) == :rejected(:frequency_not_measured)
+  expect verdict_for(need, stock, bare) == :rejected(:frequency_not_measured)
   expect sheet_for(Requirement { ..need, ripple_a: 0.0 }, stock, bare).design.core_loss_w == 0.0
 }
 
 test "a window that's too small for any wire is a reason" {
   var shallow = etd34()
   shallow.core.window.depth_mm = 0.7
-  expect judge(need, stock, shallow) == :rejected(:no_wire_fits)
+  expect verdict_for(need, stock, shallow) == :rejected(:no_wire_fits)
 }
 
 test "a current that's beyond the curve with one turn is a reason" {
-  expect judge(Requirement { ..need, peak_a: 1000.0 }, stock, etd34())
+  expect verdict_for(Requirement { ..need, peak_a: 1000.0 }, stock, etd34())
     == :rejected(:one_turn_leaves_curve)
 }
 
 test "too little inductance says what stopped the turns" {
   // The E16's window takes 3 layers of 14 turns.
   e16 = samples.buck().candidates[3]
-  expect judge(need, stock, e16) is :rejected(:too_little_inductance(_, :window(42)))
+  expect verdict_for(need, stock, e16) is :rejected(:too_little_inductance(_, :window(42)))
 
   // With no gap, 500 A/m over 78.6 mm is 7.9 turns of 5 A.
   ungapped = with_core(Core { ..etd34().core, gap: Gaps { min_mm: 0, max_mm: 0 } })
-  expect judge(need, stock, ungapped) is :rejected(:too_little_inductance(_, :curve(7)))
+  expect verdict_for(need, stock, ungapped) is :rejected(:too_little_inductance(_, :curve(7)))
 }
 
 fn with_loss_points(points: core_loss.Points) -> Candidate {
@@ -84,13 +88,13 @@ test "a ripple below or above the loss curve doesn't pass" {
     [(200.0, 0.1), (300.0, 0.2)]
   }
 
-  expect judge(need, stock, with_loss_points(points)) is :rejected(:amplitude_not_measured(_))
+  expect verdict_for(need, stock, with_loss_points(points)) is :rejected(:amplitude_not_measured(_))
 }
 
 test "too much heat says whether more data might have helped" {
-  expect judge(need, stock, with_loss_points([(1.0, 1e4), (300.0, 1e5)]))
+  expect verdict_for(need, stock, with_loss_points([(1.0, 1e4), (300.0, 1e5)]))
     is :rejected(:too_hot(_, false))
-  expect judge(need, stock, with_loss_points([(30.0, 1e4), (300.0, 1e5)]))
+  expect verdict_for(need, stock, with_loss_points([(30.0, 1e4), (300.0, 1e5)]))
     is :rejected(:too_hot(_, true))
 }
 
@@ -135,7 +139,7 @@ test "a wire that's too costly to count doesn't stop the search for a stocked ga
   expect found.gap_mm == 10 and found.coil.winding.turns > 10_000
 
   // A job whose first design is that costly is refused, as it is without stock.
-  expect judge(entered.requirement, wires, candidate) fails cost.TooLarge {}
+  expect verdict_for(entered.requirement, wires, candidate) fails cost.TooLarge {}
 }
 
 test "without stock, such a wire refuses the job just if the search has to try it" {
@@ -146,5 +150,5 @@ test "without stock, such a wire refuses the job just if the search has to try i
   expect sheet_for(fewer, wires, candidate).design.coil.winding.turns == 9995
 
   more = Requirement { ..entered.requirement, inductance_uh: 9996.0 * 9996.0 }
-  expect judge(more, wires, candidate) fails cost.TooLarge {}
+  expect verdict_for(more, wires, candidate) fails cost.TooLarge {}
 }
