@@ -106,6 +106,10 @@ pub fn Candidate.has_tolerance(self, gap: Spacing) -> Bool {
   @material.tolerance_percent > 0.0 or (gap > 0 and @core.gap.tolerance_mm > 0)
 }
 
+// Returns true if that's so for any gap up to the largest, which has a tolerance if any of them
+// does.
+pub fn Candidate.has_any_tolerance(self) -> Bool { @has_tolerance(@core.gap.max_mm) }
+
 pub fn Candidate.without_tolerances(self) -> Candidate {
   Candidate {
     ..self,

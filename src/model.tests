@@ -10,8 +10,9 @@ import ./problem { Problem, Sheet }
 import ./ranking
 import ./report
 import ./samples
-import ./search { Reason, Verdict }
+import ./search
 import ./units { Millimeters, Money }
+import ./verdict { Reason, Verdict }
 import ./winding { Window }
 
 const mu = 4e-7 * pi
@@ -600,7 +601,7 @@ fn compare_reason(reason: Reason, model: Outcome, need: Requirement, part: Candi
       if limit is :curve(_) { :curve_too_short } else { :window_too_small }
     }
     :amplitude_not_measured(example) => {
-      expect model.least_watts is none and model.unmeasured.has((example.turns, example.gap_mm))
+      expect model.least_watts is none and model.unmeasured.has((example.turns, example.gap.mm))
       :amplitude_not_measured
     }
     :too_hot(coolest, is_data_short) => {

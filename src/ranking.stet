@@ -3,7 +3,8 @@ import ./cost
 import ./design
 import ./job { Candidate, Job }
 import ./problem { Problem, Sheet }
-import ./search { Reason }
+import ./search
+import ./verdict { Reason }
 
 pub data Passed { candidate: Candidate, sheet: Sheet, is_data_short: Bool }
 
@@ -36,7 +37,7 @@ fn might_pass_with_more_points(problem: Problem, reason: Reason) -> Bool {
 // Returns true if a core that was rejected would pass with both tolerances at 0.
 fn passes_without_tolerances(problem: Problem) -> Bool {
   candidate = problem.candidate
-  candidate.has_tolerance(candidate.core.gap.max_mm)
+  candidate.has_any_tolerance()
     and search.judge(Problem { ..problem, candidate: candidate.without_tolerances() })
       is :usable(_, _)
 }

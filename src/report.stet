@@ -198,7 +198,7 @@ fn rejection(need: Requirement, rejected: Rejected) -> Text {
       (most, needed) = inductances(need, strongest.peak)
       [
         "It gives at most {most} µH at {need.peak_a} A, and {needed} µH is needed.",
-        "That's with {turns_and_gap(strongest.turns, strongest.gap_mm)}.",
+        "That's with {turns_and_gap(strongest.turns, strongest.gap.mm)}.",
         match limit {
           :window(turns) => "Its window holds at most {turns.with_noun("turn", "turns")}."
           :curve(turns) => "More than {turns.with_noun("turn", "turns")} would take it to the magnetization curve's last stretch, or past it."
@@ -206,12 +206,12 @@ fn rejection(need: Requirement, rejected: Rejected) -> Text {
       ]
     }
     :amplitude_not_measured(example) => {
-      ripples = design.ripples_of(need, rejected.candidate, example.gap_mm, example.turns)
+      ripples = design.ripples_of(need, rejected.candidate, example.gap.mm, example.turns)
       amplitude = design.uncovered_mt(need, rejected.candidate, ripples)
         else panic("the search couldn't judge this design")
       [
         "The material's loss curves don't cover the ripple of any design with enough inductance.",
-        "With {turns_and_gap(example.turns, example.gap_mm)}, that's {ripple_text(need, material.loss, amplitude)} at {need.frequency_khz} kHz.",
+        "With {turns_and_gap(example.turns, example.gap.mm)}, that's {ripple_text(need, material.loss, amplitude)} at {need.frequency_khz} kHz.",
       ]
     }
     :too_hot(coolest, is_data_short) => {

@@ -12,33 +12,12 @@ import ./circuit { Solution }
 import ./core_loss
 import ./cost { Bill, Standing, WireCost }
 import ./design { Coil, Design }
+import ./flux { Flux, Gapped, gaps_to_try, solve_gaps }
 import ./job { Candidate, Core, Requirement, Wire }
 import ./problem { Problem, Sheet, is_wound }
 import ./units { Money, Spacing }
+import ./verdict { TurnLimit, Verdict }
 import ./winding { Turns }
-
-pub type Verdict =
-  // `is_data_short` says that a cheaper design might have worked, if the loss curves had covered
-  // it.
-  | usable(sheet: Sheet, is_data_short: Bool)
-  | rejected(Reason)
-
-// A reason is about the design that came closest to working.
-pub type Reason =
-  | no_wire_fits
-  | frequency_not_measured
-  | one_turn_leaves_curve
-  | too_little_inductance(strongest: Flux, limit: TurnLimit)
-  | amplitude_not_measured(example: Flux)
-  // `is_data_short` says that another design might have worked, if the loss curves had covered it.
-  | too_hot(coolest: Design, is_data_short: Bool)
-
-// What ruled out any more than so many turns.
-pub type TurnLimit = window(Int) | curve(Int)
-
-pub data Flux { turns: Turns, gap_mm: Spacing, is_stocked: Bool, peak: Solution }
-
-fn Flux.bill(self, core: Core, wire: WireCost) -> Bill { Bill(core, @gap_mm, @is_stocked, wire) }
 
 // A coil, with its cost, and its loss at the temperature limit.
 data RatedCoil { coil: Coil, cost: WireCost, loss_w: F64 }
@@ -87,7 +66,7 @@ spec fn Findings.is_no_worse_than(self, earlier: Findings) -> Bool {
 // Says that the sheet has this flux's turns and gap, and the wire of one of these coils.
 spec fn is_among(sheet: Sheet, flux: Flux, coils: [RatedCoil]) -> Bool {
   sheet.turns() == flux.turns
-    and sheet.design.gap_mm == flux.gap_mm
+    and sheet.design.gap_mm == flux.gap.mm
     and any rated in coils { rated.coil.wire == sheet.design.coil.wire }
 }
 
@@ -101,7 +80,7 @@ fn Findings.may_improve(
   cooling_w: F64,
 ) -> Bool {
   if @best is some(best) {
-    standing = cheapest.bill(core, rated.cost).standing()
+    standing = cheapest.gap.bill(core, rated.cost).standing()
     return rated.loss_w < cooling_w and (standing, rated.loss_w) < best.score
   }
 
@@ -109,10 +88,10 @@ fn Findings.may_improve(
 }
 
 // Says that no design with this flux's turns or more works with a gap that would better its bill.
-spec fn Flux.has_cheapest_gap(self, problem: Problem) -> Bool {
+spec fn has_cheapest_gap(cheapest: Flux, problem: Problem) -> Bool {
   every rival: Sheet {
-    if rival.solves(problem) and rival.turns() >= @turns {
-      @bill(problem.candidate.core, rival.bill.wire).standing() <= rival.bill.standing()
+    if rival.solves(problem) and rival.turns() >= cheapest.turns {
+      cheapest.gap.bill(problem.candidate.core, rival.bill.wire).standing() <= rival.bill.standing()
     }
   }
 }
@@ -122,7 +101,7 @@ spec fn Flux.has_cheapest_gap(self, problem: Problem) -> Bool {
 fn Findings.coils_to_try(self, problem: Problem, cheapest: Flux) -> List<RatedCoil> {
   proved require @is_sound(problem)
   proved require cheapest.is_right(problem)
-  proved require cheapest.has_cheapest_gap(problem)
+  proved require has_cheapest_gap(cheapest, problem)
   claim if succeeds {
     every rated in result { rated.is_right(problem, cheapest.turns) }
   }
@@ -143,7 +122,7 @@ fn Findings.coils_to_try(self, problem: Problem, cheapest: Flux) -> List<RatedCo
       any flux: Flux {
         flux.turns == cheapest.turns
           and flux.is_right(problem)
-          and flux.bill(problem.candidate.core, rated.cost).standing() <= best.score.0
+          and flux.gap.bill(problem.candidate.core, rated.cost).standing() <= best.score.0
       }
     }
   }
@@ -181,66 +160,6 @@ fn Findings.coils_to_try(self, problem: Problem, cheapest: Flux) -> List<RatedCo
   coils
 }
 
-spec fn Flux.is_right(self, problem: Problem) -> Bool {
-  problem.candidate.core.gap.offers(@gap_mm)
-    and @is_stocked == problem.candidate.core.gap.stock_mm.has(@gap_mm)
-    and identical(problem.at_peak(@gap_mm, @turns), some(@peak))
-}
-
-// A gap with its batch, which is the same for any turns, and so is only worked out once.
-data Gapped { gap_mm: Spacing, is_stocked: Bool, parts: Batch }
-
-fn Gapped.bill(self, core: Core, wire: WireCost) -> Bill { Bill(core, @gap_mm, @is_stocked, wire) }
-
-spec fn Gapped.is_right(self, candidate: Candidate) -> Bool {
-  candidate.core.gap.offers(@gap_mm)
-    and @is_stocked == candidate.core.gap.stock_mm.has(@gap_mm)
-    and design.batch_of(candidate, @gap_mm) returns _
-    and identical(@parts, design.batch_of(candidate, @gap_mm))
-}
-
-fn gaps_to_try(candidate: Candidate) -> List<Gapped> {
-  claim every gapped in result { gapped.is_right(candidate) }
-  claim every gap: Spacing {
-    if candidate.core.gap.offers(gap) {
-      any gapped in result { gapped.gap_mm == gap }
-    }
-  }
-
-  stock = Set.of(candidate.core.gap.stock_mm)
-  candidate.core.gap.list().map(gap_mm => Gapped {
-    gap_mm,
-    is_stocked: stock.has(gap_mm),
-    parts: design.batch_of(candidate, gap_mm),
-  })
-}
-
-// Solves the circuit with each gap, and leaves out those that put the peak beyond the curve.
-fn solve_gaps(problem: Problem, gaps: [Gapped], turns: Turns) -> List<Flux> {
-  proved require every gapped in gaps { gapped.is_right(problem.candidate) }
-  claim every flux in result { flux.turns == turns and flux.is_right(problem) }
-  claim every gapped in gaps {
-    if problem.at_peak(gapped.gap_mm, turns) is not none {
-      any flux in result { flux.gap_mm == gapped.gap_mm }
-    }
-  }
-
-  curve = problem.candidate.material.magnetization
-
-  // The second loop gives the same answers, but only this one is simple enough to be vectorized.
-  if not problem.candidate.has_tolerance(problem.candidate.core.gap.max_mm) {
-    return gaps.filter_map(gapped => {
-      peak = try gapped.parts.high.solve(curve, turns, problem.need.peak_a, problem.slope)
-      Flux { turns, gap_mm: gapped.gap_mm, is_stocked: gapped.is_stocked, peak }
-    })
-  }
-
-  gaps.filter_map(gapped => {
-    peak = try gapped.parts.solve(curve, turns, problem.need.peak_a, problem.slope)
-    Flux { turns, gap_mm: gapped.gap_mm, is_stocked: gapped.is_stocked, peak }
-  })
-}
-
 // Tries each coil with a flux that has enough inductance.
 fn Findings.try_coils(edit self, problem: Problem, flux: Flux, coils: [RatedCoil]) {
   proved require @is_sound(problem)
@@ -254,12 +173,12 @@ fn Findings.try_coils(edit self, problem: Problem, flux: Flux, coils: [RatedCoil
   }
 
   cooling_w = problem.cooling_w()
-  ripples = design.ripples_of(problem.need, problem.candidate, flux.gap_mm, flux.turns)
+  ripples = design.ripples_of(problem.need, problem.candidate, flux.gap.mm, flux.turns)
   core_loss_w = design.worst_core_loss_w(problem.need, problem.candidate, ripples) else {
     if @unmeasured is none { @unmeasured = flux }
     for rated in coils {
       if rated.loss_w < cooling_w {
-        total = flux.bill(problem.candidate.core, rated.cost).total()
+        total = flux.gap.bill(problem.candidate.core, rated.cost).total()
         @unjudged_cost = min(@unjudged_cost else total, total)
       }
     }
@@ -281,7 +200,7 @@ fn Findings.try_coils(edit self, problem: Problem, flux: Flux, coils: [RatedCoil
     proof same_parts_same_figures(problem, flux, rated, core_loss_w)
 
     loss_w = core_loss_w + rated.loss_w
-    bill = flux.bill(problem.candidate.core, rated.cost)
+    bill = flux.gap.bill(problem.candidate.core, rated.cost)
     score = (bill.standing(), loss_w)
     is_cool = loss_w < cooling_w
     is_better = if is_cool {
@@ -292,7 +211,7 @@ fn Findings.try_coils(edit self, problem: Problem, flux: Flux, coils: [RatedCoil
 
     if not is_better { continue }
 
-    found = Design { coil: rated.coil, gap_mm: flux.gap_mm, peak: flux.peak, ripples, core_loss_w }
+    found = Design { coil: rated.coil, gap_mm: flux.gap.mm, peak: flux.peak, ripples, core_loss_w }
 
     if is_cool {
       @best = Best { sheet: Sheet { design: found, bill }, score }
@@ -366,14 +285,14 @@ fn Findings.is_promising(
 ) -> Bool {
   claim result
     or (@best is some(held) and every rated in coils {
-      held.score.0 <= gapped.bill(problem.candidate.core, rated.cost).standing()
+      held.score.0 <= gapped.gap.bill(problem.candidate.core, rated.cost).standing()
     })
 
   best = @best else return true
   (standing, loss_w) = best.score
   var tied_copper_w = F64.infinity()
   for rated in coils {
-    offered = gapped.bill(problem.candidate.core, rated.cost).standing()
+    offered = gapped.gap.bill(problem.candidate.core, rated.cost).standing()
     if offered < standing { return true }
     if offered == standing { tied_copper_w = min(tied_copper_w, rated.loss_w) }
   }
@@ -396,7 +315,7 @@ spec fn Findings.leaves_only(
   every rival: Sheet {
     if rival.solves(problem) and not @matches(rival) {
       rival.turns() >= turns
-        and any gapped in gaps { gapped.gap_mm == rival.design.gap_mm }
+        and any gapped in gaps { gapped.gap.mm == rival.design.gap_mm }
         and any rated in coils { rated.coil.wire == rival.design.coil.wire }
     }
   }
@@ -412,7 +331,7 @@ fn Findings.try_run(
   last: Turns,
 ) {
   proved require @is_sound(problem) and first <= last
-  proved require every gapped in gaps { gapped.is_right(problem.candidate) }
+  proved require every gapped in gaps { gapped.is_right(problem) }
   proved require every rated in coils { rated.is_right(problem, first) }
   proved require @leaves_only(problem, gaps, coils, first)
   claim if succeeds { @is_sound(problem) }
@@ -434,7 +353,7 @@ fn Findings.try_run(
     prove every rival: Sheet {
       if rival.solves(problem) and rival.turns() == turns and not @matches(rival) {
         any flux in fluxes {
-          flux.gap_mm == rival.design.gap_mm and problem.need.is_met_by(flux.peak.inductance_uh)
+          flux.gap.mm == rival.design.gap_mm and problem.need.is_met_by(flux.peak.inductance_uh)
         }
       }
     }
@@ -497,7 +416,7 @@ pub fn judge(problem: Problem) -> Verdict {
 
   core = problem.candidate.core
   thinnest = problem.wires.min_by(wire => wire.outer_mm) else return :rejected(:no_wire_fits)
-  gaps = gaps_to_try(problem.candidate)
+  gaps = gaps_to_try(problem)
 
   // A wire that's too costly to count refuses the job once it's tried, and a run could change that.
   allows_runs = problem.wires.all(wire => cost.is_always_countable(wire, core.window))
@@ -515,7 +434,7 @@ pub fn judge(problem: Problem) -> Verdict {
     prove every rival: Sheet {
       if rival.solves(problem) and rival.turns() == turns {
         any flux in fluxes {
-          flux.gap_mm == rival.design.gap_mm and problem.need.is_met_by(flux.peak.inductance_uh)
+          flux.gap.mm == rival.design.gap_mm and problem.need.is_met_by(flux.peak.inductance_uh)
         }
       }
     }
@@ -538,7 +457,7 @@ pub fn judge(problem: Problem) -> Verdict {
 
     takes_run = allows_runs and findings.best is not none
     if takes_run or problem.need.is_met_by(strongest.peak.inductance_uh) {
-      cheapest = fluxes.min_by(flux => flux.bill(core, 0).standing())
+      cheapest = fluxes.min_by(flux => flux.gap.bill(core, 0).standing())
         else panic("the strongest is one of them")
       proof least_bill_has_cheapest_gap(problem, fluxes, cheapest)
       coils = findings.coils_to_try(problem, cheapest)

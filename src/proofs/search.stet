@@ -54,17 +54,17 @@ proof fn rivals_can_be_counted(problem: Problem, coil: Coil) {
 proof fn least_bill_has_cheapest_gap(problem: Problem, fluxes: [Flux], least: Flux) {
   require every flux in fluxes {
     flux.is_right(problem)
-      and least.bill(problem.candidate.core, 0).standing()
-        <= flux.bill(problem.candidate.core, 0).standing()
+      and least.gap.bill(problem.candidate.core, 0).standing()
+        <= flux.gap.bill(problem.candidate.core, 0).standing()
   }
 
   require every rival: Sheet {
     if rival.solves(problem) and rival.turns() >= least.turns {
-      any flux in fluxes { flux.gap_mm == rival.design.gap_mm }
+      any flux in fluxes { flux.gap.mm == rival.design.gap_mm }
     }
   }
 
-  claim least.has_cheapest_gap(problem)
+  claim has_cheapest_gap(least, problem)
 }
 
 proof fn core_loss_only_adds(core_w: F64, copper_w: F64) {
@@ -76,7 +76,7 @@ proof fn core_loss_only_adds(core_w: F64, copper_w: F64) {
 proof fn dropping_is_safe(findings: Findings, problem: Problem, rated: RatedCoil, cheapest: Flux) {
   require findings.is_sound(problem),
     rated.is_right(problem, cheapest.turns),
-    cheapest.has_cheapest_gap(problem)
+    has_cheapest_gap(cheapest, problem)
 
   spec cooling_w = problem.cooling_w()
   claim every rival: Sheet {
@@ -110,11 +110,11 @@ proof fn skipping_is_safe(
 ) {
   require findings.leaves_only(problem, gaps, coils, turns)
   require every rated in coils { rated.is_right(problem, turns) }
-  require every gapped in gaps { gapped.is_right(problem.candidate) }
+  require every gapped in gaps { gapped.is_right(problem) }
   require every gapped in gaps {
-    any other in kept { other.gap_mm == gapped.gap_mm }
+    any other in kept { other.gap.mm == gapped.gap.mm }
       or (findings.best is some(best) and every rated in coils {
-        best.score.0 <= gapped.bill(problem.candidate.core, rated.cost).standing()
+        best.score.0 <= gapped.gap.bill(problem.candidate.core, rated.cost).standing()
       })
   }
 
@@ -141,7 +141,7 @@ proof fn same_parts_same_figures(problem: Problem, flux: Flux, rated: RatedCoil,
     design.worst_core_loss_w(
       problem.need,
       problem.candidate,
-      design.ripples_of(problem.need, problem.candidate, flux.gap_mm, flux.turns),
+      design.ripples_of(problem.need, problem.candidate, flux.gap.mm, flux.turns),
     ),
     some(core_loss_w),
   )
@@ -149,10 +149,10 @@ proof fn same_parts_same_figures(problem: Problem, flux: Flux, rated: RatedCoil,
   claim every rival: Sheet {
     if rival.solves(problem)
         and rival.turns() == flux.turns
-        and rival.design.gap_mm == flux.gap_mm
+        and rival.design.gap_mm == flux.gap.mm
         and rival.design.coil.wire == rated.coil.wire {
       core_loss_w + rated.loss_w < problem.cooling_w()
-        and rival.bill == flux.bill(problem.candidate.core, rated.cost)
+        and rival.bill == flux.gap.bill(problem.candidate.core, rated.cost)
     }
   }
 

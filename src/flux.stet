@@ -1,0 +1,76 @@
+// The half of a design that depends on its gap, as the search tries it.
+import ./batch { Batch }
+import ./circuit { Solution }
+import ./cost { Bill, WireCost }
+import ./design
+import ./job { Core }
+import ./problem { Problem }
+import ./units { Spacing }
+import ./winding { Turns }
+
+// One of the gaps that a core is offered with.
+pub data Gap { mm: Spacing, is_stocked: Bool }
+
+pub spec fn Gap.is_right(self, core: Core) -> Bool {
+  core.gap.offers(@mm) and @is_stocked == core.gap.stock_mm.has(@mm)
+}
+
+pub fn Gap.bill(self, core: Core, wire: WireCost) -> Bill { Bill(core, @mm, @is_stocked, wire) }
+
+// A gap with its batch, which is the same for any turns, and so is only worked out once.
+pub data Gapped { gap: Gap, parts: Batch }
+
+pub spec fn Gapped.is_right(self, problem: Problem) -> Bool {
+  @gap.is_right(problem.candidate.core)
+    and design.batch_of(problem.candidate, @gap.mm) returns _
+    and identical(@parts, design.batch_of(problem.candidate, @gap.mm))
+}
+
+pub fn gaps_to_try(problem: Problem) -> List<Gapped> {
+  claim every gapped in result { gapped.is_right(problem) }
+  claim every mm: Spacing {
+    if problem.candidate.core.gap.offers(mm) {
+      any gapped in result { gapped.gap.mm == mm }
+    }
+  }
+
+  offered = problem.candidate.core.gap
+  stock = Set.of(offered.stock_mm)
+  offered.list().map(mm => Gapped {
+    gap: Gap { mm, is_stocked: stock.has(mm) },
+    parts: design.batch_of(problem.candidate, mm),
+  })
+}
+
+// What some turns and a gap give at the peak current.
+pub data Flux { turns: Turns, gap: Gap, peak: Solution }
+
+pub spec fn Flux.is_right(self, problem: Problem) -> Bool {
+  @gap.is_right(problem.candidate.core) and identical(problem.at_peak(@gap.mm, @turns), some(@peak))
+}
+
+// Solves the circuit with each gap, and leaves out those that put the peak beyond the curve.
+pub fn solve_gaps(problem: Problem, gaps: [Gapped], turns: Turns) -> List<Flux> {
+  proved require every gapped in gaps { gapped.is_right(problem) }
+  claim every flux in result { flux.turns == turns and flux.is_right(problem) }
+  claim every gapped in gaps {
+    if problem.at_peak(gapped.gap.mm, turns) is not none {
+      any flux in result { flux.gap.mm == gapped.gap.mm }
+    }
+  }
+
+  (curve, peak_a) = (problem.candidate.material.magnetization, problem.need.peak_a)
+
+  // The second loop gives the same answers, but only this one is simple enough to be vectorized.
+  if not problem.candidate.has_any_tolerance() {
+    return gaps.filter_map(gapped => {
+      peak = try gapped.parts.high.solve(curve, turns, peak_a, problem.slope)
+      Flux { turns, gap: gapped.gap, peak }
+    })
+  }
+
+  gaps.filter_map(gapped => {
+    peak = try gapped.parts.solve(curve, turns, peak_a, problem.slope)
+    Flux { turns, gap: gapped.gap, peak }
+  })
+}
