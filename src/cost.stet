@@ -1,12 +1,12 @@
 // What one inductor costs in parts.
-import math { pi }
 import ./design { Coil }
-import ./job { Core, Wire }
-import ./units { Money, Price, Spacing, meters }
-import ./winding { Window }
+import ./job { Core }
+import ./units { Money, Price, Spacing }
 
 // This is the most that leaves room in a Money for the other prices.
-pub type WireCost = Money where 0 <= it <= 100_000_000_000_000
+pub const max_wire_cost: Money = 100_000_000_000_000
+
+pub type WireCost = Money where 0 <= it <= max_wire_cost
 
 pub data TooLarge {}
 
@@ -26,13 +26,6 @@ pub fn of_wire(coil: Coil) -> WireCost {
   millimeters = (coil.length_m * 1e3).ceil().to_int() else fail TooLarge {}
   amount = coil.wire.price_per_m.mul_div(millimeters, 1000, :up) else fail TooLarge {}
   WireCost.of(amount) else fail TooLarge {}
-}
-
-// Returns true if even a window that's full of the wire would cost well under a WireCost's limit.
-pub fn is_always_countable(wire: Wire, window: Window) -> Bool {
-  turns = meters(window.length_mm) * meters(window.depth_mm) / meters(wire.outer_mm).powi(2)
-  longest_turn_m = meters(window.perimeter_mm) + 2.0 * pi * meters(window.depth_mm)
-  turns * longest_turn_m * F64(wire.price_per_m.units) / 1e4 < 1e13
 }
 
 pub data Bill { core: Price, gap: Price, wire: WireCost, is_stocked: Bool }

@@ -9,8 +9,10 @@ part proofs/search
 import ./allowance
 import ./batch { Batch }
 import ./circuit { Solution }
+import ./coils { RatedCoil, rivals_fit, wind_all }
 import ./core_loss
 import ./cost { Bill, Standing, WireCost }
+import ./costly_wire
 import ./design { Coil, Design }
 import ./flux { Flux, Gapped, gaps_to_try, solve_gaps }
 import ./job { Candidate, Core, Requirement, Wire }
@@ -18,17 +20,6 @@ import ./problem { Problem, Sheet, is_wound }
 import ./units { Money, Spacing }
 import ./verdict { TurnLimit, Verdict }
 import ./winding { Turns }
-
-// A coil, with its cost, and its loss at the temperature limit.
-data RatedCoil { coil: Coil, cost: WireCost, loss_w: F64 }
-
-spec fn RatedCoil.is_right(self, problem: Problem, turns: Turns) -> Bool {
-  is_wound(@coil, problem.need, problem.candidate.core, turns)
-    and problem.wires.has(@coil.wire)
-    and cost.pays_for(@cost, @coil)
-    and @coil.loss_w(problem.need, problem.need.max_temperature_c) returns _
-    and identical(@loss_w, @coil.loss_w(problem.need, problem.need.max_temperature_c))
-}
 
 // Designs are compared by their bill's standing, and then by their loss at the temperature limit.
 data Best { sheet: Sheet, score: (Standing, F64) }
@@ -127,36 +118,23 @@ fn Findings.coils_to_try(self, problem: Problem, cheapest: Flux) -> List<RatedCo
     }
   }
 
-  (core, turns) = (problem.candidate.core, cheapest.turns)
-  cooling_w = problem.cooling_w()
-  var coils = List<RatedCoil>()
-  for at, wire in problem.wires {
-    invariant every rival: Sheet {
+  wound = wind_all(problem, problem.wires, cheapest.turns, has_design: @best is not none)
+  prove every rated in wound {
+    every rival: Sheet {
       if rival.solves(problem)
-          and rival.turns() >= turns
-          and problem.wires[..at].has(rival.design.coil.wire) {
-        @matches(rival) or any kept in coils { kept.coil.wire == rival.design.coil.wire }
+          and rival.turns() >= cheapest.turns
+          and rival.design.coil.wire == rated.coil.wire {
+        @matches(rival)
+          or @may_improve(rated, problem.candidate.core, cheapest, problem.cooling_w())
       }
     }
-
-    coil = problem.wind(wire, turns) else continue
-    proof rivals_can_be_counted(problem, coil)
-    wire_cost = cost.of_wire(coil) catch e {
-      // Stock can take the search on to more turns, which mustn't cost the core its sheet.
-      if @best is not none and not core.gap.stock_mm.is_empty() { continue }
-      fail e
-    }
-
-    rated = RatedCoil {
-      cost: wire_cost,
-      loss_w: coil.loss_w(problem.need, problem.need.max_temperature_c),
-      coil,
-    }
-
-    proof dropping_is_safe(self, problem, rated, cheapest)
-    if @may_improve(rated, core, cheapest, cooling_w) { coils.push(rated) }
+  } by {
+    dropping_is_safe(self, problem, rated, cheapest)
   }
 
+  cooling_w = problem.cooling_w()
+  var coils = wound
+  coils.retain(rated => @may_improve(rated, problem.candidate.core, cheapest, cooling_w))
   coils
 }
 
@@ -248,31 +226,6 @@ fn Findings.try_fluxes(edit self, problem: Problem, fluxes: [Flux], coils: [Rate
   }
 }
 
-// Winds the coils' wires with other turns, and leaves out those that don't fit.
-fn rewind(problem: Problem, coils: [RatedCoil], turns: Turns) -> List<RatedCoil> {
-  proved require every earlier in coils { problem.wires.has(earlier.coil.wire) }
-  claim if succeeds {
-    every rated in result { rated.is_right(problem, turns) }
-  }
-
-  claim if succeeds {
-    every earlier in coils {
-      if problem.wind(earlier.coil.wire, turns) is not none {
-        any rated in result { rated.coil.wire == earlier.coil.wire }
-      }
-    }
-  }
-
-  var rewound = List<RatedCoil>()
-  for earlier in coils {
-    coil = problem.wind(earlier.coil.wire, turns) else continue
-    loss_w = coil.loss_w(problem.need, problem.need.max_temperature_c)
-    rewound.push(RatedCoil { cost: cost.of_wire(coil), loss_w, coil })
-  }
-
-  rewound
-}
-
 // Returns false if the gap can't beat the best design in a run of turns. `coils` have the first
 // count, so they cost and lose the least that their wires can.
 fn Findings.is_promising(
@@ -343,6 +296,7 @@ fn Findings.try_run(
 
   promising = gaps.filter(gapped => @is_promising(problem, gapped, coils, first, last))
   proof skipping_is_safe(self, problem, gaps, promising, coils, first)
+  wires = coils.map(rated => rated.coil.wire)
   for turns in first..last + 1 {
     invariant @is_sound(problem)
     invariant @leaves_only(problem, promising, coils, turns)
@@ -359,7 +313,7 @@ fn Findings.try_run(
     }
 
     if fluxes.any(flux => problem.need.is_met_by(flux.peak.inductance_uh)) {
-      rewound = rewind(problem, coils, turns)
+      rewound = wind_all(problem, wires, turns, has_design: true)
       prove every rival: Sheet {
         if rival.solves(problem) and rival.turns() == turns and not @matches(rival) {
           any rated in rewound { rated.coil.wire == rival.design.coil.wire }
@@ -418,8 +372,7 @@ pub fn judge(problem: Problem) -> Verdict {
   thinnest = problem.wires.min_by(wire => wire.outer_mm) else return :rejected(:no_wire_fits)
   gaps = gaps_to_try(problem)
 
-  // A wire that's too costly to count refuses the job once it's tried, and a run could change that.
-  allows_runs = problem.wires.all(wire => cost.is_always_countable(wire, core.window))
+  allows_runs = not costly_wire.is_possible(problem.wires, core.window)
   var findings = Findings {}, turns: Turns = 1
   while problem.wind(thinnest, turns) is not none {
     invariant findings.is_sound(problem)

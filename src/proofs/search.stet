@@ -1,22 +1,6 @@
 // Why the search misses nothing. A rival is any valid sheet, whether or not the search tries it.
 part of search
 
-// No design works with these turns or more, in a wire this thick or thicker, unless these fit.
-proof fn rivals_fit(problem: Problem, wire: Wire, turns: Turns) {
-  claim every rival: Sheet {
-    if rival.solves(problem)
-        and rival.turns() >= turns
-        and rival.design.coil.wire.outer_mm >= wire.outer_mm {
-      problem.wind(wire, turns) is not none
-    }
-  } by {
-    winding.less_fits_too(
-      rival.design.coil.winding, problem.candidate.core.window, rival.design.coil.wire.outer_mm,
-      problem.need.layer_tape_mm, turns, wire.outer_mm,
-    )
-  }
-}
-
 // A gap that works with these turns or more keeps these on the magnetization curve.
 proof fn rivals_are_on_curve(problem: Problem, turns: Turns) {
   claim every rival: Sheet {
@@ -32,21 +16,6 @@ proof fn rivals_are_on_curve(problem: Problem, turns: Turns) {
       rival.turns(),
       problem.slope,
     )
-  }
-}
-
-// No design works with this coil's wire and its turns or more, unless its own cost can be counted.
-proof fn rivals_can_be_counted(problem: Problem, coil: Coil) {
-  require is_wound(coil, problem.need, problem.candidate.core, coil.winding.turns)
-  claim every rival: Sheet {
-    if rival.solves(problem)
-        and rival.turns() >= coil.winding.turns
-        and rival.design.coil.wire == coil.wire {
-      coil.length_m >= 0.0 and any amount: WireCost { cost.pays_for(amount, coil) }
-    }
-  } by {
-    design.coil_grows(problem.need, problem.candidate.core, coil, rival.design.coil)
-    cost.less_wire_can_be_counted(coil, rival.design.coil, rival.bill.wire)
   }
 }
 
