@@ -50,9 +50,13 @@ pub fn Bill.total(self) -> Money {
 }
 
 // The lesser is preferred: the cheaper bill, and at the same cost, the one with a stocked gap.
-pub type Standing = (Money, Bool)
+pub data Standing { total: Money, is_unstocked: Bool }
 
-pub fn Bill.standing(self) -> Standing { (@total(), not @is_stocked) }
+pub Standing is Ordered
+
+pub fn Bill.standing(self) -> Standing {
+  Standing { total: @total(), is_unstocked: not @is_stocked }
+}
 
 pub proof fn more_wire_costs_more(
   short: Coil,

@@ -4,7 +4,7 @@ import ./circuit { Solution }
 import ./cost { Bill, WireCost }
 import ./design
 import ./job { Core }
-import ./problem { Problem }
+import ./problem { Problem, Sheet }
 import ./units { Spacing }
 import ./winding { Turns }
 
@@ -47,6 +47,16 @@ pub data Flux { turns: Turns, gap: Gap, peak: Solution }
 
 pub spec fn Flux.is_right(self, problem: Problem) -> Bool {
   @gap.is_right(problem.candidate.core) and identical(problem.at_peak(@gap.mm, @turns), some(@peak))
+}
+
+// Says that these are fluxes of these turns, and that any design that works with these turns or
+// more has one of their gaps.
+pub spec fn are_all_fluxes(fluxes: [Flux], problem: Problem, turns: Turns) -> Bool {
+  every flux in fluxes { flux.turns == turns and flux.is_right(problem) } and every rival: Sheet {
+    if rival.solves(problem) and rival.turns() >= turns {
+      any flux in fluxes { flux.gap.mm == rival.design.gap_mm }
+    }
+  }
 }
 
 // Solves the circuit with each gap, and leaves out those that put the peak beyond the curve.
