@@ -24,6 +24,8 @@ pub data Coolest { design: Design, loss_w: F64 }
 
 pub data Findings {
   strongest: Flux? = none,
+  // What ruled out more turns. It's only needed, and only kept, if none had enough inductance.
+  limit: TurnLimit = :window(0),
   // The first with enough inductance whose ripple is off the loss curves.
   unmeasured: Flux? = none,
   // The least cost of a design that stays cool on its copper loss, but whose core loss isn't known.
@@ -45,6 +47,20 @@ pub spec fn Findings.is_sound(self, problem: Problem) -> Bool {
 // Says that a design has been found whose bill stands at least as well as the rival's.
 pub spec fn Findings.matches(self, rival: Sheet) -> Bool {
   @best is some(best) and best.standing <= rival.bill.standing()
+}
+
+// Says that every design that works with fewer than these turns has been matched.
+pub spec fn Findings.covers_below(self, problem: Problem, turns: Int) -> Bool {
+  every rival: Sheet {
+    if rival.solves(problem) and rival.turns() < turns { @matches(rival) }
+  }
+}
+
+// Says that every design that works has been matched.
+pub spec fn Findings.is_complete(self, problem: Problem) -> Bool {
+  every rival: Sheet {
+    if rival.solves(problem) { @matches(rival) }
+  }
 }
 
 spec fn Findings.is_no_worse_than(self, earlier: Findings) -> Bool {
@@ -228,7 +244,7 @@ pub fn Findings.try_fluxes(edit self, problem: Problem, fluxes: [Flux], coils: [
   }
 }
 
-pub fn Findings.verdict(self, limit: TurnLimit) -> Verdict {
+pub fn Findings.verdict(self) -> Verdict {
   if @best is some(best) {
     return :usable(best.sheet, @unjudged_cost is some(least) and least < best.sheet.bill.total())
   }
@@ -238,6 +254,6 @@ pub fn Findings.verdict(self, limit: TurnLimit) -> Verdict {
   }
 
   if @unmeasured is some(flux) { return :rejected(:amplitude_not_measured(flux)) }
-  if @strongest is some(flux) { return :rejected(:too_little_inductance(flux, limit)) }
-  :rejected(if limit is :window(_) { :no_wire_fits } else { :one_turn_leaves_curve })
+  if @strongest is some(flux) { return :rejected(:too_little_inductance(flux, @limit)) }
+  :rejected(if @limit is :window(_) { :no_wire_fits } else { :one_turn_leaves_curve })
 }

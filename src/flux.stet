@@ -26,13 +26,17 @@ pub spec fn Gapped.is_right(self, problem: Problem) -> Bool {
     and identical(@parts, design.batch_of(problem.candidate, @gap.mm))
 }
 
-pub fn gaps_to_try(problem: Problem) -> List<Gapped> {
-  claim every gapped in result { gapped.is_right(problem) }
-  claim every mm: Spacing {
+// Says that these are the gaps that the core is offered with, and that none is missing.
+pub spec fn are_all_gaps(gaps: [Gapped], problem: Problem) -> Bool {
+  every gapped in gaps { gapped.is_right(problem) } and every mm: Spacing {
     if problem.candidate.core.gap.offers(mm) {
-      any gapped in result { gapped.gap.mm == mm }
+      any gapped in gaps { gapped.gap.mm == mm }
     }
   }
+}
+
+pub fn gaps_to_try(problem: Problem) -> List<Gapped> {
+  claim are_all_gaps(result, problem)
 
   offered = problem.candidate.core.gap
   stock = Set.of(offered.stock_mm)
@@ -69,6 +73,9 @@ pub fn solve_gaps(problem: Problem, gaps: [Gapped], turns: Turns) -> List<Flux> 
     }
   }
 
+  claim if are_all_gaps(gaps, problem) { are_all_fluxes(result, problem, turns) }
+
+  proof rivals_are_on_curve(problem, turns)
   (curve, peak_a) = (problem.candidate.material.magnetization, problem.need.peak_a)
 
   // The second loop gives the same answers, but only this one is simple enough to be vectorized.
@@ -83,4 +90,22 @@ pub fn solve_gaps(problem: Problem, gaps: [Gapped], turns: Turns) -> List<Flux> 
     peak = try gapped.parts.solve(curve, turns, peak_a, problem.slope)
     Flux { turns, gap: gapped.gap, peak }
   })
+}
+
+// A gap that works with these turns or more keeps these on the magnetization curve.
+proof fn rivals_are_on_curve(problem: Problem, turns: Turns) {
+  claim every rival: Sheet {
+    if rival.solves(problem) and rival.turns() >= turns {
+      problem.at_peak(rival.design.gap_mm, turns) is not none
+    }
+  } by {
+    design.fewer_turns_stay_on_curve(
+      problem.need,
+      problem.candidate,
+      rival.design.gap_mm,
+      turns,
+      rival.turns(),
+      problem.slope,
+    )
+  }
 }

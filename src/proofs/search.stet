@@ -1,58 +1,5 @@
-// Why the search misses nothing. A rival is any valid sheet, whether or not the search tries it.
+// What tolerances and stock can't do. Each follows from the search missing no design that works.
 part of search
-
-// A gap that works with these turns or more keeps these on the magnetization curve.
-proof fn rivals_are_on_curve(problem: Problem, turns: Turns) {
-  claim every rival: Sheet {
-    if rival.solves(problem) and rival.turns() >= turns {
-      problem.at_peak(rival.design.gap_mm, turns) is not none
-    }
-  } by {
-    design.fewer_turns_stay_on_curve(
-      problem.need,
-      problem.candidate,
-      rival.design.gap_mm,
-      turns,
-      rival.turns(),
-      problem.slope,
-    )
-  }
-}
-
-// A gap that gives no better bill with these coils gives none with more turns either.
-proof fn skipping_is_safe(
-  findings: Findings,
-  problem: Problem,
-  gaps: [Gapped],
-  kept: [Gapped],
-  coils: [RatedCoil],
-  turns: Turns,
-) {
-  require leaves_only(findings, problem, gaps, coils, turns)
-  require every rated in coils { rated.is_right(problem, turns) }
-  require every gapped in gaps { gapped.is_right(problem) }
-  require every gapped in gaps {
-    any other in kept { other.gap.mm == gapped.gap.mm }
-      or (findings.best is some(best) and every rated in coils {
-        best.standing <= gapped.gap.bill(problem.candidate.core, rated.cost).standing()
-      })
-  }
-
-  claim leaves_only(findings, problem, kept, coils, turns)
-
-  prove every rated in coils {
-    every rival: Sheet {
-      if rival.solves(problem)
-          and rival.turns() >= turns
-          and rival.design.coil.wire == rated.coil.wire {
-        rated.cost <= rival.bill.wire
-      }
-    }
-  } by {
-    design.coil_grows(problem.need, problem.candidate.core, rated.coil, rival.design.coil)
-    cost.more_wire_costs_more(rated.coil, rated.cost, rival.design.coil, rival.bill.wire)
-  }
-}
 
 proof fn less_core_loss_is_cooler(less_w: F64, more_w: F64, copper_w: F64) {
   require 0.0 <= less_w <= more_w, copper_w >= 0.0
