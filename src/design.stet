@@ -244,26 +244,6 @@ pub fn cooling_w(need: Requirement, core: Core, celsius: F64) -> F64 {
   need.cooling_w_per_m2_k * core.surface_mm2 / 1e6 * (celsius - need.ambient_c)
 }
 
-// Returns true if a design might work, but for a peak that takes its high part to the magnetization
-// curve's last stretch or past it: it fits, its copper alone stays cool, and that stretch's own
-// slope gives its low part enough inductance.
-pub fn is_curve_short(need: Requirement, wires: [Wire], candidate: Candidate) -> Bool {
-  // The smallest gap leaves the curve first and has the most inductance, and the fewest turns fit
-  // best and lose least, so they stand for all the others.
-  (core, curve) = (candidate.core, candidate.material.magnetization)
-  tightest = batch_of(candidate, core.gap.min_mm)
-  too_few = winding.max_turns.partition_point(
-    fewer => tightest.high.solve(curve, fewer + 1, need.peak_a) is not none
-      or not need.is_met_by(tightest.low.last_inductance_uh(curve, fewer + 1))
-  )
-  turns = Turns.of(too_few + 1) else return false
-  limit = need.max_temperature_c
-  wires.any(
-    wire => wind(need, core, wire, turns) is some(coil)
-      and coil.loss_w(need, limit) < cooling_w(need, core, limit)
-  )
-}
-
 pub data Design { coil: Coil, gap_mm: Spacing, peak: Solution, ripples: Ripples, core_loss_w: F64 }
 
 pub fn Design.loss_w(self, need: Requirement, celsius: F64) -> F64 {

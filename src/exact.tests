@@ -213,9 +213,9 @@ fn Exact.compare_reason(self, first_enough: Int?, text: Str) -> List<Case> {
   }
 
   last_ph = @slope_ph(max_turns, @stretches.size - 1, 100 - @percent)
-  is_curve_short = @inductance_ph(max_turns) is none and last_ph >= @needed_ph
-  expect text.contains("ends too soon") == is_curve_short
-  if is_curve_short and last_ph == @needed_ph { cases.push(:exact_past_curve) }
+  ends_too_soon = @inductance_ph(max_turns) is none and last_ph >= @needed_ph
+  expect text.contains("ends too soon") == ends_too_soon
+  if ends_too_soon and last_ph == @needed_ph { cases.push(:exact_past_curve) }
   cases
 }
 

@@ -4,7 +4,7 @@ import math { pi }
 import random { Rng }
 import ./circuit { Slope }
 import ./core_loss { Curve }
-import ./design
+import ./hints
 import ./job { Candidate, Core, Gaps, Job, Material, Requirement, Wire }
 import ./problem { Problem, Sheet }
 import ./ranking
@@ -197,7 +197,7 @@ data Outcome {
   most_uh: F64? = none,
   unmeasured: List<(Int, Millimeters)> = [],  // turns and gaps whose core loss isn't known
   unjudged: List<Unjudged> = [],
-  is_curve_short: Bool = false,
+  curve_ends_too_soon: Bool = false,
   least_watts: F64? = none,
 }
 
@@ -230,7 +230,7 @@ fn try_everything(
           (layers, length) =
             lay(turns, core.window, wire.outer_mm, need.layer_tape_mm) else continue
           if copper_watts(need, wire, layers, length, need.max_temperature_c) < watts_shed {
-            outcome.is_curve_short = true
+            outcome.curve_ends_too_soon = true
           }
         }
 
@@ -475,7 +475,7 @@ type Case =
   | curve_too_short
   | amplitude_not_measured
   | too_hot
-  | too_hot_with_data_short
+  | too_hot_with_unjudged
   | inductance_with_few_points
   | heat_with_few_points
   | rejected_for_tolerances
@@ -604,11 +604,11 @@ fn compare_reason(reason: Reason, model: Outcome, need: Requirement, part: Candi
       expect model.least_watts is none and model.unmeasured.has((example.turns, example.gap.mm))
       :amplitude_not_measured
     }
-    :too_hot(coolest, is_data_short) => {
+    :too_hot(coolest, has_unjudged) => {
       expect model.least_watts is some(least)
         and least.is_near(coolest.loss_w(need, need.max_temperature_c), 1e-6)
-      expect is_data_short == not model.unjudged.is_empty()
-      if is_data_short { :too_hot_with_data_short } else { :too_hot }
+      expect has_unjudged == not model.unjudged.is_empty()
+      if has_unjudged { :too_hot_with_unjudged } else { :too_hot }
     }
   }
 }
@@ -703,7 +703,7 @@ fn compare_stock(
 
 // Checks whether a rejected core's printed reason suggests more points.
 fn compare_hint(case: Case, need: Requirement, wires: [Wire], part: Candidate) -> List<Case> {
-  might_pass = case is :window_too_small | :curve_too_short | :too_hot | :too_hot_with_data_short
+  might_pass = case is :window_too_small | :curve_too_short | :too_hot | :too_hot_with_unjudged
     and not try_everything(need, wires, part, :own).working.is_empty()
   text = report_on(need, wires, part)
   expect text.trim_suffix(tolerance_line)
@@ -720,7 +720,8 @@ fn compare_hint(case: Case, need: Requirement, wires: [Wire], part: Candidate) -
 // Returns the cases that the job reached.
 fn compare(need: Requirement, wires: [Wire], part: Candidate) -> List<Case> {
   model = try_everything(need, wires, part)
-  expect design.is_curve_short(need, wires, part) == model.is_curve_short
+  expect hints.curve_ends_too_soon(Problem { need, wires, candidate: part })
+    == model.curve_ends_too_soon
   verdict = search.judge(Problem { need, wires, candidate: part })
   cases = compare_tolerances(verdict, need, wires, part)
     + compare_stock(verdict, model, need, wires, part)

@@ -1,21 +1,13 @@
 // Judges every candidate, and puts those that pass in order of cost.
 import ./cost
-import ./design
+import ./hints { Hint }
 import ./job { Candidate, Job }
 import ./problem { Problem, Sheet }
 import ./search
 import ./verdict { Reason }
 
-pub data Passed { candidate: Candidate, sheet: Sheet, is_data_short: Bool }
-
-pub data Rejected {
-  candidate: Candidate,
-  reason: Reason,
-  is_curve_short: Bool,
-  is_curve_sparse: Bool,
-  passes_if_exact: Bool,
-}
-
+pub data Passed { candidate: Candidate, sheet: Sheet, has_cheaper_unjudged: Bool }
+pub data Rejected { candidate: Candidate, reason: Reason, hints: List<Hint> }
 pub data Ranking { passed: List<Passed>, rejected: List<Rejected> }
 
 spec fn is_entered(candidate: Candidate, job: Job) -> Bool {
@@ -25,21 +17,6 @@ spec fn is_entered(candidate: Candidate, job: Job) -> Bool {
 // Says what's asked of a core. Only the lesser of two slopes may pass it.
 spec fn problem_of(job: Job, candidate: Candidate) -> Problem {
   Problem { need: job.requirement, wires: job.wires, candidate, slope: :lesser }
-}
-
-// Returns true if a core that was rejected for its inductance or its heat would pass, were each
-// stretch of the magnetization curve credited with its own slope.
-fn might_pass_with_more_points(problem: Problem, reason: Reason) -> Bool {
-  reason is :too_little_inductance(_, _) | :too_hot(_, _)
-    and search.judge(Problem { ..problem, slope: :own }) is :usable(_, _)
-}
-
-// Returns true if a core that was rejected would pass with both tolerances at 0.
-fn passes_without_tolerances(problem: Problem) -> Bool {
-  candidate = problem.candidate
-  candidate.has_any_tolerance()
-    and search.judge(Problem { ..problem, candidate: candidate.without_tolerances() })
-      is :usable(_, _)
 }
 
 // Cores that cost the same, and those that are rejected, stay in the job's order.
@@ -93,18 +70,10 @@ pub fn rank(job: Job) -> Ranking {
   for candidate in job.candidates {
     problem = Problem { need: job.requirement, wires: job.wires, candidate }
     match search.judge(problem) {
-      :usable(sheet, is_data_short) => passed.push(Passed { candidate, sheet, is_data_short })
+      :usable(sheet, has_cheaper_unjudged) =>
+        passed.push(Passed { candidate, sheet, has_cheaper_unjudged })
       :rejected(reason) => {
-        is_curve_short = design.is_curve_short(job.requirement, job.wires, candidate)
-        is_curve_sparse = might_pass_with_more_points(problem, reason)
-        passes_if_exact = passes_without_tolerances(problem)
-        rejected.push(Rejected {
-          candidate,
-          reason,
-          is_curve_short,
-          is_curve_sparse,
-          passes_if_exact,
-        })
+        rejected.push(Rejected { candidate, reason, hints: hints.for_reason(problem, reason) })
       }
     }
   }

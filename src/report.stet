@@ -6,6 +6,7 @@ import ./circuit { Solution }
 import ./core_loss
 import ./design
 import ./figures { apart, apart_from_all, figure, mm }
+import ./hints { Hint }
 import ./job { Candidate, Requirement }
 import ./ranking { Passed, Ranking, Rejected }
 import ./units { Spacing }
@@ -169,7 +170,7 @@ fn winding_sheet(need: Requirement, rank: Int, passed: Passed) -> Text {
     ])
   }
 
-  if passed.is_data_short {
+  if passed.has_cheaper_unjudged {
     rows.push([
       "Note",
       "A cheaper design couldn't be judged, as the loss curves don't cover its ripple.",
@@ -184,6 +185,13 @@ fn winding_sheet(need: Requirement, rank: Int, passed: Passed) -> Text {
 fn turns_and_gap(turns: Int, gap: Spacing) -> Text {
   gapped = if gap == 0 { "no gap" } else { "a gap of {mm(gap)}" }
   "{turns.with_noun("turn", "turns")} and {gapped}"
+}
+
+table hint_text(hint: Hint) -> Str {
+  :loss_curves_miss_other_ripples => "Other designs couldn't be judged, as the loss curves don't cover their ripple."
+  :magnetization_ends_too_soon    => "Other designs couldn't be judged, as the magnetization curve ends too soon."
+  :might_pass_with_more_points    => "It might pass with more points on the magnetization curve."
+  :would_pass_without_tolerances  => "It would pass without its tolerances."
 }
 
 fn rejection(need: Requirement, rejected: Rejected) -> Text {
@@ -214,32 +222,17 @@ fn rejection(need: Requirement, rejected: Rejected) -> Text {
         "With {turns_and_gap(example.turns, example.gap.mm)}, that's {ripple_text(need, material.loss, amplitude)} at {need.frequency_khz} kHz.",
       ]
     }
-    :too_hot(coolest, is_data_short) => {
+    :too_hot(coolest, _) => {
       limit = need.max_temperature_c
       (made, shed) = apart(coolest.loss_w(need, limit), design.cooling_w(need, core, limit))
-      var heat: List<Text> = [
+      [
         "It overheats. At {limit} °C its coolest design makes {made} W, and it can shed {shed} W.",
         "That's with {turns_and_gap(coolest.coil.winding.turns, coolest.gap_mm)}, in the wire {coolest.coil.wire.name}.",
         "The copper makes {figure(coolest.coil.loss_w(need, limit))} W of it, and the core {figure(coolest.core_loss_w)} W.",
       ]
-      if is_data_short {
-        heat.push("Other designs couldn't be judged, as the loss curves don't cover their ripple.")
-      }
-
-      heat
     }
   }
 
-  if rejected.is_curve_short
-      and rejected.reason is not :frequency_not_measured | :one_turn_leaves_curve {
-    lines.push("Other designs couldn't be judged, as the magnetization curve ends too soon.")
-  }
-
-  if rejected.is_curve_sparse {
-    lines.push("It might pass with more points on the magnetization curve.")
-  }
-
-  if rejected.passes_if_exact { lines.push("It would pass without its tolerances.") }
-
+  for hint in rejected.hints { lines.push(hint_text(hint)) }
   "Rejected: {core.name} ({material.name})\n  {lines.join("\n  ")}\n"
 }
