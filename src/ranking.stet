@@ -2,11 +2,13 @@
 import ./cost
 import ./hints { Hint }
 import ./job { Candidate, Job }
+import ./notes { Note }
+import ./performance { Performance }
 import ./problem { Problem, Sheet }
 import ./search
 import ./verdict { Reason }
 
-pub data Passed { candidate: Candidate, sheet: Sheet, has_cheaper_unjudged: Bool }
+pub data Passed { candidate: Candidate, sheet: Sheet, performance: Performance, notes: List<Note> }
 pub data Rejected { candidate: Candidate, reason: Reason, hints: List<Hint> }
 pub data Ranking { passed: List<Passed>, rejected: List<Rejected> }
 
@@ -70,8 +72,11 @@ pub fn rank(job: Job) -> Ranking {
   for candidate in job.candidates {
     problem = Problem { need: job.requirement, wires: job.wires, candidate }
     match search.judge(problem) {
-      :usable(sheet, has_cheaper_unjudged) =>
-        passed.push(Passed { candidate, sheet, has_cheaper_unjudged })
+      :usable(sheet, has_cheaper_unjudged) => {
+        performance = Performance(job.requirement, candidate, sheet.design)
+        warnings = notes.for_sheet(sheet, performance.unbiased, has_cheaper_unjudged)
+        passed.push(Passed { candidate, sheet, performance, notes: warnings })
+      }
       :rejected(reason) => {
         rejected.push(Rejected { candidate, reason, hints: hints.for_reason(problem, reason) })
       }

@@ -8,9 +8,10 @@ import ./design
 import ./figures { apart, apart_from_all, figure, mm }
 import ./hints { Hint }
 import ./job { Candidate, Requirement }
+import ./notes { Note }
 import ./ranking { Passed, Ranking, Rejected }
 import ./units { Spacing }
-import ./winding { Turns, Winding }
+import ./winding { Winding }
 
 pub fn write(need: Requirement, ranked: Ranking) -> Text {
   var sections: List<Text> = [summary(need, ranked)]
@@ -59,7 +60,7 @@ fn ranking_table(need: Requirement, passed: [Passed]) -> Text {
       found.coil.wire.name,
       gap_text(found.gap_mm),
       inductances(need, found.peak).0,
-      apart(found.temperature_c(need, each.candidate.core), need.max_temperature_c).0,
+      apart(each.performance.temperature_c, need.max_temperature_c).0,
     ])
   }
 
@@ -107,30 +108,36 @@ fn spread_text(values: [F64], unit: Str) -> Text {
 }
 
 // Returns the rows to order and inspect the parts by, if they may differ from the nominal one.
-fn tolerance_rows(candidate: Candidate, gap: Spacing, turns: Turns) -> List<List<Text>> {
-  if not candidate.has_tolerance(gap) { return [] }
+fn tolerance_rows(passed: Passed) -> List<List<Text>> {
+  (candidate, found) = (passed.candidate, passed.sheet.design)
+  if not candidate.has_tolerance(found.gap_mm) { return [] }
 
-  parts = design.batch_of(candidate, gap)
-  unbiased_uh = [parts.nominal, parts.low, parts.high].map(
-    part => part.unbiased_uh(candidate.material.magnetization, turns)
-  )
-  al_nh = unbiased_uh.map(each_uh => each_uh * 1e3 / F64(turns).powi(2))
+  unbiased = passed.performance.unbiased
+  unbiased_uh = [unbiased.nominal_uh, unbiased.low_uh, unbiased.high_uh]
+  al_nh = unbiased_uh.map(each_uh => each_uh * 1e3 / F64(found.coil.winding.turns).powi(2))
   [
-    ["Tolerances", tolerances_text(candidate, gap)],
+    ["Tolerances", tolerances_text(candidate, found.gap_mm)],
     ["Unbiased", spread_text(unbiased_uh, "µH")],
     ["AL", spread_text(al_nh, "nH")],
   ]
+}
+
+fn note_text(note: Note) -> Text {
+  match note {
+    :may_be_saturated(unbiased_uh) => "It keeps under a tenth of its unbiased {figure(unbiased_uh)} µH, so the core may be saturated."
+    :cheaper_design_unjudged =>
+      "A cheaper design couldn't be judged, as the loss curves don't cover its ripple."
+  }
 }
 
 fn winding_sheet(need: Requirement, rank: Int, passed: Passed) -> Text {
   (core, material) = (passed.candidate.core, passed.candidate.material)
   (found, bill) = (passed.sheet.design, passed.sheet.bill)
   (coil, packed) = (found.coil, found.coil.winding)
-  celsius = found.temperature_c(need, core)
+  celsius = passed.performance.temperature_c
   (inductance, needed) = inductances(need, found.peak)
   (temperature, limit) = apart(celsius, need.max_temperature_c)
-  parts = design.batch_of(passed.candidate, found.gap_mm)
-  headroom = parts.headroom(material.magnetization, packed.turns, found.peak, need.inductance_uh)
+  headroom = passed.performance.headroom
   tape = if packed.layers > 1 and need.layer_tape_mm > 0 {
     ", with {mm(need.layer_tape_mm)} of tape between layers"
   } else {
@@ -148,7 +155,7 @@ fn winding_sheet(need: Requirement, rank: Int, passed: Passed) -> Text {
     ["Air gap", gap_text(found.gap_mm) + if bill.is_stocked { ", from stock" } else { "" }],
   ]
 
-  rows += tolerance_rows(passed.candidate, found.gap_mm, packed.turns)
+  rows += tolerance_rows(passed)
   rows += [
     ["Inductance", "{inductance} µH at {need.peak_a} A"],
     ["Headroom", "keeps {needed} µH {currents_text(headroom, need.peak_a)}"],
@@ -162,20 +169,7 @@ fn winding_sheet(need: Requirement, rank: Int, passed: Passed) -> Text {
     ["Cost", "{bill.total()} = core {bill.core} + gap {bill.gap} + wire {bill.wire}"],
   ]
 
-  unbiased_uh = parts.nominal.unbiased_uh(material.magnetization, packed.turns)
-  if not reaches(found.peak.inductance_uh, unbiased_uh / 10.0) {
-    rows.push([
-      "Note",
-      "It keeps under a tenth of its unbiased {figure(unbiased_uh)} µH, so the core may be saturated.",
-    ])
-  }
-
-  if passed.has_cheaper_unjudged {
-    rows.push([
-      "Note",
-      "A cheaper design couldn't be judged, as the loss curves don't cover its ripple.",
-    ])
-  }
+  for note in passed.notes { rows.push(["Note", note_text(note)]) }
 
   var sheet = "Winding sheet {rank}: {core.name} ({material.name})\n"
   for line in unicode.format_table(rows, []).lines() { sheet.add("  {line}\n") }
