@@ -12,10 +12,10 @@ import ./winding { Turns }
 
 pub data Batch { nominal: Circuit, low: Circuit, high: Circuit } where nominal.is_between(low, high)
 
-// Returns a batch with no tolerances.
-pub fn Batch.exact(nominal: Circuit) -> Batch { Batch { nominal, low: nominal, high: nominal } }
+// Returns a batch with no tolerances, whose parts are all alike.
+pub fn Batch.uniform(nominal: Circuit) -> Batch { Batch { nominal, low: nominal, high: nominal } }
 
-pub fn Batch.is_exact(self) -> Bool {
+pub fn Batch.is_uniform(self) -> Bool {
   claim if result { identical(@low, @nominal) and identical(@high, @nominal) }
 
   @low == @high
@@ -34,15 +34,16 @@ pub spec fn Batch.is_solution(
   high = @high.solve(curve, turns, amperes, slope) else return false
   low = @low.solve(curve, turns, amperes, slope) else return false
   nominal = @nominal.solve(curve, turns, amperes, slope) else return false
-  found.span == high.span
+  found.stretch == high.stretch
     and identical(found.flux_mt, high.flux_mt)
     and 0.0 <= found.inductance_uh <= nominal.inductance_uh
-    and every span in low.span..high.span + 1 {
-      found.inductance_uh <= @low.credited_uh(curve, turns, span, slope)
+    and every stretch in low.stretch..high.stretch + 1 {
+      found.inductance_uh <= @low.credited_uh(curve, turns, stretch, slope)
     }
-    and (found.inductance_uh == nominal.inductance_uh or any span in low.span..high.span + 1 {
-      found.inductance_uh == @low.credited_uh(curve, turns, span, slope)
-    })
+    and (found.inductance_uh == nominal.inductance_uh
+      or any stretch in low.stretch..high.stretch + 1 {
+        found.inductance_uh == @low.credited_uh(curve, turns, stretch, slope)
+      })
 }
 
 // Returns none if the current takes the high part to the curve's last stretch, or past it.
@@ -56,11 +57,11 @@ pub fn Batch.solve(
   claim if result is some(found) { @is_solution(curve, turns, amperes, slope, found) }
   claim (result is not none)
     == (0.0 <= raised(F64(turns) * amperes) < @high.drive_at(curve[curve.size - 2]))
-  claim if @is_exact() { identical(result, @high.solve(curve, turns, amperes, slope)) }
+  claim if @is_uniform() { identical(result, @high.solve(curve, turns, amperes, slope)) }
   claim never panics
 
   high = try @high.solve(curve, turns, amperes, slope)
-  if @is_exact() { return high }
+  if @is_uniform() { return high }
 
   proof high_saturates_first(@nominal, @low, @high, curve[curve.size - 2])
   low = @low.solve(curve, turns, amperes, slope) else panic("the high part saturates first")
@@ -68,15 +69,16 @@ pub fn Batch.solve(
 
   // Only rounding can make the nominal part the least, and it mustn't let a tolerance help a core.
   var least_uh = nominal.inductance_uh
-  for span in low.span..high.span + 1 {
-    invariant every done in low.span..span {
+  for stretch in low.stretch..high.stretch + 1 {
+    invariant every done in low.stretch..stretch {
       least_uh <= @low.credited_uh(curve, turns, done, slope)
     }
 
-    invariant least_uh == nominal.inductance_uh
-      or any done in low.span..span { least_uh == @low.credited_uh(curve, turns, done, slope) }
+    invariant least_uh == nominal.inductance_uh or any done in low.stretch..stretch {
+      least_uh == @low.credited_uh(curve, turns, done, slope)
+    }
 
-    least_uh = min(least_uh, @low.credited_uh(curve, turns, span, slope))
+    least_uh = min(least_uh, @low.credited_uh(curve, turns, stretch, slope))
   }
 
   Solution { ..high, inductance_uh: least_uh }
@@ -97,7 +99,7 @@ pub fn Batch.headroom(
   needed_uh: F64,
 ) -> Headroom {
   last = curve.size - 2
-  var start = from.span, end = from.span
+  var start = from.stretch, end = from.stretch
   while start > 0 and reaches(@low.credited_uh(curve, turns, start - 1), needed_uh) { start -= 1 }
   while end < last and reaches(@low.credited_uh(curve, turns, end), needed_uh) { end += 1 }
 

@@ -41,7 +41,8 @@ fn solved(batch: Batch, amperes: F64, points: Magnetization = curve) -> Solution
 
 test "with no tolerances, a batch is its nominal part" {
   (part, amperes, slope) = (part_with(each(0, 1), 1.0), each(1.0, 2.5, 50.0), each(Slope.all))
-  expect Batch.exact(part).solve(curve, 10, amperes, slope) == part.solve(curve, 10, amperes, slope)
+  expect Batch.uniform(part).solve(curve, 10, amperes, slope)
+    == part.solve(curve, 10, amperes, slope)
 }
 
 test "a batch has the low part's inductance on the high part's stretch, and the high part's flux" {
@@ -74,13 +75,13 @@ test "a tolerance that's lost in rounding never raises the inductance" {
 }
 
 test "headroom ends where the inductance falls short, or where the last stretch begins" {
-  exact = ungapped(0.0)
-  start = solved(exact, 1.0)
-  expect exact.headroom(curve, 10, start, 30.0)
+  uniform = ungapped(0.0)
+  start = solved(uniform, 1.0)
+  expect uniform.headroom(curve, 10, start, 30.0)
     == Headroom { least_a: 0.0, most_a: 1.25, reaches_last_stretch: false }
-  expect exact.headroom(curve, 10, start, 3.0)
+  expect uniform.headroom(curve, 10, start, 3.0)
     == Headroom { least_a: 0.0, most_a: 3.75, reaches_last_stretch: false }
-  expect exact.headroom(curve, 10, start, 1.0)
+  expect uniform.headroom(curve, 10, start, 1.0)
     == Headroom { least_a: 0.0, most_a: 16.25, reaches_last_stretch: true }
 }
 
@@ -90,10 +91,10 @@ test "exactly the needed inductance counts as headroom" {
 }
 
 test "headroom starts after the nearest stretch below the peak that falls short" {
-  exact = ungapped(0.0)
-  exact_uh = exact.nominal.credited_uh(uneven, 10, 3, :own)
-  (needed_uh, least_a) = each((200.0, 5.0), (exact_uh, 3.75), (30.0, 3.75), (7.0, 0.0))
-  expect exact.headroom(uneven, 10, solved(exact, 6.0, uneven), needed_uh)
+  uniform = ungapped(0.0)
+  own_uh = uniform.nominal.credited_uh(uneven, 10, 3, :own)
+  (needed_uh, least_a) = each((200.0, 5.0), (own_uh, 3.75), (30.0, 3.75), (7.0, 0.0))
+  expect uniform.headroom(uneven, 10, solved(uniform, 6.0, uneven), needed_uh)
     == Headroom { least_a, most_a: 6.25, reaches_last_stretch: true }
 }
 

@@ -4,9 +4,10 @@
 // ampere-turns. Solving takes no iteration: it finds the two points on either side, and
 // interpolates.
 //
-// A stretch is the part of the curve between two neighboring points. Its slope is only an average,
-// which overstates the real one late in the stretch. So the inductance is the lesser of what the
-// core's own stretch and the next one give, and the last stretch counts as beyond the data.
+// A stretch is the part of the curve between two neighboring points, and has the position of the
+// first. Its slope is only an average, which overstates the real one late in the stretch. So the
+// inductance is the lesser of what the core's own stretch and the next one give, and the last
+// stretch counts as beyond the data.
 part proofs/circuit
 
 import ./allowance { raised }
@@ -98,25 +99,24 @@ fn Circuit.inductance_uh(self, turns: Turns, low: Point, high: Point) -> F64 {
   F64(turns) * F64(turns) * permeance * 1e6
 }
 
-// Returns the inductance in µH that a winding is credited with, on the stretch that begins at
-// `span`.
+// Returns the inductance in µH that a winding is credited with, on a stretch.
 pub fn Circuit.credited_uh(
   self,
   curve: Magnetization,
   turns: Turns,
-  span: Size,
+  stretch: Size,
   slope: Slope = :lesser,
 ) -> F64 {
-  spec own_slope_uh = @slope_uh(turns, curve[span], curve[span + 1])
+  spec own_slope_uh = @slope_uh(turns, curve[stretch], curve[stretch + 1])
   claim result >= 0.0
   claim result == match slope {
-    :lesser => min(own_slope_uh, @slope_uh(turns, curve[span + 1], curve[span + 2]))
+    :lesser => min(own_slope_uh, @slope_uh(turns, curve[stretch + 1], curve[stretch + 2]))
     :own => own_slope_uh
   }
 
-  own_uh = @inductance_uh(turns, curve[span], curve[span + 1])
+  own_uh = @inductance_uh(turns, curve[stretch], curve[stretch + 1])
   match slope {
-    :lesser => min(own_uh, @inductance_uh(turns, curve[span + 1], curve[span + 2]))
+    :lesser => min(own_uh, @inductance_uh(turns, curve[stretch + 1], curve[stretch + 2]))
     :own => own_uh
   }
 }
@@ -132,15 +132,16 @@ pub fn Circuit.last_inductance_uh(self, curve: Magnetization, turns: Turns) -> F
 }
 
 pub data Solution {
-  span: Size,  // The core is on this point of the curve, or between it and the next.
+  stretch: Size,  // The core is on this point of the curve, or between it and the next.
   flux_mt: F64,
   inductance_uh: F64,
 }
 
 // Says that the drive is on this stretch, and that another follows it. A point belongs to the
 // stretch after it.
-pub spec fn Circuit.is_in_span(self, curve: Magnetization, drive: F64, span: Int) -> Bool {
-  0 <= span < curve.size - 2 and @drive_at(curve[span]) <= drive < @drive_at(curve[span + 1])
+pub spec fn Circuit.is_on_stretch(self, curve: Magnetization, drive: F64, stretch: Int) -> Bool {
+  0 <= stretch < curve.size - 2
+    and @drive_at(curve[stretch]) <= drive < @drive_at(curve[stretch + 1])
 }
 
 // Returns N² times the slope of flux against drive between two points, in µH.
@@ -162,12 +163,13 @@ pub spec fn Circuit.is_solution(
   found: Solution,
 ) -> Bool {
   drive = F64(turns) * amperes
-  if not @is_in_span(curve, raised(drive), found.span) { return false }
+  if not @is_on_stretch(curve, raised(drive), found.stretch) { return false }
 
-  (low, high) = (curve[found.span], curve[found.span + 1])
+  (low, high) = (curve[found.stretch], curve[found.stretch + 1])
   (rise_mt, run) = (high.1 - low.1, @drive_at(high) - @drive_at(low))
   along = max(drive, @drive_at(low)) - @drive_at(low)
-  (own_uh, next_uh) = (@slope_uh(turns, low, high), @slope_uh(turns, high, curve[found.span + 2]))
+  (own_uh, next_uh) =
+    (@slope_uh(turns, low, high), @slope_uh(turns, high, curve[found.stretch + 2]))
   low.1 <= found.flux_mt <= high.1
     and found.inductance_uh >= 0.0
     and found.flux_mt == min(low.1 + along / run * rise_mt, high.1)
@@ -217,7 +219,7 @@ pub fn Circuit.solve(
 ) -> Solution? {
   claim if result is some(found) { @is_solution(curve, turns, amperes, slope, found) }
   claim if result is some(found) {
-    found.inductance_uh == @credited_uh(curve, turns, found.span, slope)
+    found.inductance_uh == @credited_uh(curve, turns, found.stretch, slope)
   }
 
   claim (result is not none)
@@ -226,7 +228,7 @@ pub fn Circuit.solve(
   // No flux density is above the last one measured, and a core that's fully saturated gives no
   // inductance.
   claim if result is some(found) { 0.0 <= found.flux_mt <= curve[curve.size - 1].1 }
-  claim if result is some(found) and curve[found.span].1 == curve[found.span + 1].1 {
+  claim if result is some(found) and curve[found.stretch].1 == curve[found.stretch + 1].1 {
     found.inductance_uh == 0.0
   }
 
@@ -242,7 +244,7 @@ pub fn Circuit.solve(
   proof curve_rises(self, curve, above, curve.size - 2)
   proof starts_at_low((@drive_at(low), low.1), (@drive_at(high), high.1), settled_drive)
   Solution {
-    span: above - 1,
+    stretch: above - 1,
     flux_mt: @flux_between(low, high, settled_drive),
     inductance_uh: @credited_uh(curve, turns, above - 1, slope),
   }
@@ -295,10 +297,10 @@ pub fn Circuit.bounds(
   start_mt = try @flux_amplitude_mt(curve, first, peak, ripple)
   valley = max(peak - ripple, 0.0)
   lowest = curve.partition_point(point => @drive_at(point) <= F64(first) * valley) - 1
-  highest = @solve(curve, last, peak)?.span else (curve.size - 3)
+  highest = @solve(curve, last, peak)?.stretch else (curve.size - 3)
   var least_uh = F64.infinity(), most_uh = 0.0
-  for span in lowest..=highest {
-    own_uh = @inductance_uh(last, curve[span], curve[span + 1])
+  for stretch in lowest..=highest {
+    own_uh = @inductance_uh(last, curve[stretch], curve[stretch + 1])
     (least_uh, most_uh) = (min(least_uh, own_uh), max(most_uh, own_uh))
   }
 

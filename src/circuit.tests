@@ -59,10 +59,10 @@ test "a point of the curve belongs to the stretch after it" {
 
 test "a peak within the allowance of a point is on it, but keeps its own ripple" {
   found = solved(ungapped, 10, 1.25 * (1.0 - 0.9e-9))
-  expect found.span == 1 and found.flux_mt == 300.0
+  expect found.stretch == 1 and found.flux_mt == 300.0
   expect ungapped.flux_amplitude_mt(curve, 10, 1.25, 1e-9) is some(tiny)
     and tiny.is_near(1.2e-7, 1e-12)
-  expect solved(ungapped, 10, 1.25 * (1.0 - 1.1e-9)).span == 0
+  expect solved(ungapped, 10, 1.25 * (1.0 - 1.1e-9)).stretch == 0
   expect ungapped.solve(curve, 10, 16.25 * (1.0 - 0.9e-9)) is none
 }
 

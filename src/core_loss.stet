@@ -87,7 +87,7 @@ fn Curve.loss_at(self, amplitude_mt: F64) -> F64? {
 }
 
 // Says that there's a curve at or below the frequency, and one at or above it.
-pub spec fn spans(curves: Curves, frequency_khz: F64) -> Bool {
+pub spec fn covers_frequency(curves: Curves, frequency_khz: F64) -> Bool {
   any low in curves { low.frequency_khz <= frequency_khz }
     and any high in curves { frequency_khz <= high.frequency_khz }
 }
@@ -103,7 +103,7 @@ spec fn Curve.is_neighbor(self, curves: Curves, frequency_khz: F64) -> Bool {
 // Returns the positions of the curves on either side of a frequency. They're the same if it has a
 // curve of its own.
 pub fn curves_around(curves: Curves, frequency_khz: F64) -> (Size, Size)? {
-  claim (result is not none) == spans(curves, frequency_khz)
+  claim (result is not none) == covers_frequency(curves, frequency_khz)
   claim if result is some((low, high)) {
     low <= high < curves.size
       and curves[low].frequency_khz <= frequency_khz <= curves[high].frequency_khz
@@ -132,7 +132,7 @@ pub fn ends_mt(curves: Curves, frequency_khz: F64) -> List<(F64, F64)> {
 
 // Says that the amplitude was measured on the frequency's own curve, or else on both its neighbors.
 pub spec fn is_measured(curves: Curves, frequency_khz: F64, amplitude_mt: F64) -> Bool {
-  spans(curves, frequency_khz) and every curve in curves {
+  covers_frequency(curves, frequency_khz) and every curve in curves {
     if curve.is_neighbor(curves, frequency_khz) { curve.covers(amplitude_mt) }
   }
 }

@@ -58,10 +58,10 @@ pub fn circuit_of(core: Core, gap: Spacing, permeability: F64 = 1.0) -> Circuit 
 // Returns the parts that may arrive, if this gap is ordered.
 pub fn batch_of(candidate: Candidate, gap: Spacing) -> Batch {
   claim identical(result.nominal, circuit_of(candidate.core, gap))
-  claim if not candidate.has_tolerance(gap) { result.is_exact() }
+  claim if not candidate.has_tolerance(gap) { result.is_uniform() }
 
   nominal = circuit_of(candidate.core, gap)
-  if not candidate.has_tolerance(gap) { return Batch.exact(nominal) }
+  if not candidate.has_tolerance(gap) { return Batch.uniform(nominal) }
 
   (narrowest, widest) = candidate.core.gap.extremes(gap)
   share = candidate.material.tolerance_percent / 100.0
@@ -133,7 +133,7 @@ pub fn ripples_of(need: Requirement, candidate: Candidate, gap: Spacing, turns: 
 
   (parts, curve) = (batch_of(candidate, gap), candidate.material.magnetization)
   nominal_mt = amplitude_mt(need, curve, parts.nominal, turns)
-  if parts.is_exact() {
+  if parts.is_uniform() {
     return Ripples { nominal_mt, low_mt: nominal_mt, high_mt: nominal_mt }
   }
 

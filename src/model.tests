@@ -401,8 +401,8 @@ fn draw_job(edit rng: Rng) -> (Requirement, List<Wire>, Candidate) {
 
 // Draws the same job, with either tolerance or both. The gap's is often more than its smallest gap.
 fn draw_loose_job(edit rng: Rng) -> (Requirement, List<Wire>, Candidate) {
-  (need, wires, exact) = draw_job(edit rng)
-  var part = exact
+  (need, wires, plain) = draw_job(edit rng)
+  var part = plain
   (gap_mm, percent) = (Millimeters.units((1 + rng.below(12)) * 10_000), spread(edit rng, 2.0, 90.0))
   match rng.below(4) {
     0 => samples.set_tolerances(edit part, gap_mm, 0.0)
@@ -559,7 +559,7 @@ fn compare_sheet(
   }
 
   curve = part.material.magnetization
-  for i in 0..found.peak.span {
+  for i in 0..found.peak.stretch {
     if curve[i].1 == curve[i + 1].1 { cases.push_unique(:past_flat_stretch) }
   }
 
@@ -660,14 +660,14 @@ fn compare_tolerances(
   wires: [Wire],
   part: Candidate,
 ) -> List<Case> {
-  var exact = part
-  samples.set_tolerances(edit exact, 0, 0.0)
-  exact_cost = try_everything(need, wires, exact).working.map(each => each.cost).min()
-  is_blamed = verdict is :rejected(_) and exact_cost is not none
+  var plain = part
+  samples.set_tolerances(edit plain, 0, 0.0)
+  plain_cost = try_everything(need, wires, plain).working.map(each => each.cost).min()
+  is_blamed = verdict is :rejected(_) and plain_cost is not none
   expect report_on(need, wires, part).ends_with(tolerance_line) == is_blamed
   :usable(sheet, _) = verdict else return if is_blamed { [:rejected_for_tolerances] } else { [] }
-  expect exact_cost is some(least) and least <= sheet.bill.total()
-  if exact_cost == sheet.bill.total() { [] } else { [:dearer_for_tolerances] }
+  expect plain_cost is some(least) and least <= sheet.bill.total()
+  if plain_cost == sheet.bill.total() { [] } else { [:dearer_for_tolerances] }
 }
 
 // Checks that stock changes no reason, and changes a sheet only to a stocked gap at no more cost.
@@ -739,12 +739,12 @@ fn compare(need: Requirement, wires: [Wire], part: Candidate) -> List<Case> {
   }
 }
 
-type Kind = exact | loose | stocked | free
+type Kind = plain | loose | stocked | free
 
 fn compare_drawn(seed: u64, kind: Kind) -> List<Case> {
   var rng = random.new(seed)
   (need, wires, part) = match kind {
-    :exact => draw_job(edit rng)
+    :plain => draw_job(edit rng)
     :loose => draw_loose_job(edit rng)
     :stocked => draw_stocked_job(edit rng)
     :free => draw_free_job(edit rng)
@@ -777,7 +777,7 @@ const stock_cases: List<Case> = [
 
 test "the drawn jobs reach every kind of verdict, tie and curve" {
   set_time_limit(120s)
-  expect rare_cases(4000, :exact)
+  expect rare_cases(4000, :plain)
     == [Case.rejected_for_tolerances, :dearer_for_tolerances] + stock_cases
 }
 

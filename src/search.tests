@@ -25,10 +25,10 @@ test "a core that works gets a sheet" {
 
 test "the required inductance is enough to within a part in a billion, and any less isn't" {
   first = sheet_for(need, stock, etd34()).design
-  exact = first.peak.inductance_uh
-  within = exact * each(1.0, 1.0 + 0.99e-9)
+  own_uh = first.peak.inductance_uh
+  within = own_uh * each(1.0, 1.0 + 0.99e-9)
   expect sheet_for(Requirement { ..need, inductance_uh: within }, stock, etd34()).design == first
-  above = exact * (1.0 + 1.01e-9)
+  above = own_uh * (1.0 + 1.01e-9)
   expect sheet_for(Requirement { ..need, inductance_uh: above }, stock, etd34()).design != first
 }
 

@@ -46,7 +46,7 @@ def check(report):
     return dict(zip(passed, costs))
 
 
-exact_costs = check(run(job))
+plain_costs = check(run(job))
 
 # Tolerances never pass a core or make it cheaper, and each core that they rule out is told so.
 loose = copy.deepcopy(job)
@@ -56,9 +56,9 @@ for core in loose["cores"]:
 
 report = run(loose)
 loose_costs = check(report)
-assert all(cost >= exact_costs[name] for name, cost in loose_costs.items())
+assert all(cost >= plain_costs[name] for name, cost in loose_costs.items())
 blamed = re.findall(r"^Rejected: (\w+).*\n(?:  .*\n)*  It would pass without its", report, re.M)
-assert blamed and set(blamed) == exact_costs.keys() - loose_costs.keys()
+assert blamed and set(blamed) == plain_costs.keys() - loose_costs.keys()
 
 # Stock changes no verdict and raises no cost. A sheet says so just if its gap is listed, and free.
 stocked = copy.deepcopy(job)
@@ -68,8 +68,8 @@ for number, core in enumerate(stocked["cores"]):
 
 report = run(stocked)
 stocked_costs = check(report)
-assert stocked_costs.keys() == exact_costs.keys()
-assert all(cost <= exact_costs[name] for name, cost in stocked_costs.items())
+assert stocked_costs.keys() == plain_costs.keys()
+assert all(cost <= plain_costs[name] for name, cost in stocked_costs.items())
 stock = {core["name"]: core["gap"]["stock_mm"] for core in stocked["cores"]}
 for name, sheet, body in sheets(report):
     is_listed = float(numbers(sheet["Air gap"])[0]) in stock[name]

@@ -20,21 +20,23 @@ pub proof fn no_part_is_overlooked(
   claim if batch.solve(curve, turns, amperes) is some(promised) {
     part.solve(curve, turns, amperes) is some(real)
       and batch.low.solve(curve, turns, amperes) is some(low)
-      and low.span <= real.span <= promised.span
-      and promised.inductance_uh <= batch.low.credited_uh(curve, turns, real.span)
+      and low.stretch <= real.stretch <= promised.stretch
+      and promised.inductance_uh <= batch.low.credited_uh(curve, turns, real.stretch)
   }
 
   high_saturates_first(part, batch.low, batch.high, curve[curve.size - 2])
   if batch.low.solve(curve, turns, amperes) is some(low)
       and batch.high.solve(curve, turns, amperes) is some(high)
       and part.solve(curve, turns, amperes) is some(real) {
-    high_saturates_first(part, batch.low, batch.high, curve[real.span])
-    high_saturates_first(part, batch.low, batch.high, curve[low.span])
-    if high.span < real.span {
-      circuit.curve_rises(batch.high, curve, high.span + 1, real.span)
+    high_saturates_first(part, batch.low, batch.high, curve[real.stretch])
+    high_saturates_first(part, batch.low, batch.high, curve[low.stretch])
+    if high.stretch < real.stretch {
+      circuit.curve_rises(batch.high, curve, high.stretch + 1, real.stretch)
     }
 
-    if real.span < low.span { circuit.curve_rises(part, curve, real.span + 1, low.span) }
+    if real.stretch < low.stretch {
+      circuit.curve_rises(part, curve, real.stretch + 1, low.stretch)
+    }
   }
 }
 
@@ -59,7 +61,7 @@ pub proof fn fewer_points_give_no_more(
     no_part_is_overlooked(batch, batch.high, fewer, turns, amperes)
 
     // These are the ends of the stretch after the high part's, on the coarse curve.
-    (start, end) = (kept[coarse.span + 1], kept[coarse.span + 2])
+    (start, end) = (kept[coarse.stretch + 1], kept[coarse.stretch + 2])
     if end <= start { circuit.curve_rises(batch.high, full, end, start) }
     prove start < end
     prove coarse.inductance_uh <= batch.low.slope_uh(turns, full[start], full[end])
@@ -67,13 +69,14 @@ pub proof fn fewer_points_give_no_more(
 
     // Every stretch that counts on the full curve begins no later, so it's at least as steep.
     if batch.solve(full, turns, amperes) is some(fine) {
-      if start <= fine.span { circuit.curve_rises(batch.high, full, start, fine.span) }
-      prove fine.span < start
-      prove every span in 0..start {
-        coarse.inductance_uh <= batch.low.credited_uh(full, turns, span)
+      if start <= fine.stretch { circuit.curve_rises(batch.high, full, start, fine.stretch) }
+      prove fine.stretch < start
+      prove every stretch in 0..start {
+        coarse.inductance_uh <= batch.low.credited_uh(full, turns, stretch)
       } by {
-        prove coarse.inductance_uh <= batch.low.slope_uh(turns, full[span], full[span + 1])
-        prove coarse.inductance_uh <= batch.low.slope_uh(turns, full[span + 1], full[span + 2])
+        prove coarse.inductance_uh <= batch.low.slope_uh(turns, full[stretch], full[stretch + 1])
+        prove coarse.inductance_uh
+          <= batch.low.slope_uh(turns, full[stretch + 1], full[stretch + 2])
       }
     }
   }

@@ -31,18 +31,19 @@ pub proof fn fewer_points_give_no_more(
 
   if circuit.solve(fewer, turns, amperes) is some(coarse) {
     // These are the ends of the coarse curve's next stretch, which begins above the drive.
-    (low, high) = (kept[coarse.span + 1], kept[coarse.span + 2])
+    (low, high) = (kept[coarse.stretch + 1], kept[coarse.stretch + 2])
     if high <= low { curve_rises(circuit, full, high, low) }
     prove low < high
     curve_rises(circuit, full, low, full.size - 2)
 
     // The full curve's next stretch begins no later, so it's at least as steep.
     if circuit.solve(full, turns, amperes) is some(fine) {
-      if low <= fine.span { curve_rises(circuit, full, low, fine.span) }
-      prove fine.span < low
-      prove coarse.inductance_uh <= circuit.slope_uh(turns, full[fine.span], full[fine.span + 1])
+      if low <= fine.stretch { curve_rises(circuit, full, low, fine.stretch) }
+      prove fine.stretch < low
       prove coarse.inductance_uh
-        <= circuit.slope_uh(turns, full[fine.span + 1], full[fine.span + 2])
+        <= circuit.slope_uh(turns, full[fine.stretch], full[fine.stretch + 1])
+      prove coarse.inductance_uh
+        <= circuit.slope_uh(turns, full[fine.stretch + 1], full[fine.stretch + 2])
     }
   }
 }
