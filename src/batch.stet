@@ -7,7 +7,7 @@
 part proofs/batch
 
 import ./allowance { raised, reaches }
-import ./circuit { Circuit, Magnetization, Slope, Solution }
+import ./circuit { Circuit, Magnetization, Slope, Solution, last_stretch }
 import ./winding { Turns }
 
 pub data Batch { nominal: Circuit, low: Circuit, high: Circuit } where nominal.is_between(low, high)
@@ -98,7 +98,7 @@ pub fn Batch.headroom(
   from: Solution,
   needed_uh: F64,
 ) -> Headroom {
-  last = curve.size - 2
+  last = last_stretch(curve)
   var start = from.stretch, end = from.stretch
   while start > 0 and reaches(@low.credited_uh(curve, turns, start - 1), needed_uh) { start -= 1 }
   while end < last and reaches(@low.credited_uh(curve, turns, end), needed_uh) { end += 1 }

@@ -181,3 +181,25 @@ test "the high part's bounds hold for its ripple and the batch's inductance, all
 
   expect count >= 50_000 and falls >= 5000
 }
+
+test "the bound on the inductance holds for a tolerance that's lost in rounding" {
+  var rng = random.new(3), above_high = 0
+  for _ in 0..10_000 {
+    (points, tolerance) = (draw_curve(edit rng), 1e-15 * rng.float())
+    batch = Batch {
+      nominal: part_with(1, 1.0),
+      low: part_with(1, 1.0 - tolerance),
+      high: part_with(1, 1.0 + tolerance),
+    }
+
+    peak = batch.high.drive_at(points[points.size - 1]) * rng.float() / 10.0
+    found = batch.solve(points, 10, peak) else continue
+    expect batch.high.bounds(points, 10, 10, peak, 0.0) is some(bounds)
+      and found.inductance_uh <= bounds.most_uh
+    if found.inductance_uh > batch.high.credited_uh(points, 10, found.stretch, :own) {
+      above_high += 1
+    }
+  }
+
+  expect above_high >= 50
+}

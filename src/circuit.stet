@@ -23,6 +23,10 @@ pub type Magnetization = List<Point>
     every i in 1..it.size { it[i - 1].0 < it[i].0 and it[i - 1].1 <= it[i].1 },
     "must have H rising and B never falling"
 
+// Returns the stretch that ends the curve, and so counts as beyond its data. The claims spell this
+// out for themselves, so that they check it.
+pub fn last_stretch(curve: Magnetization) -> Size { curve.size - 2 }
+
 // Which slope gives a stretch its inductance: the lesser of its own and the next one's, or just its
 // own. The second is only for asking whether more points might help, and no core passes on it.
 pub type Slope = lesser | own
@@ -128,7 +132,8 @@ pub fn Circuit.unbiased_uh(self, curve: Magnetization, turns: Turns) -> F64 {
 
 // Returns the inductance in µH that the last stretch's own slope gives.
 pub fn Circuit.last_inductance_uh(self, curve: Magnetization, turns: Turns) -> F64 {
-  @inductance_uh(turns, curve[curve.size - 2], curve[curve.size - 1])
+  last = last_stretch(curve)
+  @inductance_uh(turns, curve[last], curve[last + 1])
 }
 
 pub data Solution {
@@ -236,17 +241,18 @@ pub fn Circuit.solve(
   reach = raised(drive)
   above = curve.partition_point(point => @drive_at(point) <= reach)
   proof drive_rises(self, curve[curve.size - 2], curve[curve.size - 1])
-  if above == 0 or above >= curve.size - 1 { return none }
+  stretch = above - 1
+  if stretch < 0 or stretch >= last_stretch(curve) { return none }
 
-  low = curve[above - 1]
-  high = curve[above]
+  low = curve[stretch]
+  high = curve[stretch + 1]
   settled_drive = max(drive, @drive_at(low))
   proof curve_rises(self, curve, above, curve.size - 2)
   proof starts_at_low((@drive_at(low), low.1), (@drive_at(high), high.1), settled_drive)
   Solution {
-    stretch: above - 1,
+    stretch,
     flux_mt: @flux_between(low, high, settled_drive),
-    inductance_uh: @credited_uh(curve, turns, above - 1, slope),
+    inductance_uh: @credited_uh(curve, turns, stretch, slope),
   }
 }
 
@@ -277,7 +283,7 @@ pub fn Circuit.flux_amplitude_mt(
   proof drive_rises(self, curve[curve.size - 2], curve[curve.size - 1])
   valley = peak - ripple
   (top, bottom) = (F64(turns) * peak, F64(turns) * valley.abs())
-  end = @drive_at(curve[curve.size - 2])
+  end = @drive_at(curve[last_stretch(curve)])
   if not (0.0 <= raised(top) < end and 0.0 <= raised(bottom) < end) { return none }
   (@flux_at(curve, top) - @flux_at(curve, bottom).copysign(valley)) / 2.0
 }
@@ -297,7 +303,7 @@ pub fn Circuit.bounds(
   start_mt = try @flux_amplitude_mt(curve, first, peak, ripple)
   valley = max(peak - ripple, 0.0)
   lowest = curve.partition_point(point => @drive_at(point) <= F64(first) * valley) - 1
-  highest = @solve(curve, last, peak)?.stretch else (curve.size - 3)
+  highest = @solve(curve, last, peak)?.stretch else (last_stretch(curve) - 1)
   var least_uh = F64.infinity(), most_uh = 0.0
   for stretch in lowest..=highest {
     own_uh = @inductance_uh(last, curve[stretch], curve[stretch + 1])
@@ -316,6 +322,9 @@ pub fn Circuit.bounds(
 
   // An amplitude is the difference of two flux densities, so it has their rounding errors.
   margin_mt = 1e-12 * (curve[highest + 1].1 + F64(last) * peak * steepest)
+
+  // A batch's inductance is worked out from its other parts. Rounding can put theirs a little above
+  // this one's where they're nearly alike, so the bound gets the allowance as its margin.
   Bounds {
     least_amplitude_mt: start_mt - fall_mt - margin_mt,
     most_amplitude_mt: F64(last) * ripple * steepest / 2.0 + margin_mt,
