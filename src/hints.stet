@@ -30,8 +30,8 @@ fn Hint.applies(self, problem: Problem, reason: Reason) -> Bool {
     // More points would bring each stretch's credit closer to what its own slope gives.
     :might_pass_with_more_points => reason is :too_little_inductance(_, _) | :too_hot(_, _)
       and passes(Problem { ..problem, slope: :own })
-    :would_pass_without_tolerances => problem.candidate.has_any_tolerance()
-      and passes(Problem { ..problem, candidate: problem.candidate.without_tolerances() })
+    :would_pass_without_tolerances =>
+      problem.candidate.has_any_tolerance() and passes(problem.without_tolerances())
   }
 }
 

@@ -8,6 +8,10 @@ import ./winding { Turns }
 
 pub data Problem { need: Requirement, wires: [Wire], candidate: Candidate, slope: Slope = :lesser }
 
+pub fn Problem.without_tolerances(self) -> Problem {
+  Problem { ..self, candidate: @candidate.without_tolerances() }
+}
+
 // Returns none if the turns don't fit.
 pub fn Problem.wind(self, wire: Wire, turns: Turns) -> Coil? {
   design.wind(@need, @candidate.core, wire, turns)

@@ -70,6 +70,10 @@ proof fn same_parts_same_figures(problem: Problem, flux: Flux, rated: RatedCoil,
       core_loss_w + rated.loss_w < problem.cooling_w()
         and rival.bill == flux.gap.bill(problem.candidate.core, rated.cost)
     }
+  } by {
+    prove identical(rival.design.coil, rated.coil)
+    prove identical(rival.design.core_loss_w, core_loss_w)
+    prove rival.bill.wire == rated.cost
   }
 
   design.coil_grows(problem.need, problem.candidate.core, rated.coil, rated.coil)

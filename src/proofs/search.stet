@@ -6,23 +6,20 @@ proof fn less_core_loss_is_cooler(less_w: F64, more_w: F64, copper_w: F64) {
   claim less_w + copper_w <= more_w + copper_w
 }
 
-spec fn without_tolerances(problem: Problem) -> Problem {
-  Problem { ..problem, candidate: problem.candidate.without_tolerances() }
-}
-
 // The turns, wire and gap of a valid sheet also work without the tolerances.
 proof fn works_without_tolerances(problem: Problem, sheet: Sheet) {
   require sheet.solves(problem)
   claim any rival: Sheet {
-    rival.solves(without_tolerances(problem)) and rival.bill == sheet.bill
+    rival.solves(problem.without_tolerances()) and rival.bill == sheet.bill
   }
 
   (need, candidate) = (problem.need, problem.candidate)
   design.coil_grows(need, candidate.core, sheet.design.coil, sheet.design.coil)
-  plain = without_tolerances(problem)
+  nominal = candidate.without_tolerances()
+  plain = Problem { ..problem, candidate: nominal }
   (found, turns) = (sheet.design, sheet.turns())
   prove identical(
-    design.circuit_of(plain.candidate.core, found.gap_mm),
+    design.circuit_of(nominal.core, found.gap_mm),
     design.batch_of(candidate, found.gap_mm).nominal,
   )
   prove plain.at_peak(found.gap_mm, turns) is some(peak)
@@ -30,10 +27,10 @@ proof fn works_without_tolerances(problem: Problem, sheet: Sheet) {
   if plain.at_peak(found.gap_mm, turns) is some(peak) {
     allowance.raising_keeps_order(found.peak.inductance_uh, peak.inductance_uh)
     design.nominal_ripple_is_kept(need, candidate, found.gap_mm, turns, problem.slope)
-    ripples = design.ripples_of(need, plain.candidate, found.gap_mm, turns)
-    prove design.worst_core_loss_w(need, plain.candidate, ripples) is some(watts)
+    ripples = design.ripples_of(need, nominal, found.gap_mm, turns)
+    prove design.worst_core_loss_w(need, nominal, ripples) is some(watts)
       and watts <= found.core_loss_w
-    if design.worst_core_loss_w(need, plain.candidate, ripples) is some(core_loss_w) {
+    if design.worst_core_loss_w(need, nominal, ripples) is some(core_loss_w) {
       less_core_loss_is_cooler(
         core_loss_w,
         found.core_loss_w,
@@ -49,7 +46,7 @@ proof fn works_without_tolerances(problem: Problem, sheet: Sheet) {
 pub proof fn tolerances_never_help(problem: Problem) {
   claim if judge(problem) returns loose
       and loose is :usable(sheet, _)
-      and judge(without_tolerances(problem)) returns plain {
+      and judge(problem.without_tolerances()) returns plain {
     plain is :usable(rival, _) and rival.bill.total() <= sheet.bill.total()
   }
 
