@@ -21,7 +21,7 @@ test "a cost that's too large to count is a failure" {
 }
 
 test "a gap is charged only if it's ground to order" {
-  etd34 = samples.buck().candidates[0].core
+  etd34 = samples.core("ETD34").core
   expect Bill(etd34, 0, false, 0.25).total() == 1.7
   expect Bill(etd34, 0.5, false, 0.25).total() == 1.85
   expect Bill(etd34, 0.5, true, 0.25).total() == 1.7

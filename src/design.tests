@@ -2,11 +2,10 @@ import ./samples
 
 // The example's ETD34, with 45 turns of 1 mm wire and a gap of 1.5 mm.
 fn example_design(need: Requirement) -> Design {
-  example = samples.buck()
-  etd34 = example.candidates[0]
+  etd34 = samples.core("ETD34")
   ripples = ripples_of(need, etd34, 1.5, 45)
   Design {
-    coil: wind(need, etd34.core, example.wires[2], 45) else panic("it fits"),
+    coil: wind(need, etd34.core, samples.wire("1.00 mm"), 45) else panic("it fits"),
     gap_mm: 1.5,
     peak: at_peak(need, etd34, 1.5, 45, :lesser) else panic("it's on the curve"),
     ripples,
@@ -34,12 +33,11 @@ test "with a steady current, the temperature is that of the closed formula" {
   cold = 25.0 * 0.021952 * design.coil.length_m
   per_kelvin = 12.0 * 0.0049
   expected = (cold * (1.0 - 0.00393 * 20.0) + per_kelvin * 40.0) / (per_kelvin - cold * 0.00393)
-  expect design.temperature_c(need, samples.buck().candidates[0].core).is_near(expected, 1e-3)
+  expect design.temperature_c(need, samples.core("ETD34").core).is_near(expected, 1e-3)
 }
 
 test "losses and cooling balance at the temperature, and the part doesn't stay under a lower one" {
-  example = samples.buck()
-  (need, core) = (example.requirement, example.candidates[0].core)
+  (need, core) = (samples.buck().requirement, samples.core("ETD34").core)
   design = example_design(need)
   celsius = design.temperature_c(need, core)
   expect design.loss_w(need, celsius).is_near(cooling_w(need, core, celsius), 1e-9)
@@ -47,32 +45,23 @@ test "losses and cooling balance at the temperature, and the part doesn't stay u
 }
 
 test "a part in thermal runaway stays under no temperature" {
-  example = samples.buck()
-  need = Requirement { ..example.requirement, cooling_w_per_m2_k: 0.5 }
+  need = Requirement { ..samples.buck().requirement, cooling_w_per_m2_k: 0.5 }
   expect not example_design(need)
-    .stays_under(need, example.candidates[0].core, each(41.0, 100.0, 1000.0))
+    .stays_under(need, samples.core("ETD34").core, each(41.0, 100.0, 1000.0))
 }
 
 test "a part that settles exactly at the limit isn't under it" {
-  example = samples.buck()
-  (need, core) = (example.requirement, example.candidates[0].core)
+  (need, core) = (samples.buck().requirement, samples.core("ETD34").core)
   var design = example_design(need)
   design.coil.length_m = 0.0
   design.core_loss_w = cooling_w(need, core, 100.0)
   expect not design.stays_under(need, core, 100.0) and design.stays_under(need, core, 100.001)
 }
 
-// The ETD34, with a loss curve from 10 to 20 mT.
-fn narrowly_measured() -> Candidate {
-  var etd34 = copy samples.buck().candidates[0]
-  samples.set_loss(edit etd34, [
-    core_loss.Curve { frequency_khz: 100.0, points: [(10.0, 1.0), (20.0, 8.0)] },
-  ])
-  etd34
-}
+const narrow_loss: core_loss.Points = [(10.0, 1.0), (20.0, 8.0)]
 
 test "the largest ripple gives the core loss, whichever part has it" {
-  (need, etd34) = (samples.buck().requirement, narrowly_measured())
+  (need, etd34) = (samples.buck().requirement, samples.etd34_with_loss(narrow_loss))
   (nominal_mt, low_mt, high_mt) = each((18.0, 10.0, 15.0), (15.0, 18.0, 15.0), (15.0, 15.0, 18.0))
   ripples = Ripples { nominal_mt, low_mt, high_mt }
   expect ripples.largest_mt() == 18.0 and uncovered_mt(need, etd34, ripples) is none
@@ -83,7 +72,7 @@ test "the largest ripple gives the core loss, whichever part has it" {
 }
 
 test "the loss curves have to cover all three ripples, and the first that they miss is quoted" {
-  (need, etd34) = (samples.buck().requirement, narrowly_measured())
+  (need, etd34) = (samples.buck().requirement, samples.etd34_with_loss(narrow_loss))
   (nominal_mt, low_mt, high_mt, expected) = each(
     (21.0, 9.0, 22.0, 21.0),
     (21.0, 15.0, 15.0, 21.0),

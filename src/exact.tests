@@ -3,7 +3,6 @@
 // small unit: pH for inductance, and nT for flux density.
 import random { Rng }
 import ./circuit
-import ./core_loss { Curve }
 import ./job { Job, Requirement }
 import ./ranking
 import ./report
@@ -72,7 +71,7 @@ fn Exact.inductance_ph(self, turns: Int) -> Int? {
 // Each number is one division, so it's the float that its decimal would be read as.
 fn Exact.job(self) -> Job {
   example = samples.buck()
-  var powder = copy example.candidates[4]
+  var powder = samples.core("E35 powder")
   powder.core.area_mm2 = F64(@shape * @path_mm) / 10.0
   powder.core.path_mm = Millimeters.units(@path_mm * 1_000_000)
   powder.core.window.depth_mm = 1  // This leaves room for one layer, of `max_turns`.
@@ -84,11 +83,9 @@ fn Exact.job(self) -> Job {
 
   samples.set_magnetization(edit powder, curve)
   samples.set_tolerances(edit powder, 0, F64(@percent))
-  samples.set_loss(edit powder, [
-    Curve {
-      frequency_khz: example.requirement.frequency_khz,
-      points: [(F64(@measured_nt.0) / 1e6, 1.0), (F64(@measured_nt.1) / 1e6, 2.0)],
-    },
+  samples.set_loss_points(edit powder, [
+    (F64(@measured_nt.0) / 1e6, 1.0),
+    (F64(@measured_nt.1) / 1e6, 2.0),
   ])
   requirement = Requirement {
     ..example.requirement,
@@ -98,7 +95,7 @@ fn Exact.job(self) -> Job {
     cooling_w_per_m2_k: 1e6,
   }
 
-  Job { requirement, wires: [example.wires[0]], candidates: [powder] }
+  Job { requirement, wires: [samples.wire("0.63 mm")], candidates: [powder] }
 }
 
 fn pick(edit rng: Rng, choices: [Int]) -> Int { choices[rng.below(choices.size)] }

@@ -820,11 +820,9 @@ test "a cheaper design that couldn't be judged may have more turns than the shee
   // With this gap, only 44 and 49 turns have the inductance, at ±36.14 and ±38.25 mT. The core's
   // loss rules out the cheapest wire for 44.
   example = samples.buck()
-  var etd34 = copy example.candidates[0]
+  var etd34 = samples.core("ETD34")
   etd34.core.gap = Gaps { min_mm: 1.25, max_mm: 1.25 }
-  samples.set_loss(edit etd34, [
-    Curve { frequency_khz: 100.0, points: [(36.0, 150.0), (37.0, 160.0)] },
-  ])
+  samples.set_loss_points(edit etd34, [(36.0, 150.0), (37.0, 160.0)])
   expect report_on(example.requirement, example.wires, etd34).contains("44  0.80 mm")
   expect compare(example.requirement, example.wires, etd34).has(:cheaper_above_loss_curves)
 }

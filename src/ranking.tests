@@ -13,13 +13,14 @@ test "the cores that pass are cheapest first, and the rest keep their order" {
 
 test "the wire counts toward the rank, and not just the core's price" {
   var example = samples.buck()
-  example.candidates[1].core.price = 1.44
+  samples.core_in(edit example, "ETD29").core.price = 1.44
   expect passed_names(example) == "ETD34, ETD29"
 }
 
 test "cores that cost the same keep their order" {
   var example = samples.buck()
-  example.candidates[2] = copy example.candidates[1]
-  example.candidates[2].core.name = "A twin"
+  edit twin = samples.core_in(edit example, "E25")
+  twin = samples.core("ETD29")
+  twin.core.name = "A twin"
   expect passed_names(example) == "ETD29, A twin, ETD34"
 }

@@ -6,13 +6,6 @@ import ./samples
 import ./search
 import ./circuit
 
-// The example, with only the ETD34.
-fn etd34_job() -> Job {
-  var example = samples.buck()
-  example.candidates.truncate(1)
-  example
-}
-
 fn report_on(entered: Job) -> Text { write(entered.requirement, ranking.rank(entered)) }
 
 // Returns the lines of the report, with single spaces between their words.
@@ -26,20 +19,20 @@ fn reason_for(entered: Job) -> Text {
 }
 
 test "a window that's too shallow" {
-  var entered = etd34_job()
+  var entered = samples.job_with(["ETD34"])
   entered.candidates[0].core.window.depth_mm = 0.5
   expect reason_for(entered) == "Every wire is too thick for its window."
 }
 
 test "a current beyond the magnetization curve" {
-  var entered = etd34_job()
+  var entered = samples.job_with(["ETD34"])
   entered.requirement.peak_a = 1000.0
   expect reason_for(entered)
     == "Even one turn at 1000 A takes it to the magnetization curve's last stretch, or past it."
 }
 
 test "a core that saturates for want of a gap" {
-  var entered = etd34_job()
+  var entered = samples.job_with(["ETD34"])
   entered.candidates[0].core.gap = Gaps { min_mm: 0, max_mm: 0 }
   expect reason_for(entered)
     == "It gives at most 1.73 µH at 5 A, and 220 µH is needed. That's with 1 turn and no gap. "
@@ -47,20 +40,16 @@ test "a core that saturates for want of a gap" {
 }
 
 test "a ripple beyond the loss curves" {
-  var entered = etd34_job()
-  samples.set_loss(edit entered.candidates[0], [
-    Curve { frequency_khz: 100.0, points: [(100.0, 50.0), (200.0, 400.0)] },
-  ])
+  var entered = samples.job_with(["ETD34"])
+  samples.set_loss_points(edit entered.candidates[0], [(100.0, 50.0), (200.0, 400.0)])
   expect reason_for(entered)
     == "The material's loss curves don't cover the ripple of any design with enough inductance. "
       + "With 44 turns and a gap of 1.25 mm, that's ±36.14 mT at 100 kHz."
 }
 
 test "a core that overheats, as far as its loss curves go" {
-  var entered = etd34_job()
-  samples.set_loss(edit entered.candidates[0], [
-    Curve { frequency_khz: 100.0, points: [(30.0, 1e4), (200.0, 1e5)] },
-  ])
+  var entered = samples.job_with(["ETD34"])
+  samples.set_loss_points(edit entered.candidates[0], [(30.0, 1e4), (200.0, 1e5)])
   expect reason_for(entered).starts_with("It overheats.")
   expect reason_for(entered)
     .ends_with("Other designs couldn't be judged, as the loss curves don't cover their ripple.")
@@ -70,7 +59,7 @@ const curve_note = "Other designs couldn't be judged, as the magnetization curve
 
 // The ETD34, in a material that doesn't saturate as far as it was measured.
 fn straight_curve_job() -> Job {
-  var entered = etd34_job()
+  var entered = samples.job_with(["ETD34"])
   samples.set_magnetization(edit entered.candidates[0], [
     (0.0, 0.0),
     (50.0, 210.0),
@@ -94,7 +83,7 @@ test "a reason doesn't blame the window alone, if the magnetization curve ends t
   entered.requirement.inductance_uh = 150.0
   entered.candidates[0].core.window.depth_mm = 4.5
   entered.candidates[0].core.window.length_mm = 16.5
-  entered.wires = copy entered.wires[3..]
+  entered.wires = [samples.wire("1.25 mm")]
   expect report_on(entered).starts_with("1 of 1 core")
   expect reason_for(cut_short(entered, 3))
     .ends_with("Its window holds at most 36 turns. {curve_note}")
@@ -110,15 +99,14 @@ test "a reason doesn't blame the heat alone, if the magnetization curve ends too
 }
 
 test "a frequency beyond the loss curves is the only reason, even with a short magnetization curve" {
-  var entered = etd34_job()
+  var entered = samples.job_with(["ETD34"])
   entered.requirement.frequency_khz = 500.0
   expect reason_for(cut_short(entered, 3)) == "The material's loss curves don't cover 500 kHz."
 }
 
 // The example's ETD29, with four of the ferrite's nine points.
 fn sparse_etd29_job() -> Job {
-  var entered = samples.buck()
-  entered.candidates = copy entered.candidates[1..2]
+  var entered = samples.job_with(["ETD29"])
   samples.set_magnetization(edit entered.candidates[0], [
     (0.0, 0.0),
     (50.0, 210.0),
@@ -143,8 +131,7 @@ test "a core that's short of inductance might pass with more points" {
 }
 
 test "a core that overheats might pass with more points, and then does" {
-  var entered = samples.buck()
-  entered.candidates = copy entered.candidates[4..]
+  var entered = samples.job_with(["E35 powder"])
   entered.requirement = Requirement {
     ..entered.requirement,
     inductance_uh: 140.0,
@@ -164,7 +151,7 @@ test "a core that overheats might pass with more points, and then does" {
 }
 
 test "more points aren't suggested for a core that only the last stretch's own slope would pass" {
-  expect reason_for(cut_short(etd34_job(), 4))
+  expect reason_for(cut_short(samples.job_with(["ETD34"]), 4))
     == "It gives at most 195.8 µH at 5 A, and 220 µH is needed. "
       + "That's with 49 turns and a gap of 2.5 mm. "
       + "More than 49 turns would take it to the magnetization curve's last stretch, or past it. "
@@ -172,8 +159,7 @@ test "more points aren't suggested for a core that only the last stretch's own s
 }
 
 test "a short curve isn't blamed, and more points aren't suggested, if neither would help" {
-  var entered = samples.buck()
-  entered.candidates = copy entered.candidates[3..4]
+  var entered = samples.job_with(["E16"])
   entered.candidates[0].core.gap.max_mm = 0.5
   expect reason_for(cut_short(entered, 4))
     == "It gives at most 9.766 µH at 5 A, and 220 µH is needed. "
@@ -182,24 +168,22 @@ test "a short curve isn't blamed, and more points aren't suggested, if neither w
 }
 
 test "one turn that reaches the last stretch is the whole reason" {
-  var entered = etd34_job()
+  var entered = samples.job_with(["ETD34"])
   entered.candidates[0].core.gap = Gaps { min_mm: 0, max_mm: 0 }
   expect reason_for(cut_short(entered, 4))
     == "Even one turn at 5 A takes it to the magnetization curve's last stretch, or past it."
 }
 
 test "the line about more points comes last" {
-  var entered = etd34_job()
+  var entered = samples.job_with(["ETD34"])
   entered.requirement.inductance_uh = 197.0
   expect reason_for(cut_short(entered, 4)).ends_with("{curve_note} {points_hint}")
 }
 
 test "more points aren't suggested for a core that's rejected for its loss curves" {
-  var entered = etd34_job()
+  var entered = samples.job_with(["ETD34"])
   entered.candidates[0].core.gap.max_mm = 1.25
-  samples.set_loss(edit entered.candidates[0], [
-    Curve { frequency_khz: 100.0, points: [(37.5, 5.0), (38.0, 6.0)] },
-  ])
+  samples.set_loss_points(edit entered.candidates[0], [(37.5, 5.0), (38.0, 6.0)])
   hopeful = Problem {
     need: entered.requirement,
     wires: entered.wires,
@@ -215,7 +199,7 @@ const cheaper_note =
   "  Note          A cheaper design couldn't be judged, as the loss curves don't cover its ripple."
 
 test "a sheet that has extra turns just to reach the loss curves says so" {
-  var entered = etd34_job()
+  var entered = samples.job_with(["ETD34"])
   entered.requirement = Requirement {
     ..entered.requirement,
     inductance_uh: 100.0,
@@ -237,7 +221,7 @@ test "a sheet that has extra turns just to reach the loss curves says so" {
 }
 
 test "a sheet with one layer and no gap mentions neither tape nor a gap" {
-  var entered = etd34_job()
+  var entered = samples.job_with(["ETD34"])
   entered.requirement = Requirement { ..entered.requirement, peak_a: 0.1, ripple_a: 0.0 }
   entered.candidates[0].core.gap = Gaps { min_mm: 0, max_mm: 0 }
   samples.set_magnetization(edit entered.candidates[0], [(0.0, 0.0), (25.0, 110.0), (50.0, 220.0)])
@@ -252,7 +236,7 @@ test "the headroom doesn't include smaller currents that have too little inducta
   // B was read to the nearest mT, so the saturated end of this curve is a staircase. By hand, 48
   // turns have 113.9 µH on the first of its two steps, from 1.965 A to 2.006 A, and are credited
   // with none on either side.
-  var entered = etd34_job()
+  var entered = samples.job_with(["ETD34"])
   entered.requirement = Requirement {
     ..entered.requirement,
     inductance_uh: 110.0,
@@ -276,8 +260,7 @@ test "the headroom doesn't include smaller currents that have too little inducta
 }
 
 test "on steel's curve, the headroom starts by a stretch's own slope and ends by the next one's" {
-  var entered = samples.buck()
-  entered.candidates = copy entered.candidates[4..]
+  var entered = samples.job_with(["E35 powder"])
   entered.requirement = Requirement {
     ..entered.requirement,
     inductance_uh: 1000.0,
@@ -303,7 +286,7 @@ test "on steel's curve, the headroom starts by a stretch's own slope and ends by
 // The ETD34 with a steady current and no gap, in a window that 10 turns of its thinnest wire fill.
 // By hand, those give 543.56234 µH. At 100 °C they make 0.339355 mW.
 fn full_window_job() -> Job {
-  var entered = etd34_job()
+  var entered = samples.job_with(["ETD34"])
   entered.requirement = Requirement {
     ..entered.requirement,
     inductance_uh: 543.56,
@@ -342,22 +325,21 @@ test "a core that only just fails has the digits to show it" {
 }
 
 // The example with one of its ferrite cores, whose gap is within 0.05 mm and permeability 25%.
-fn loose_job(core: Size) -> Job {
-  var entered = samples.buck()
-  entered.candidates = [entered.candidates[core]]
+fn loose_job(name: Str) -> Job {
+  var entered = samples.job_with([name])
   samples.set_tolerances(edit entered.candidates[0], 0.05, 25.0)
   entered
 }
 
 test "a reason gives the inductance and the turns that hold across the tolerances" {
-  expect reason_for(loose_job(2))
+  expect reason_for(loose_job("E25"))
     == "It gives at most 190.7 µH at 5 A, and 220 µH is needed. "
       + "That's with 72 turns and a gap of 2.5 mm. "
       + "More than 83 turns would take it to the magnetization curve's last stretch, or past it."
 }
 
 test "a sheet has the high part's peak, and the largest ripple with its loss" {
-  lines = lines_of(loose_job(0))
+  lines = lines_of(loose_job("ETD34"))
   expect lines[3] == "1 ETD34 1.6976 47 0.63 mm 1.7 mm 222.2 92.94"
   expect lines.has("Flux density 270.4 mT at the peak, with a ripple of ±32.21 mT")
   expect lines.has("Losses 3.091 W in the copper, 0.02141 W in the core")
@@ -372,7 +354,7 @@ fn rows_after_gap(entered: Job) -> List<Text> {
 }
 
 test "a sheet with tolerances has three rows to order and inspect by" {
-  var entered = loose_job(1)
+  var entered = loose_job("ETD29")
   entered.requirement.inductance_uh = 100.0
   edit gaps = entered.candidates[0].core.gap
   (gaps.max_mm, gaps.step_mm) = (1.5, 0.1)
@@ -385,8 +367,8 @@ test "a sheet with tolerances has three rows to order and inspect by" {
 }
 
 // A choke for a small current, in a core whose gap is within 0.05 mm.
-fn choke_job(core: Size, min_mm: Spacing, max_mm: Spacing) -> Job {
-  var entered = loose_job(core)
+fn choke_job(name: Str, min_mm: Spacing, max_mm: Spacing) -> Job {
+  var entered = loose_job(name)
   entered.requirement = Requirement {
     ..entered.requirement,
     inductance_uh: 400.0,
@@ -400,7 +382,7 @@ fn choke_job(core: Size, min_mm: Spacing, max_mm: Spacing) -> Job {
 }
 
 test "a gap that's smaller than its tolerance may close" {
-  entered = choke_job(0, 0.03, 0.03)
+  entered = choke_job("ETD34", 0.03, 0.03)
   expect lines_of(entered)[3] == "1 ETD34 1.6379 19 0.63 mm 0.03 mm 436.9 40.09"
   expect lines_of(entered).has("Headroom keeps 400 µH up to 0.1034 A")
   expect rows_after_gap(entered) == [
@@ -411,7 +393,7 @@ test "a gap that's smaller than its tolerance may close" {
 }
 
 test "a sheet with no gap never names the gap's tolerance" {
-  var entered = choke_job(1, 0, 0.5)
+  var entered = choke_job("ETD29", 0, 0.5)
   expect lines_of(entered)[3] == "1 ETD29 1.1178 10 0.63 mm none 431.8 40.05"
   expect rows_after_gap(entered) == []
 
@@ -420,14 +402,13 @@ test "a sheet with no gap never names the gap's tolerance" {
 }
 
 test "a sheet names only the permeability, if its gap is exact" {
-  var entered = loose_job(0)
+  var entered = loose_job("ETD34")
   samples.set_tolerances(edit entered.candidates[0], 0, 25.0)
   expect rows_after_gap(entered)[0] == "Tolerances permeability ±25%"
 }
 
 test "a powder core's whole inductance follows its permeability" {
-  var entered = samples.buck()
-  entered.candidates = copy entered.candidates[4..]
+  var entered = samples.job_with(["E35 powder"])
   entered.requirement = Requirement {
     ..entered.requirement,
     inductance_uh: 120.0,
@@ -461,7 +442,7 @@ test "a powder core's whole inductance follows its permeability" {
 
 // The ETD29 with one gap and one wire, and a loss curve that ends at 50 mT.
 fn large_ripple_job() -> Job {
-  var entered = loose_job(1)
+  var entered = loose_job("ETD29")
   entered.requirement = Requirement {
     ..entered.requirement,
     inductance_uh: 100.0,
@@ -469,18 +450,16 @@ fn large_ripple_job() -> Job {
     ripple_a: 1.45,
   }
 
-  entered.wires = [entered.wires[1]]
+  entered.wires = [samples.wire("0.80 mm")]
   (entered.candidates[0].core.gap.min_mm, entered.candidates[0].core.gap.max_mm) = (0.5, 0.5)
-  samples.set_loss(edit entered.candidates[0], [
-    Curve { frequency_khz: 100.0, points: [(0.0, 0.0), (25.0, 1.4), (50.0, 9.2)] },
-  ])
+  samples.set_loss_points(edit entered.candidates[0], [(0.0, 0.0), (25.0, 1.4), (50.0, 9.2)])
   entered
 }
 
 const tolerance_hint = "It would pass without its tolerances."
 
 test "the line about tolerances comes after the one about more points" {
-  var entered = loose_job(1)
+  var entered = loose_job("ETD29")
   entered.requirement = Requirement {
     ..entered.requirement,
     inductance_uh: 230.0,
@@ -495,7 +474,7 @@ test "the line about tolerances comes after the one about more points" {
 
 test "a tolerance can be all that takes one turn to the last stretch" {
   // One turn of 30 A is 382 A/m, and the high part's last stretch begins at 500 / 1.5.
-  var entered = choke_job(0, 0, 0)
+  var entered = choke_job("ETD34", 0, 0)
   entered.requirement = Requirement {
     ..entered.requirement,
     inductance_uh: 0.01,
@@ -517,7 +496,7 @@ test "a design isn't judged if only its high part's ripple is off the loss curve
 }
 
 test "on steel's curve, a sheet's headroom starts by the low part and ends by the high one" {
-  var entered = etd34_job()
+  var entered = samples.job_with(["ETD34"])
   entered.requirement = Requirement {
     ..entered.requirement,
     inductance_uh: 3000.0,
@@ -550,17 +529,16 @@ test "on steel's curve, a sheet's headroom starts by the low part and ends by th
 
 // The example with only the ETD29, and these gaps in stock.
 fn stocked_job(take stock_mm: List<Spacing>) -> Job {
-  var entered = samples.buck()
-  entered.candidates = [entered.candidates[1]]
+  var entered = samples.job_with(["ETD29"])
   entered.candidates[0].core.gap.stock_mm = stock_mm
   entered
 }
 
 test "stock may be in any order and repeat, and its saving counts toward the rank" {
-  var entered = samples.buck()
-  entered.candidates = [entered.candidates[1], entered.candidates[0]]
-  entered.candidates[1].core.price = 1.2
-  entered.candidates[1].core.gap.stock_mm = [2, 1.5, 2.5, 1.5]
+  var entered = samples.job_with(["ETD29", "ETD34"])
+  edit etd34 = samples.core_in(edit entered, "ETD34").core
+  etd34.price = 1.2
+  etd34.gap.stock_mm = [2, 1.5, 2.5, 1.5]
   lines = lines_of(entered)
   expect lines[3] == "1 ETD34 1.2910 44 0.63 mm 1.5 mm 221.6 88.76"
   expect lines[4] == "2 ETD29 1.4157 53 0.80 mm 1.7 mm 222.9 89.14"
@@ -574,8 +552,8 @@ test "stock may be in any order and repeat, and its saving counts toward the ran
 
 test "if no stocked gap works, a core gets the same sheet or reason" {
   var entered = samples.buck()
-  entered.candidates[1].core.gap.stock_mm = [0.1, 0.5, 1]
-  entered.candidates[2].core.gap.stock_mm = [1, 2.5]
+  samples.core_in(edit entered, "ETD29").core.gap.stock_mm = [0.1, 0.5, 1]
+  samples.core_in(edit entered, "E25").core.gap.stock_mm = [1, 2.5]
   expect report_on(entered) == report_on(samples.buck())
 }
 
@@ -617,19 +595,17 @@ test "a stocked gap isn't used if its extra wire costs more than grinding" {
 }
 
 test "a core that's cheapest with no gap isn't given a stocked one" {
-  var entered = choke_job(1, 0, 0.5)
+  var entered = choke_job("ETD29", 0, 0.5)
   entered.candidates[0].core.gap.stock_mm = [0.5]
-  expect report_on(entered) == report_on(choke_job(1, 0, 0.5))
+  expect report_on(entered) == report_on(choke_job("ETD29", 0, 0.5))
 }
 
 test "a design that couldn't be judged is noted, if being in stock would make it cheaper" {
   // The stocked gap's ripple is at most ±35 mT, and the sheet's is ±36.23 mT.
   var entered = stocked_job([])
   entered.candidates[0].core.gap = Gaps { min_mm: 1.7, max_mm: 2.5, step_mm: 0.8, price: 0.15 }
-  entered.wires = [entered.wires[1]]
-  samples.set_loss(edit entered.candidates[0], [
-    Curve { frequency_khz: 100.0, points: [(36.0, 3.0), (37.0, 4.0)] },
-  ])
+  entered.wires = [samples.wire("0.80 mm")]
+  samples.set_loss_points(edit entered.candidates[0], [(36.0, 3.0), (37.0, 4.0)])
   plain = report_on(entered)
   entered.candidates[0].core.gap.stock_mm = [2.5]
   expect report_on(entered) == "{plain}{cheaper_note}\n"
@@ -642,8 +618,7 @@ fn round_job(
   area_mm2: Positive,
   path_mm: Length,
 ) -> Job {
-  var entered = samples.buck()
-  entered.candidates = copy entered.candidates[4..]
+  var entered = samples.job_with(["E35 powder"])
   entered.requirement = Requirement { ..entered.requirement, inductance_uh, peak_a, ripple_a: 0.0 }
   edit core = entered.candidates[0].core
   (core.area_mm2, core.path_mm) = (area_mm2, path_mm)
@@ -707,7 +682,7 @@ fn saturation_note(unbiased: Str) -> Text {
 }
 
 test "a saturated core keeps its rank, and its sheet warns of it" {
-  var entered = samples.buck()
+  var entered = samples.job_with(["ETD34", "ETD29"])
   entered.requirement = Requirement {
     ..entered.requirement,
     inductance_uh: 4700.0,
@@ -716,7 +691,6 @@ test "a saturated core keeps its rank, and its sheet warns of it" {
   }
 
   entered.wires = [Wire { name: "AWG34", copper_mm: 0.1601, outer_mm: 0.1762, price_per_m: 0.0048 }]
-  entered.candidates.truncate(2)
   curve = entered.candidates[0].material.magnetization + [(10_000.0, 401.0), (100_000.0, 514.0)]
   for edit candidate in entered.candidates {
     (candidate.core.gap.min_mm, candidate.core.gap.price) = (0, 1)
@@ -769,7 +743,7 @@ test "numbers at the ends of their ranges still give a report" (
   has_ripple: Bool,
   is_loose: Bool,
 ) {
-  var entered = etd34_job()
+  var entered = samples.job_with(["ETD34"])
   entered.requirement = Requirement {
     ..entered.requirement,
     inductance_uh: sizes[0].value,
