@@ -1,8 +1,8 @@
 // The example job, for the tests of several modules.
 import ./circuit { Magnetization }
 import ./core_loss { Curve, Curves, Points }
-import ./job { Candidate, Job, Material, Wire }
-import ./units { Percent, Spacing }
+import ./job { Candidate, Job, Material, Requirement, Wire }
+import ./units { Amount, Length, Percent, Positive, Spacing }
 
 pub const buck_json: [u8] = embed "../examples/buck.json"
 
@@ -50,4 +50,44 @@ pub fn etd34_with_loss(points: Points) -> Candidate {
 pub fn set_tolerances(edit candidate: Candidate, gap_mm: Spacing, tolerance_percent: Percent) {
   candidate.core.gap.tolerance_mm = gap_mm
   candidate.material = Frozen.of(Material { ..candidate.material.value, tolerance_percent })
+}
+
+// The example with one of its ferrite cores, whose gap is within 0.05 mm and permeability 25%.
+pub fn loose_job(name: Str) -> Job {
+  var entered = job_with([name])
+  set_tolerances(edit entered.candidates[0], 0.05, 25.0)
+  entered
+}
+
+// A choke for a small current, in a core whose gap is within 0.05 mm.
+pub fn choke_job(name: Str, min_mm: Spacing, max_mm: Spacing) -> Job {
+  var entered = loose_job(name)
+  entered.requirement = Requirement {
+    ..entered.requirement,
+    inductance_uh: 400.0,
+    peak_a: 0.1,
+    ripple_a: 0.02,
+  }
+
+  (entered.candidates[0].core.gap.min_mm, entered.candidates[0].core.gap.max_mm) = (min_mm, max_mm)
+  set_tolerances(edit entered.candidates[0], 0.05, 0.0)
+  entered
+}
+
+// The example's powder core, with round dimensions and a steady current.
+pub fn round_job(
+  inductance_uh: Positive,
+  peak_a: Positive,
+  area_mm2: Positive,
+  path_mm: Length,
+) -> Job {
+  var entered = job_with(["E35 powder"])
+  entered.requirement = Requirement { ..entered.requirement, inductance_uh, peak_a, ripple_a: 0.0 }
+  edit core = entered.candidates[0].core
+  (core.area_mm2, core.path_mm) = (area_mm2, path_mm)
+  entered
+}
+
+pub fn with_ripple(take entered: Job, ripple_a: Amount, frequency_khz: Positive) -> Job {
+  Job { ..entered, requirement: Requirement { ..entered.requirement, ripple_a, frequency_khz } }
 }
