@@ -1,11 +1,12 @@
 #!/usr/bin/env python3
 # Runs a catalog of 1,000 cores and 37 wires through the built program, $PROGRAM, and checks the
 # rules against what it prints.
-import copy
 import re
 from decimal import Decimal
 
-from supplier import cores, job, run, wires
+from supplier import (
+    changed, cores, curve_into_saturation, dear_gaps, free_wire, job, needing, run, tolerances, wires,
+)
 
 
 def numbers(text):
@@ -49,19 +50,14 @@ def check(report):
 plain_costs = check(run(job))
 
 # Tolerances never pass a core or make it cheaper, and each core that they rule out is told so.
-loose = copy.deepcopy(job)
-loose["materials"][0]["tolerance_percent"] = 25
-for core in loose["cores"]:
-    core["gap"]["tolerance_mm"] = 0.05
-
-report = run(loose)
+report = run(changed(job, tolerances(0.05)))
 loose_costs = check(report)
 assert all(cost >= plain_costs[name] for name, cost in loose_costs.items())
 blamed = re.findall(r"^Rejected: (\w+).*\n(?:  .*\n)*  It would pass without its", report, re.M)
 assert blamed and set(blamed) == plain_costs.keys() - loose_costs.keys()
 
 # Stock changes no verdict and raises no cost. A sheet says so just if its gap is listed, and free.
-stocked = copy.deepcopy(job)
+stocked = changed(job)
 for number, core in enumerate(stocked["cores"]):
     sizes = [2, 0.1, 1, 0.5, 1.5][number % 5:]
     core["gap"]["stock_mm"] = [size for size in sizes if size <= core["gap"]["max_mm"]]
@@ -80,27 +76,16 @@ assert 100 < report.count("from stock") < len(stocked_costs) - 20
 
 # A choke for a small current can take fine wire, of which a gap's price would buy thousands of
 # turns. The search has no need to try those, whether or not a core can be had without a gap.
-choke = copy.deepcopy(job)
-choke["requirement"].update(inductance_uh=1000, peak_a=0.1, ripple_a=0.02)
+choke = changed(job, needing(1000, 0.1, 0.02), dear_gaps)
 for number, core in enumerate(choke["cores"]):
-    core["gap"].update(min_mm=0.1 if number % 4 else 0, price=1)
+    core["gap"]["min_mm"] = 0.1 if number % 4 else 0
 
 assert run(choke).startswith("1000 of 1,000 cores")
 
 # A curve that goes on into saturation keeps an ungapped core on it for thousands of turns.
-deep = copy.deepcopy(job)
-deep["requirement"].update(inductance_uh=22000, peak_a=0.1, ripple_a=0.02)
-deep["materials"][0]["magnetization"] += [[10000, 401], [100000, 514]]
-deep["materials"][0]["tolerance_percent"] = 25
-for core in deep["cores"]:
-    core["gap"].update(tolerance_mm=0.02, price=1)
-
+deep = changed(job, needing(22000, 0.1, 0.02), curve_into_saturation, tolerances(0.02), dear_gaps)
 assert run(deep).startswith("1000 of 1,000 cores")
 
 # With wire on hand, more turns cost no more, and only their loss can end the search.
-on_hand = copy.deepcopy(job)
-on_hand["requirement"].update(inductance_uh=100000, peak_a=0.01, ripple_a=0.01)
-for wire in on_hand["wires"]:
-    wire["price_per_m"] = 0
-
+on_hand = changed(job, needing(100000, 0.01, 0.01), free_wire)
 assert run(on_hand).startswith("1000 of 1,000 cores")

@@ -1,4 +1,5 @@
 # A catalog of 1,000 cores and 37 wires, for the scripts that run the built program, $PROGRAM.
+import copy
 import json
 import os
 import subprocess
@@ -34,6 +35,56 @@ for number in range(1000):
 
 job["wires"] = [{"name": name, **wire} for name, wire in wires.items()]
 job["cores"] = [{"name": name, **core} for name, core in cores.items()]
+
+
+# Returns a copy of the job with these changes, each of which is a function that edits one.
+def changed(job, *changes):
+    job = copy.deepcopy(job)
+    for change in changes:
+        change(job)
+
+    return job
+
+
+def needing(inductance_uh, peak_a, ripple_a):
+    def change(job):
+        job["requirement"].update(inductance_uh=inductance_uh, peak_a=peak_a, ripple_a=ripple_a)
+
+    return change
+
+
+# The ferrite's permeability is within 25%, and each gap within this much.
+def tolerances(gap_mm):
+    def change(job):
+        job["materials"][0]["tolerance_percent"] = 25
+        for core in job["cores"]:
+            core["gap"]["tolerance_mm"] = gap_mm
+
+    return change
+
+
+def curve_into_saturation(job):
+    job["materials"][0]["magnetization"] += [[10000, 401], [100000, 514]]
+
+
+def dear_gaps(job):
+    for core in job["cores"]:
+        core["gap"]["price"] = 1
+
+
+def always_gapped(job):
+    for core in job["cores"]:
+        core["gap"]["min_mm"] = 0.05
+
+
+def stock(job):
+    for core in job["cores"]:
+        core["gap"]["stock_mm"] = [0.5, 1]
+
+
+def free_wire(job):
+    for wire in job["wires"]:
+        wire["price_per_m"] = 0
 
 
 def run(job):
