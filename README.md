@@ -1,46 +1,82 @@
 # corecheck
 
-Checks which substitute cores will really work for an inductor. For each core it solves the
-saturating magnetic circuit, and searches the turns, wires and air gaps for the cheapest design that
-fits the window, has the required inductance at peak current and stays under the temperature limit.
-It prints a ranking by cost, and a winding sheet or a reason for rejection for every core.
+When an inductor's core goes out of stock, corecheck tells you which substitutes will really work. You
+give it the inductance and current that you need, some candidate cores and the wires that you have. For
+each core, it finds the cheapest turns, wire and air gap that fit the window, keep the inductance at
+peak current and stay under your temperature limit. It ranks the cores by cost, and gives each one a
+winding sheet or a reason for rejection.
 
-    stet build
-    tmp/main examples/buck.json
+## An example
+This job asks whether either of two ferrite cores can give 220 µH at 5 A. Its data is only
+illustrative. Paste it into a shell at the top of this project:
 
-[The whole report](examples/buck.txt) for [that job](examples/buck.json), whose data is only
-illustrative, begins:
+```sh
+stet build
+tmp/main - <<'END'
+{
+  "requirement": {
+    "inductance_uh": 220, "peak_a": 5, "ripple_a": 1.2, "frequency_khz": 100,
+    "ambient_c": 40, "max_temperature_c": 100, "cooling_w_per_m2_k": 12
+  },
+  "materials": [{
+    "name": "ferrite",
+    "magnetization": [[0, 0], [25, 110], [50, 210], [75, 275], [100, 310], [150, 340], [250, 362]],
+    "loss": [{ "frequency_khz": 100, "points": [[0, 0], [25, 1.4], [50, 9.2], [100, 60]] }]
+  }],
+  "wires": [
+    { "name": "0.63 mm", "copper_mm": 0.63, "outer_mm": 0.704, "price_per_m": 0.045 },
+    { "name": "0.80 mm", "copper_mm": 0.8, "outer_mm": 0.884, "price_per_m": 0.07 }
+  ],
+  "cores": [
+    { "name": "ETD29", "material": "ferrite", "price": 1.1,
+      "area_mm2": 76, "path_mm": 70.4, "surface_mm2": 3800,
+      "window": { "length_mm": 19.4, "depth_mm": 4.9, "perimeter_mm": 37.1 },
+      "gap": { "min_mm": 0.1, "max_mm": 2.5, "step_mm": 0.05, "price": 0.15 } },
+    { "name": "E16", "material": "ferrite", "price": 0.3,
+      "area_mm2": 20.1, "path_mm": 37.6, "surface_mm2": 1000,
+      "window": { "length_mm": 10, "depth_mm": 2.3, "perimeter_mm": 24.4 },
+      "gap": { "min_mm": 0.1, "max_mm": 1.5, "step_mm": 0.05, "price": 0.15 } }
+  ]
+}
+END
+```
 
-    2 of 5 cores can give 220 µH at 5 A and stay under 100 °C.
+The larger core passes and gets a winding sheet, and the smaller one is told why it doesn't:
 
-    Rank  Core     Cost  Turns  Wire     Gap        µH     °C
-       1  ETD29  1.4157     53  0.80 mm  1.7 mm  222.9  89.14
-       2  ETD34  1.6910     44  0.63 mm  1.5 mm  221.6  88.76
+```text
+1 of 2 cores can give 220 µH at 5 A and stay under 100 °C.
 
-Give `-` to read the job from standard input. The exit code is 0 if some core passes, 1 if none
-does, 2 if the job can't be read or is invalid, and 3 if output was lost. If a pipe's reader
-leaves early, as `head` may, it ends quietly with 141.
+Rank  Core     Cost  Turns  Wire     Gap        µH     °C
+   1  ETD29  1.4148     53  0.80 mm  1.7 mm  222.9  88.81
 
-The time grows with the turns and gaps to try, mostly those up to a core's first working design. After
-that, only gaps and wires that might beat it are tried. These times are for 1,000 cores and 37 wires:
+Winding sheet 1: ETD29 (ferrite)
+  Turns         53
+  Wire          0.80 mm, 2.352 m plus leads
+  Layers        3 (2 of 21 turns, then 1 of 11)
+  Depth         2.652 mm of the window's 4.9 mm
+  Air gap       1.7 mm
+  Inductance    222.9 µH at 5 A
+  Headroom      keeps 220 µH up to 5.048 A
+  Flux density  307.2 mT at the peak, with a ripple of ±36.23 mT
+  Resistance    80.68 mΩ at 20 °C
+  Losses        2.205 W in the copper, 0.02052 W in the core
+  Temperature   88.81 °C, under the limit of 100 °C
+  Cost          1.4148 = core 1.1000 + gap 0.1500 + wire 0.1648
 
-| Job | Seconds, roughly |
-|-|-|
-| 220 µH at 5 A | 0.3 |
-| The same with tolerances | 1.2, or 10 on a magnetization curve of 3,000 points |
-| 22,000 µH at 0.1 A with tolerances | 7, whether or not the curve goes on into saturation |
-| 100,000 µH at 10 mA | 2 |
-| The same with free wire | 3, or 12 if every gap costs the same, as the least loss takes far more turns |
-| The same with priced wire and gaps, and loss curves from 25 mT | 6, or 12 with stock |
+Rejected: E16 (ferrite)
+  It gives at most 45.8 µH at 5 A, and 220 µH is needed.
+  That's with 40 turns and a gap of 1.5 mm.
+  Its window holds at most 42 turns.
+```
 
-Stock takes up to about twice as long, where it needs many more turns than a ground gap. Tolerances take
-about four times as long, and one more search for a rejected core. A core that's rejected for its
-inductance or its heat is also searched again, to see whether more points might help. No gaps are skipped
-on a core whose window could hold about 10^13 worth of one wire.
+To read a job from a file, give its name in place of `-`, as in `tmp/main examples/buck.json`.
+[That job](examples/buck.json) has five cores in two materials, and gives [this report](examples/buck.txt).
 
-If no design has both the inductance and a ripple that's on the loss curves, every winding that fits
-is tried, which at 10 mA with fine wire takes about two seconds for each core. A larger `step_mm`
-shortens that, and for a small ripple so does starting the loss curves at `[0, 0]`.
+The exit code is 0 if some core passes, 1 if none does, 2 if the job can't be read or is invalid, and 3
+if output was lost. If a pipe's reader leaves early, as `head` may, the program ends quietly with 141.
+
+Nothing here has been compared with a real inductor, so leave a margin, and measure a sample before you
+order. [How sure it is](#how-sure-it-is) says which promises are proved and which are only tested.
 
 ## The job
 A job is a JSON object with `requirement`, and the lists `materials`, `wires` and `cores`. Each item
@@ -75,7 +111,8 @@ of a list has its own `name`. Prices are in any one currency.
   A core that's rejected for its inductance or its heat, but would pass on each stretch's own slope,
   is told that it might pass with more points.
 - **Headroom.** The sheet gives the currents around the peak that have the required inductance, by
-  that same rule. If it says "only from", there's too little below that current.
+  that same rule. Only the peak is judged, so a core can pass with too little at smaller currents. Its
+  sheet then says "only from".
 - **Saturation.** If the nominal part's unbiased inductance, by the first stretch's own slope, is more
   than ten times the sheet's, a note says that the core may be saturated. It changes no design, rank or
   exit code, so read the top sheet before you order.
@@ -90,12 +127,20 @@ of a list has its own `name`. Prices are in any one currency.
   ends of a loss curve. Heat has no such allowance.
 - **Left out:** tolerances other than the two below, ripple harmonics, eddy loss from the gap's
   fringing field, the effect of bias on core loss, and hot spots. Curves don't vary with temperature,
-  so enter those for the worst one. Leave a margin, and measure a sample before you order.
+  so enter those for the worst one.
+
+Two reasons for rejection can mislead you:
+- **"At most 0 µH" may mean that the curve needs more digits.** A dense magnetization curve with rounded
+  values has flat stretches, which give no inductance. A good core can then be rejected and told to add
+  points. Enter B with more digits instead.
+- **A reason can blame the loss curves for a core whose copper alone would overheat,** since a ripple
+  that's off the curves is reported ahead of heat. More loss data won't make that core pass.
 
 ## Tolerances
 No real core is nominal, so a sheet can be made to hold for every part that you might be sent.
-[This job](examples/tolerances.json) has three of the cores above, with gaps within 0.05 mm and
-permeability within 25%. In [its report](examples/tolerances.txt) the ETD29 needs 57 turns, up from 53.
+[This job](examples/tolerances.json) has three of the cores in examples/buck.json, with gaps within
+0.05 mm and permeability within 25%. In [its report](examples/tolerances.txt) the ETD29 needs 57
+turns, up from 53.
 
 - **The gap** is anywhere within `tolerance_mm` of the nominal one, but never below 0. A nominal gap of
   0 stays exactly 0. `max_mm` plus the tolerance has to be less than the window's length and the path.
@@ -127,7 +172,7 @@ the same per turn squared. Any other gap in the report is the nominal one.
 ## Stock
 A gap that the supplier keeps ready ground costs nothing extra. List those in the `gap`'s `stock_mm`,
 in any order. Each has to be above 0, and be one that `min_mm`, `max_mm` and `step_mm` offer.
-[This job](examples/stock.json) has two of the cores above, with four gaps in stock. In
+[This job](examples/stock.json) has two of those cores, with four gaps in stock. In
 [its report](examples/stock.txt) the ETD29 takes 56 turns, up from 53, to save the price of grinding:
 
     Air gap       2 mm, from stock
@@ -139,6 +184,33 @@ in any order. Each has to be above 0, and be one that `min_mm`, `max_mm` and `st
   enter it as both `min_mm` and `max_mm`, and as the only one in stock.
 - **If none works,** the core gets the design or the reason that it would without stock.
 - A stocked gap has the core's `tolerance_mm`, like any other.
+
+## How long it takes
+An ordinary job takes well under a second. The time grows with the turns and gaps to try, so small
+currents take longest. These are rough times in seconds, for 1,000 cores and 37 wires:
+
+| Job | Without tolerances | With them |
+|-|-|-|
+| 220 µH at 5 A | 0.25 | 1.2 |
+| The same on a magnetization curve of 3,000 points | 0.6 | 6.5 |
+| 22,000 µH at 0.1 A | 0.7 | 6, or 7 if the curve goes on into saturation |
+| 100,000 µH at 10 mA | 1 | 7 |
+| The same with priced gaps, and loss curves from 25 mT | 3.5 | 24 |
+| The same with stock as well | 6.5 | 25 |
+| 100,000 µH at 10 mA with free wire | 1.6 | 8 |
+| The same if every gap costs the same | 8 | 28 |
+
+- Tolerances take from about three to twelve times as long, and about seven is usual at a small current.
+  They also take one more search for each rejected core.
+- Stock takes up to about twice as long, where it needs many more turns than a ground gap.
+- A core that's rejected for its inductance or its heat is searched again, to see whether more points
+  might help.
+- Once a core has a design, only the gaps and wires that might beat it are tried. But no gaps are skipped
+  on a core whose window could hold about 10^13 worth of one wire.
+- If no design has both the inductance and a ripple that's on the loss curves, every winding that fits is
+  tried. At 10 mA with fine wire, that takes a second or two for each core. A larger `step_mm` shortens
+  it, and for a small ripple so does starting the loss curves at `[0, 0]`.
+- There's no time limit, so a window of meters with wire of a micrometer would in effect never finish.
 
 ## How sure it is
 The proofs are about the figures that the program computes, rounding included, in runs that finish.

@@ -21,6 +21,20 @@ test "the example gives its report" with scenarios {
   })
 }
 
+const readme: [u8] = embed "../README.md"
+
+fn readme_between(start: Str, end: Str) -> Text {
+  (_, some(rest)) = readme.cut_bytes(start) else panic("README.md has an example")
+  text_of(rest.cut_bytes(end).0)
+}
+
+test "README.md's example gives the report that it shows" with scenarios {
+  with_tool(() => {
+    expect run_command("-", input: readme_between("<<'END'\n", "END\n"))
+      == CommandResult { stdout: readme_between("```text\n", "```") }
+  })
+}
+
 const loose_json: [u8] = embed "../examples/tolerances.json"
 const loose_report: [u8] = embed "../examples/tolerances.txt"
 
