@@ -213,88 +213,132 @@ currents take longest. These are rough times in seconds, for 1,000 cores and 37 
 - There's no time limit, so a window of meters with wire of a micrometer would in effect never finish.
 
 ## How sure it is
+What's *proved* holds for every job. What's *only tested* held on the jobs that were tried.
+
+| Promise | How sure | Its main limit |
+|-|-|-|
+| The winding fits the window | **Proved** | |
+| A core that passes has the inductance at peak current | **Proved** | That's by the rule under "The physics" |
+| A core that passes stays under the temperature limit | **Proved** | Other parts than the nominal, low and high can run over |
+| No core passes on a value from beyond its curves | **Proved** | |
+| No workable core is rejected, and its sheet is the cheapest | **Proved** | That's among windings packed as the program packs them |
+| Every core is listed, and those that pass are cheapest first | **Proved** | |
+| Tolerances never help a core, and stock never harms it | **Proved** | |
+| Every part within the tolerances has the sheet's inductance | Partly proved | The rest is only tested |
+| The formulas for flux, loss and cooling are coded correctly | Only tested | The proofs use these same formulas |
+| Reasons, hints, notes, headroom and ties are right | Only tested | |
+| The JSON is read, and the report is printed, correctly | Only tested | |
+| A run finishes, and doesn't crash | Only tested | |
+| A real inductor will match its sheet | **Not checked** | Measure a sample |
+
 The proofs are about the figures that the program computes, rounding included, in runs that finish.
-Where a rule compares two runs, both have to give a report. The proofs don't show that the physics is
-right, and nothing has been compared with a real inductor.
+Where a rule compares two runs, both have to give a report. They don't show that the physics is right.
+Many of the tests compare the program with a slow model, which tries every design on thousands of
+random jobs, with and without tolerances and stock. The rest of this section gives each promise in full.
 
-Proved:
-- **The allowance.** A computed figure of up to 10^9 counts as reaching a limit if it's short by under
-  0.999 parts in a billion, and not if it's short by over 1.001. Below, an inductance, a peak's stretch
-  and a loss curve's ends all have that allowance.
-- **The job.** Once the JSON is decoded, nothing in the requirement, wires or cores is lost or changed,
-  and each core has the material that it names. The job is then only refused for a repeated name, a
-  missing material, or a winding whose wire costs more than 10^14.
-- **Fit.** A passing design's layers hold exactly its turns and lie inside the window. A winding is
-  only ruled out for its size if no such layers exist.
-- **Inductance.** A passing design is credited with at least the required inductance at peak current,
-  by the rule under "The physics": the lesser of what its own stretch and the next one give. Its flux
-  density is read from its own stretch. A peak counts as beyond the data exactly if the high part
-  reaches the last stretch.
-- **Tolerances.** No part between the low and the high one is beyond the data, or on a stretch that
-  was overlooked. A design has the high part's flux density, and the inductance that's described under
-  "Tolerances", capped at the nominal part's.
-- **Tolerances never help.** A core that passes with them also passes without, and costs no more.
-- **Fewer points.** On a curve that never steepens, leaving points out never raises the inductance
-  that's credited to a winding, with or without tolerances. Points on one straight line may not be
-  covered, since rounding can make their computed slopes steepen.
-- **Heat.** A passing design's losses are less than its cooling, both at the temperature limit and at
-  the temperature that's found for it, which isn't above the limit. Its core loss is the greatest of
-  the nominal, low and high parts'. Other parts within the tolerances aren't covered, and can run over
-  the limit.
-- **Loss data.** A ripple gets a core loss exactly if the frequency's own curve covers it, or else both
-  neighboring curves do. The loss in kW/m³ is kept between the values measured around it on those
-  curves. Where it lies in that range is only tested, as is turning it into watts.
-- **The sheet.** Its gap is one that the core offers, and its wire is one of the job's. It charges for
-  the core, for the computed length of wire, and for the gap unless that's 0 or in stock. It counts as
-  stocked exactly if its gap is in `stock_mm`.
-- **The search.** If any whole turns, with an entered wire and an offered gap, would pass all of the
-  above, then the core passes, and its sheet costs no more than that design. This only compares
-  windings that are packed as the program packs them, and whose wire costs at most 10^14.
-- **Stock never harms.** Stock never changes whether a core passes, and never raises its cost. Of the
-  cheapest designs, the search picks one with a stocked gap if there is one.
-- **The ranking.** Each core is either ranked or rejected, once and as it was entered, and those that
-  pass are cheapest first. The report is written from that ranking.
-- **The exit code.** Once the cores are ranked, it's only 0 if a core passed, and only 1 if none did.
-  Otherwise it's 3. It's 2 if the job couldn't be read or was refused.
+### Fit
+**Proved.** A passing design's layers hold exactly its turns and lie inside the window. A winding is only
+ruled out for its size if no such layers exist.
 
-Only tested:
-- That a figure that's exactly on a limit by the numbers you entered is judged and printed as on it, and
-  that a near miss is printed as one. A model with no rounding checks 20,000 ungapped jobs that are on or
-  beside their limits. Rounding can exceed the allowance for a ripple under about a millionth of the peak,
-  or for points of a curve that are that close together.
-- That a sheet warns of saturation exactly when it should, against that model and the slow one.
-- That a winding is never credited with more than it really has, on thousands of smooth curves that
-  never steepen.
-- That every part within the tolerances has the sheet's inductance. The proof shows that no part's
-  stretch is overlooked. That the low and high parts have the right gaps and permeabilities, and that
-  no part has less than the low one on the same stretch, is tested on tens of thousands of parts.
-- That the greatest core loss is the largest ripple's, the three rows about tolerances, and whether a
-  reason says that the core would pass without them.
-- The formulas for the gap's reluctance, the ampere-turns, the ripple's amplitude, wire length, losses
-  and cooling, against separate calculations and a slow model. The claims use these same formulas.
-- Which of several equally cheap designs is chosen, apart from stock, and which reason a rejected core
-  gets. The model tries every design on thousands of random jobs, with and without tolerances and
-  stock, and a test checks that they reach each kind of reason and curve, and ties in cost, gap and
-  wire. A tie between turns has a test of its own, and so has the floor under the core loss by which the
-  search skips a gap that could only tie in cost.
-- That a stocked gap which wins a tie in the search reaches the report, and that just the stocked
-  sheets say "from stock".
-- That a stocked gap which isn't offered is refused, that stock never gets a job refused for its wire's
-  cost, and that a core keeps its design or reason if no stocked gap works.
-- That each layer is filled before the next is begun.
-- That cores of the same cost, and rejected cores, keep their order.
-- Whether a reason says that the magnetization curve ends too soon, or that more points might help,
-  against the same model.
-- Whether a sheet notes a cheaper design that couldn't be judged, against the same model.
-- The headroom, and that the temperature found is where losses and cooling balance. The model tries
-  currents across the headroom that each sheet prints.
-- Decoding the JSON, and writing and printing the report. A script checks the sheets of 1,000 cores.
-- That exit code 3 is given just when output is lost.
-- That a run finishes, and doesn't crash. Scripts also limit its time, from 5 A to 10 mA, with
-  saturating curves, free wire and stock.
+**Only tested.** Each layer is filled before the next is begun.
 
-Checked at run time:
-- The job's ranges, its stocked gaps and the order of its curves, as it's read.
-- That each circuit's reluctance, and each wire's resistance and Dowell terms, are finite and not
-  negative, that the nominal part is between the low and high ones, and that an interpolated loss is a
-  number. The proofs rely on these checks, and the program would stop without a report if one failed.
+### Inductance
+**Proved.** A passing design is credited with at least the required inductance at peak current, as the
+lesser of what its own stretch and the next one give. Its flux density is read from its own stretch. A
+peak counts as beyond the data exactly if the high part reaches the last stretch.
+
+On a curve that never steepens, leaving points out never raises the credited inductance, with or without
+tolerances. That may not cover points on one straight line, since rounding can make their slopes steepen.
+
+**Only tested.** A winding is never credited with more than it really has, on thousands of smooth curves
+that never steepen. The headroom and the warning of saturation are right. So are the formulas for the
+gap's reluctance and the ampere-turns, by separate calculations and the model.
+
+### Heat
+**Proved.** A passing design's losses are less than its cooling, both at the temperature limit and at the
+temperature that's found for it, which isn't above the limit. Its core loss is the greatest of the
+nominal, low and high parts'. Other parts within the tolerances aren't covered, and can run over the limit.
+
+A ripple gets a core loss exactly if the frequency's own curve covers it, or else both neighboring curves
+do. The loss in kW/m³ stays between the values that were measured around it on those curves.
+
+**Only tested.** The loss lies at the right place in that range, and is turned into watts correctly. The
+greatest core loss is the largest ripple's, and losses and cooling balance at the temperature that's
+found. The formulas for the ripple's amplitude, wire length, losses and cooling are right.
+
+### Cost and rank
+**Proved.** If any whole turns, with an entered wire and an offered gap, would pass on fit, inductance and
+heat, then the core passes, and its sheet costs no more. This only compares windings that are packed as
+the program packs them, and whose wire costs at most 10^14. A sheet's gap is one that the core offers, and
+its wire is one of the job's. It charges for the core, for the computed length of wire, and for the gap
+unless that's 0 or in stock.
+
+Each core is either ranked or rejected, once and as it was entered, and those that pass are cheapest
+first. The report is written from that ranking.
+
+**Only tested.** The right one of several equally cheap designs is chosen, even where the search skips a
+gap that could only tie in cost. Cores of the same cost, and rejected cores, keep their order. Each
+rejected core gets the right reason and hints, and a sheet notes a cheaper design that couldn't be judged.
+
+### With tolerances
+**Proved.** No part between the low and the high one is beyond the data, or on a stretch that was
+overlooked. A design has the high part's flux density, and the inductance that's described under
+"Tolerances", capped at the nominal part's. A core that passes with tolerances also passes without them,
+and costs no more.
+
+**Only tested.** The low and high parts have the right gaps and permeabilities, and no part has less
+inductance than the low one on the same stretch. The promise about every part rests on those, which are
+tried on tens of thousands of parts. The sheet's three rows about tolerances are right.
+
+### With stock
+**Proved.** Stock never changes whether a core passes, and never raises its cost. A design counts as
+stocked exactly if its gap is in `stock_mm`. Of the cheapest designs, the search picks one with a stocked
+gap if there is one.
+
+**Only tested.** A stocked gap that wins a tie reaches the report, and just the stocked sheets say "from
+stock". A core keeps its design or reason if no stocked gap works. A stocked gap that isn't offered is
+refused, and stock never gets a job refused for its wire's cost.
+
+### Figures on a limit
+**Proved.** A computed figure of up to 10^9 counts as reaching a limit if it's short by under 0.999 parts
+in a billion, and not if it's short by over 1.001. In every promise here, an inductance, a peak's stretch
+and a loss curve's ends have that allowance.
+
+**Only tested.** A figure that's exactly on a limit by the numbers that you entered is judged and printed
+as on it, and a near miss is printed as one. A second model, with no rounding, checks that on 20,000
+ungapped jobs. Rounding can exceed the allowance for a ripple under about a millionth of the peak, or for
+points of a curve that are that close together.
+
+### The command
+**Proved.** Once the JSON is decoded, nothing in the requirement, wires or cores is lost or changed, and
+each core has the material that it names. The job is then only refused for a repeated name, a missing
+material, or a winding whose wire costs more than 10^14. The exit code is 2 if the job couldn't be read or
+was refused. Once the cores are ranked, it's only 0 if a core passed, only 1 if none did, and otherwise 3.
+
+**Only tested.** The JSON is decoded, and the report is written and printed, correctly. A script checks
+the sheets of 1,000 cores. The exit code is 3 just when output is lost. A run finishes and doesn't crash,
+and scripts limit its time from 5 A to 10 mA, with saturating curves, free wire and stock.
+
+**Checked on every run.** The job's ranges, its stocked gaps and the order of its curves are checked as
+it's read. The program also checks that each circuit's reluctance and each wire's resistance and Dowell
+terms are finite and not negative, that the nominal part is between the low and high ones, and that an
+interpolated loss is a number. The proofs rely on these checks, and the program would stop without a
+report if one failed.
+
+## Finding your way in the code
+| In src/ | What's there |
+|-|-|
+| main, job | The command, and what the user enters |
+| winding, copper, circuit, batch, core_loss, design | The physics of one design |
+| cost, costly_wire | The bill, and the rule for a wire that's too costly to count |
+| problem, verdict | What the search is asked about a core, and what it answers |
+| search, steps, runs | The search, and its two ways of going through the turns |
+| coils, flux, findings | The two halves of a design that it tries, and the best that it has found |
+| ranking, performance, notes, hints | All that's decided about each core, and their order |
+| report, figures | The wording |
+| allowance, units | How a figure is compared with its limit, and the kinds of number |
+| model.tests, drawn_jobs.tests, comparison.tests | The slow model, its random jobs and the comparison |
+| exact.tests | The model with no rounding |
+
+To check a change, run `stet prove --thorough`, and then `stet test --thorough --scripts`.
+[NOTES.md](NOTES.md) has the rules that must always hold, and the finer ones that this page leaves out.
