@@ -50,7 +50,6 @@ pub fn wind_all(
       }
     }
 
-    proof rivals_fit(problem, wire, turns)
     coil = problem.wind(wire, turns) else continue
     proof rivals_can_be_counted(problem, coil)
     wire_cost = costly_wire.count(coil, problem.candidate.core, has_design) else continue
@@ -59,22 +58,6 @@ pub fn wind_all(
   }
 
   coils
-}
-
-// No design works with these turns or more, in a wire this thick or thicker, unless these fit.
-pub proof fn rivals_fit(problem: Problem, wire: Wire, turns: Turns) {
-  claim every rival: Sheet {
-    if rival.solves(problem)
-        and rival.turns() >= turns
-        and rival.design.coil.wire.outer_mm >= wire.outer_mm {
-      problem.wind(wire, turns) is not none
-    }
-  } by {
-    winding.less_fits_too(
-      rival.design.coil.winding, problem.candidate.core.window, rival.design.coil.wire.outer_mm,
-      problem.need.layer_tape_mm, turns, wire.outer_mm,
-    )
-  }
 }
 
 // No design works with this coil's wire and its turns or more, unless its own cost can be counted.

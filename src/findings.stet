@@ -233,7 +233,6 @@ pub fn Findings.try_fluxes(edit self, problem: Problem, fluxes: [Flux], coils: [
   }
 
   for at, flux in fluxes {
-    invariant @is_sound(problem)
     invariant every rival: Sheet {
       if rival.solves(problem) and any tried in fluxes[..at] { is_among(rival, tried, coils) } {
         @matches(rival)

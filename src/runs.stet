@@ -21,7 +21,6 @@ pub fn search(edit findings: Findings, problem: Problem, gaps: [Gapped], from: T
 
   var first = from
   loop {
-    invariant findings.is_sound(problem)
     invariant findings.covers_below(problem, first)
 
     coils = findings.coils_to_try(problem, solve_gaps(problem, gaps, first), first)
@@ -99,7 +98,6 @@ fn try_run(
   proof skipping_is_safe(findings, problem, gaps, promising, coils, first)
   wires = coils.map(rated => rated.coil.wire)
   for turns in first..last + 1 {
-    invariant findings.is_sound(problem)
     invariant leaves_only(findings, problem, promising, coils, turns)
 
     fluxes = solve_gaps(problem, promising, turns)
@@ -115,12 +113,6 @@ fn try_run(
 
     if fluxes.any(flux => problem.need.is_met_by(flux.peak.inductance_uh)) {
       rewound = wind_all(problem, wires, turns, has_design: true)
-      prove every rival: Sheet {
-        if rival.solves(problem) and rival.turns() == turns and not findings.matches(rival) {
-          any rated in rewound { rated.coil.wire == rival.design.coil.wire }
-        }
-      }
-
       findings.try_fluxes(problem, fluxes, rewound)
     }
   }

@@ -1,9 +1,9 @@
 // Searches a turn at a time, with every gap and wire. This sees all that a reason may be about.
 import ./allowance
-import ./coils { rivals_fit }
 import ./costly_wire
 import ./findings { Findings }
 import ./flux { Gapped, are_all_gaps, solve_gaps }
+import ./job { Wire }
 import ./problem { Problem, Sheet }
 import ./winding { Turns }
 
@@ -65,4 +65,20 @@ pub fn search(edit findings: Findings, problem: Problem, gaps: [Gapped]) -> Turn
   proof rivals_fit(problem, thinnest, turns)
   findings.limit = :window(turns - 1)
   none
+}
+
+// No design works with these turns or more, in a wire this thick or thicker, unless these fit.
+proof fn rivals_fit(problem: Problem, wire: Wire, turns: Turns) {
+  claim every rival: Sheet {
+    if rival.solves(problem)
+        and rival.turns() >= turns
+        and rival.design.coil.wire.outer_mm >= wire.outer_mm {
+      problem.wind(wire, turns) is not none
+    }
+  } by {
+    winding.less_fits_too(
+      rival.design.coil.winding, problem.candidate.core.window, rival.design.coil.wire.outer_mm,
+      problem.need.layer_tape_mm, turns, wire.outer_mm,
+    )
+  }
 }
