@@ -32,9 +32,9 @@ These are the ones that neither SPEC.md nor README.md gives.
 - **Too costly a wire.** A winding whose wire would cost more than 10^14 refuses the job once it's
   tried, even if another wire would do, or if it's only tried for a hint. But once a core with stock has
   a design, such a wire is just left out.
-- **Gaps.** `max_mm` is only tried if it falls on a step, but is held to the window's length and the
-  path even if it's 0 or is never tried. A real gap may be outside `min_mm` to `max_mm`, which only
-  limit the nominal one. The nominal gap sets the price, even if the narrowest is 0.
+- **Gaps.** `max_mm` is only tried if it falls on a step. README.md's limit on it and its tolerance holds
+  even if it's 0 or is never tried. A real gap may be outside `min_mm` to `max_mm`, which only limit the
+  nominal one. The nominal gap sets the price, even if the narrowest is 0.
 - **The winding.** A window is a rectangle, and a wire is one solid round copper strand. Each layer lies
   squarely on the one below, so wires never nest. Wire is charged by the whole millimeter, without
   leads, and rounded up to four decimal places.

@@ -219,8 +219,8 @@ What's *proved* holds for every job. What's *only tested* held on the jobs that 
 |-|-|-|
 | The winding fits the window | **Proved** | |
 | A core that passes has the inductance at peak current | **Proved** | That's by the rule under "The physics" |
-| A core that passes stays under the temperature limit | **Proved** | Other parts than the nominal, low and high can run over |
-| No core passes on a value from beyond its curves | **Proved** | |
+| A core that passes stays under the temperature limit | **Proved** | Only the nominal, low and high parts are judged |
+| No core passes on a value from beyond its curves | **Proved** | Working out the ripple's amplitude is only tested |
 | No workable core is rejected, and its sheet is the cheapest | **Proved** | That's among windings packed as the program packs them |
 | Every core is listed, and those that pass are cheapest first | **Proved** | |
 | Tolerances never help a core, and stock never harms it | **Proved** | |
